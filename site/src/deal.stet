@@ -1,0 +1,150 @@
+// The rules of one deal: who may do what, and what each side gains.
+import json { Json }
+import ./cards { Card, Hand, Side, value_of }
+
+pub const max_offers = 8
+pub const full_bonus = 160
+pub const cost_of_delay = 20
+pub const lowest_price = 50
+pub const highest_price = 1200
+
+pub type Price = Int where lowest_price <= it <= highest_price
+
+// An offer that shows no card is a silence.
+pub data Offer is Json { price: Price, shown: Card? = none }
+
+pub type Move = offer(Offer) | accept | walk_away
+pub type Stage = haggling | sold | abandoned
+
+pub type Refusal =
+  | deal_is_over
+  | out_of_turn
+  | nothing_to_accept
+  | no_offers_left
+  | not_a_face_down_card
+
+// One side's cards, and the offers that it has made.
+pub type Trader { pub readonly hand: Hand, pub readonly offers: List<Offer> = [] }
+  // A revealed card is always true: it's one of the cards that this side was dealt.
+  // allow(slow-guard): the inner loop is over three cards.
+  claim every offer in @offers {
+    if offer.shown is some(card) { @hand.has(card) }
+  }
+
+pub Trader is Json
+
+pub fn Trader.has_shown(self, card: Card) -> Bool { @offers.any(offer => offer.shown == card) }
+
+pub fn Trader.can_show(self, card: Card) -> Bool { @hand.has(card) and not @has_shown(card) }
+
+pub fn Trader.face_down(self) -> List<Card> { @hand.filter(card => not @has_shown(card)) }
+
+pub type Deal {
+  pub readonly seller: Trader,
+  pub readonly buyer: Trader,
+  pub readonly stage: Stage = :haggling,
+}
+  // The seller opens, and then the two sides take turns.
+  claim 0 <= @seller.offers.size - @buyer.offers.size <= 1
+  claim @seller.offers.size + @buyer.offers.size <= max_offers
+  claim if @stage == :sold { @seller.offers.size > 0 }
+
+pub Deal is Json
+
+pub fn Deal.new(seller: Hand, buyer: Hand) -> Deal {
+  Deal { seller: Trader { hand: seller }, buyer: Trader { hand: buyer } }
+}
+
+pub fn Deal.trader(self, side: Side) -> read Trader {
+  if side == :seller { @seller } else { @buyer }
+}
+
+pub fn Deal.worth(self) -> Int {
+  claim result == @seller.hand.sum(card => card.value()) + @buyer.hand.sum(card => card.value())
+
+  value_of(@seller.hand) + value_of(@buyer.hand)
+}
+
+pub fn Deal.is_over(self) -> Bool { @stage != :haggling }
+
+pub fn Deal.offer_count(self) -> Int { @seller.offers.size + @buyer.offers.size }
+
+pub fn Deal.turn(self) -> Side {
+  if @seller.offers.size == @buyer.offers.size { :seller } else { :buyer }
+}
+
+// The latest offer's price, which is the rug's price once it's sold.
+pub fn Deal.price(self) -> Price? { @trader(@turn().other()).offers.last()?.price }
+
+// The bonus that's left when this many offers have been made. The first offer is free.
+pub fn bonus_after(offers: Int) -> Int { full_bonus - cost_of_delay * max(offers - 1, 0) }
+
+// Walking away forfeits what's left of the bonus.
+pub fn Deal.bonus(self) -> Int {
+  claim 0 <= result <= full_bonus
+  claim (result == 0) == (@stage == :abandoned)
+
+  if @stage == :abandoned { 0 } else { bonus_after(@offer_count()) }
+}
+
+// Each side gets half of the bonus, and then wins or loses the gap between price and worth.
+pub fn gain_at(side: Side, price: Int, worth: Int, bonus: Int) -> Int {
+  bonus / 2 + side.benefit(price - worth)
+}
+
+pub fn Deal.gain(self, side: Side) -> Int {
+  claim if @stage != :sold { result == 0 }
+
+  if @stage == :sold and @price() is some(price) {
+    gain_at(side, price, @worth(), @bonus())
+  } else {
+    0
+  }
+}
+
+pub proof fn gains_add_up_to_the_bonus(deal: Deal) {
+  claim if deal.is_over() { deal.gain(:seller) + deal.gain(:buyer) == deal.bonus() }
+}
+
+pub proof fn a_fair_price_hurts_nobody(deal: Deal, side: Side) {
+  claim if deal.stage == :sold and deal.price() == deal.worth() {
+    deal.gain(side) > 0 and deal.gain(side) == deal.gain(side.other())
+  }
+}
+
+// Says why a move isn't allowed, or gives none if it is.
+pub fn Deal.refusal(self, side: Side, move: Move) -> Refusal? {
+  if @is_over() { return :deal_is_over }
+  if side != @turn() { return :out_of_turn }
+  match move {
+    :accept if @offer_count() == 0 => :nothing_to_accept
+    :offer(_) if @offer_count() == max_offers => :no_offers_left
+    :offer(Offer { shown: some(card), .. }) if not @trader(side).can_show(card) =>
+      :not_a_face_down_card
+    else => none
+  }
+}
+
+pub fn Deal.play(edit self, side: Side, move: Move) {
+  // No move changes a card, so the rug's worth never changes either.
+  claim @seller.hand == old @seller.hand and @buyer.hand == old @buyer.hand
+  claim @worth() == old @worth()
+  claim succeeds == (old @refusal(side, move) is none)
+  claim if fails or old @is_over() { identical(self, old self) }
+
+  // Nobody is bound to any price but the one that they accepted.
+  claim if succeeds and move == :accept { @stage == :sold and @price() == old @price() }
+  claim if succeeds and move is :offer(offer) {
+    @trader(side).offers == old @trader(side).offers + [offer]
+      and @price() == offer.price
+      and @bonus() == old @bonus() - (if old @offer_count() == 0 { 0 } else { cost_of_delay })
+  }
+
+  if @refusal(side, move) is some(refusal) { fail refusal }
+  match move {
+    :accept => @stage = :sold
+    :walk_away => @stage = :abandoned
+    :offer(offer) if side == :seller => @seller.offers.push(offer)
+    :offer(offer) => @buyer.offers.push(offer)
+  }
+}

@@ -1,0 +1,23 @@
+// Cards and deals that several files' tests share.
+import ./cards { Card, Grade, Hand }
+import ./deal { Deal, Move, Offer, Price }
+
+pub const fine_dye = Card { aspect: :dye, grade: :fine }
+pub const moth_damage = Card { aspect: :pile, grade: :ruined }
+pub const plain_wool = Card { aspect: :wool, grade: :plain }
+pub const coarse_knots = Card { aspect: :knots, grade: :poor }
+pub const gold_tassels = Card { aspect: :fringe, grade: :superb }
+pub const signed_piece = Card { aspect: :origin, grade: :fine }
+
+// The seller's cards come to 260 and the buyer's to 380, so the rug is worth 640.
+pub fn sample_deal() -> Deal {
+  Deal([fine_dye, moth_damage, plain_wool], [coarse_knots, gold_tassels, signed_piece])
+}
+
+pub fn offer(price: Price, shown: Card? = none) -> Move { :offer(Offer { price, shown }) }
+
+pub fn after(moves: [Move]) -> Deal {
+  var deal = sample_deal()
+  for move in moves { deal.play(deal.turn(), move) }
+  deal
+}
