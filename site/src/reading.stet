@@ -2,7 +2,7 @@
 //
 // The listener supposes that anyone leads with their best card. So a card that's shown is a
 // ceiling on the rest, and a silence means that nothing left is worth showing.
-import ./cards { Side, average_value, hand_size, spread }
+import ./cards { Card, Side, average_value, hand_size, spread }
 import ./deal { Offer }
 
 pub const most_wary = 10
@@ -19,7 +19,8 @@ pub type Reading {
   hope: Int = spread,
 }
   claim 0 <= @hope <= spread and 0 <= @face_down <= hand_size
-  claim 0 <= @shown_value <= (hand_size - @face_down) * (average_value + spread)
+  claim @shown_value >= (hand_size - @face_down) * (average_value - spread)
+  claim @shown_value <= (hand_size - @face_down) * (average_value + spread)
 
 pub fn Reading.of(side: Side, offers: [Offer]) -> Reading {
   claim result.side == side
@@ -28,15 +29,16 @@ pub fn Reading.of(side: Side, offers: [Offer]) -> Reading {
   for offer in offers {
     invariant reading.side == side
 
-    reading = reading.after(offer)
+    reading = reading.after(offer.shown)
   }
 
   reading
 }
 
-pub fn Reading.after(self, offer: Offer) -> Reading {
+// The reading after one more offer, which shows this card or is silent.
+pub fn Reading.after(self, shown: Card?) -> Reading {
   if @face_down == 0 { return self }
-  card = offer.shown else return Reading { ..self, hope: @hope / 2 }
+  card = shown else return Reading { ..self, hope: @hope / 2 }
 
   // The rest lie between the worst card and this one, so on average they're halfway.
   halfway = (card.help_to(@side) + spread) / 2
@@ -64,10 +66,9 @@ pub fn Reading.hand_guess(self, wariness: Wariness) -> Int {
   @shown_value + @face_down * @card_guess(wariness)
 }
 
-pub proof fn silence_never_helps(reading: Reading, silence: Offer, wariness: Wariness) {
-  require silence.shown is none
+pub proof fn silence_never_helps(reading: Reading, wariness: Wariness) {
   claim reading.side.benefit(
-    reading.after(silence).hand_guess(wariness) - reading.hand_guess(wariness)
+    reading.after(none).hand_guess(wariness) - reading.hand_guess(wariness)
   ) <= 0
 }
 

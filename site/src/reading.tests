@@ -1,4 +1,3 @@
-import ./cards { Card }
 import ./samples { coarse_knots, fine_dye, gold_tassels, moth_damage, plain_wool }
 
 const silence = Offer { price: 600 }
@@ -33,6 +32,6 @@ test "a hand's guess is its shown cards and a guess at each of the rest" {
 
 test "after enough silence, even a flaw is worth showing" {
   reading = Reading.of(:seller, [silence, silence, silence])
-  expect reading.after(showing(coarse_knots)).hand_guess(10) == 120
-  expect reading.after(silence).hand_guess(10) == 75
+  expect reading.after(coarse_knots).hand_guess(10) == 120
+  expect reading.after(none).hand_guess(10) == 75
 }

@@ -1,0 +1,34 @@
+import ./samples { after, coarse_knots, fine_dye, offer, plain_wool }
+
+const soraya = Temper { rival: :soraya, wariness: 6, bluff: 24 }
+
+fn reply(moves: [Move]) -> Move {
+  deal = after(moves)
+  soraya.choose(Seat.at(deal, deal.turn()))
+}
+
+test "a buyer bids less after a silence than after a good card" {
+  // She holds 380, and her margin is (56 + 24) * 140 / 160 = 70.
+  expect reply([offer(900, shown: fine_dye)]) == offer(625, shown: coarse_knots)  // 140 + 2 * 88
+  expect reply([offer(900)]) == offer(540, shown: coarse_knots)                   // 3 * 76
+}
+
+test "a seller leads with her best card, and never shows the moth damage" {
+  expect reply([]) == offer(640, shown: fine_dye)
+  second = [offer(640, shown: fine_dye), offer(300)]
+  expect reply(second) == offer(690, shown: plain_wool)
+  expect reply(second + [offer(690, shown: plain_wool), offer(300)]) == offer(710)
+}
+
+test "a rival takes an offer that's just good enough, and no worse" {
+  // She guesses 608, gets 80 of the bonus, and holds out for 60% of 140.
+  expect reply([offer(604)]) == :accept
+  expect reply([offer(605)]) is :offer(_)
+}
+
+test "a rival takes the last offer unless she expects to lose by it" {
+  // After four silences she guesses 260 + 3 * 145, and her half of the bonus is 10.
+  stalling = List.filled(7, offer(600))
+  expect reply(stalling + [offer(685)]) == :accept
+  expect reply(stalling + [offer(684)]) == :walk_away
+}

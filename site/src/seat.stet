@@ -1,0 +1,48 @@
+// A deal as one side sees it. A seat doesn't hold the other side's face-down cards, so nothing
+// that's worked out from it can depend on them.
+import ./cards { Card, Side, average_value, spread, value_of }
+import ./deal { Deal, Offer, Price, Trader, bonus_after, gain_at }
+import ./reading { Reading, Wariness }
+
+pub data Seat { side: Side, own: Trader, heard: List<Offer> }
+
+pub fn Seat.at(deal: Deal, side: Side) -> Seat {
+  Seat { side, own: deal.trader(side), heard: deal.trader(side.other()).offers }
+}
+
+pub fn Seat.offer_count(self) -> Int { @own.offers.size + @heard.size }
+
+pub fn Seat.price_heard(self) -> Price? { @heard.last()?.price }
+
+pub fn Seat.their_hand(self) -> Reading { Reading.of(@side.other(), @heard) }
+
+// This side's hand, as it looks from across the table.
+pub fn Seat.own_hand(self) -> Reading { Reading.of(@side, @own.offers) }
+
+// How this side's hand would look after one more offer, which shows this card or none.
+pub fn Seat.own_hand_after(self, shown: Card?) -> Reading { @own_hand().after(shown) }
+
+pub fn Seat.guess_worth(self, wariness: Wariness) -> Int {
+  value_of(@own.hand) + @their_hand().hand_guess(wariness)
+}
+
+// The least and the most that the rug could be worth, given the cards that this side has seen.
+pub fn Seat.possible_worth(self) -> (Int, Int) {
+  theirs = @their_hand()
+  middle = value_of(@own.hand) + theirs.shown_value + theirs.face_down * average_value
+  (middle - theirs.face_down * spread, middle + theirs.face_down * spread)
+}
+
+pub fn Seat.known_cards(self) -> List<Card> {
+  @own.hand[..] + @heard.filter_map(offer => offer.shown)
+}
+
+// What this side expects to gain by accepting a price now.
+pub fn Seat.gain_by_accepting(self, price: Price, wariness: Wariness) -> Int {
+  gain_at(@side, price, @guess_worth(wariness), bonus_after(@offer_count()))
+}
+
+// What this side expects to gain if it offers a price, and that's accepted.
+pub fn Seat.gain_by_offering(self, price: Price, wariness: Wariness) -> Int {
+  gain_at(@side, price, @guess_worth(wariness), bonus_after(@offer_count() + 1))
+}
