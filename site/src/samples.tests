@@ -1,6 +1,8 @@
 // Cards and deals that several files' tests share.
-import ./cards { Card, Grade, Hand }
+import ./cards { Card, Side }
 import ./deal { Deal, Move, Offer, Price }
+import ./rival { Temper }
+import ./round { Round }
 
 pub const fine_dye = Card { aspect: :dye, grade: :fine }
 pub const moth_damage = Card { aspect: :pile, grade: :ruined }
@@ -20,4 +22,8 @@ pub fn after(moves: [Move]) -> Deal {
   var deal = sample_deal()
   for move in moves { deal.play(deal.turn(), move) }
   deal
+}
+
+pub fn round_after(player: Side, moves: [Move]) -> Round {
+  Round { deal: after(moves), player, temper: Temper { rival: :soraya, wariness: 6, bluff: 24 } }
 }

@@ -1,0 +1,89 @@
+// A game of eight deals against one rival, in which the player sells and buys by turns.
+import json { Json }
+import random
+import ./cards { Aspect, Card, Grade, Side }
+import ./deal { Deal, Move }
+import ./reading { Wariness }
+import ./rival { Rival, Temper, biggest_bluff }
+import ./round { Round }
+import ./seat { Seat }
+
+pub const deals_in_game = 8
+pub const market_count = 100_000
+
+// A market's number decides all eight rugs, so two people can play the same ones.
+pub type Market = Int where 0 <= it < market_count
+
+pub type Game {
+  pub readonly market: Market,
+  pub readonly earlier: List<Round> = [],
+  pub readonly current: Round,
+}
+  claim @earlier.size < deals_in_game
+  claim every round in @earlier { round.deal.is_over() }
+
+pub Game is Json
+
+pub fn Game.new(market: Market, rival: Rival) -> Game {
+  Game { market, current: deal_round(market, 0, rival, rival.first_wariness) }
+}
+
+fn deal_round(market: Market, index: Int, rival: Rival, wariness: Wariness) -> Round {
+  var rng = random.stream(market, index)
+  var cards = Aspect.all.map(aspect => Card { aspect, grade: Grade.all[rng.below(Grade.all.size)] })
+  rng.shuffle(edit cards)
+  Round {
+    deal: Deal([cards[0], cards[1], cards[2]], [cards[3], cards[4], cards[5]]),
+    player: if index % 2 == 0 { :seller } else { :buyer },
+    temper: Temper { rival, wariness, bluff: rng.between(0, biggest_bluff) },
+  }
+}
+
+pub fn Game.rival(self) -> Rival { @current.temper.rival }
+
+pub fn Game.deal_number(self) -> Int { @earlier.size + 1 }
+
+pub fn Game.is_over(self) -> Bool { @deal_number() == deals_in_game and @current.deal.is_over() }
+
+// The rounds that have ended, in order.
+pub fn Game.settled(self) -> List<Round> {
+  if @current.deal.is_over() { @earlier + [@current] } else { @earlier }
+}
+
+// Makes the player's move. One that the rules refuse, such as a second click, changes nothing.
+pub fn Game.play(edit self, move: Move) {
+  claim @earlier == old @earlier and @current.deal.worth() == old @current.deal.worth()
+
+  @current.deal.play(@current.player, move) catch _ {}
+}
+
+// Makes the rival's move, if it's their turn.
+pub fn Game.let_rival_move(edit self) {
+  claim @earlier == old @earlier and @current.deal.worth() == old @current.deal.worth()
+
+  side = @current.rival()
+  if not @current.is_turn_of(side) { return }
+  move = @current.temper.choose(Seat.at(@current.deal, side))
+  @current.deal.play(side, move) catch _ { panic("a rival's moves are proved to be legal") }
+}
+
+pub fn Game.next_deal(edit self) {
+  // A deal can't be swapped for another while it's open, and there's no ninth.
+  claim if old (@is_over() or not @current.deal.is_over()) {
+    identical(self, old self)
+  } else {
+    @earlier == old @earlier + [old @current]
+  }
+
+  if @is_over() or not @current.deal.is_over() { return }
+  next = deal_round(@market, @deal_number(), @rival(), wariness_after(@current))
+  @earlier.push(@current)
+  @current = next
+}
+
+// All the cards are turned over after a deal, so the rival learns whether to trust your silence.
+pub fn wariness_after(round: Round) -> Wariness {
+  misjudgment = round.misjudgment_of(round.player)
+  change = if misjudgment > 0 { 1 } else if misjudgment < 0 { -1 } else { 0 }
+  Wariness.of(round.temper.wariness + change) else round.temper.wariness
+}

@@ -1,0 +1,43 @@
+import ./samples { fine_dye, offer, round_after }
+
+test "every deal has one card for each aspect, and the player sells and buys by turns" (
+  market: Market,
+) {
+  var game = Game(market, :tobias)
+  for index in 0..deals_in_game {
+    deal = copy game.current.deal
+    aspects = (deal.seller.hand[..] + deal.buyer.hand[..]).map(card => Int(card.aspect))
+    expect aspects.sorted() == [0, 1, 2, 3, 4, 5]
+    expect game.current.player == [Side.seller, :buyer][index % 2]
+    expect not game.is_over()
+    game.let_rival_move()
+    game.play(:walk_away)
+    game.next_deal()
+  }
+
+  expect game.is_over() and game.settled().size == 8
+}
+
+test "a market has the same rugs whoever the rival is" (market: Market) {
+  expect Game(market, :tobias).current.deal == Game(market, :ilyas).current.deal
+}
+
+test "any moves at all leave a game that can be saved and read back" (
+  market: Market,
+  rival: Rival,
+  moves: List<Move>,
+) {
+  var game = Game(market, rival)
+  for move in moves {
+    game.play(move)
+    game.let_rival_move()
+    game.next_deal()
+  }
+
+  expect json.decode<Game>(json.encode(game)) == game
+}
+
+test "a rival grows warier when they were fooled, and less so when they doubted too much" {
+  expect wariness_after(round_after(:seller, [offer(700, shown: fine_dye), :accept])) == 7
+  expect wariness_after(round_after(:seller, [offer(700), :accept])) == 5
+}

@@ -1,0 +1,68 @@
+// One deal between the player and the rival, and the account of where its gains came from.
+import json { Json }
+import ./cards { Side, value_of }
+import ./deal { Deal }
+import ./reading { Reading, Wariness, most_wary }
+import ./rival { Temper }
+import ./seat { Seat }
+
+// The page advises the player as the wariest of listeners would.
+pub const player_wariness: Wariness = most_wary
+
+pub data Round is Json { deal: Deal, player: Side, temper: Temper }
+
+pub fn Round.rival(self) -> Side { @player.other() }
+
+pub fn Round.seat(self) -> Seat { Seat.at(@deal, @player) }
+
+pub fn Round.is_turn_of(self, side: Side) -> Bool { not @deal.is_over() and @deal.turn() == side }
+
+pub fn Round.reading_of(self, side: Side) -> Reading { Reading.of(side, @deal.trader(side).offers) }
+
+// The wariness of whoever is listening to this side.
+pub fn Round.wariness_toward(self, side: Side) -> Wariness {
+  if side == @player { @temper.wariness } else { player_wariness }
+}
+
+pub fn Round.value_held_by(self, side: Side) -> Int { value_of(@deal.trader(side).hand) }
+
+// What the listener takes this side's three cards to be worth.
+pub fn Round.guess_at(self, side: Side) -> Int {
+  @reading_of(side).hand_guess(@wariness_toward(side))
+}
+
+// How far the listener's guess at a side's face-down cards erred in that side's favor.
+pub fn Round.misjudgment_of(self, side: Side) -> Int {
+  side.benefit(@guess_at(side) - @value_held_by(side))
+}
+
+// One side's gain, split by its causes.
+pub data Account {
+  half_bonus: Int = 0,
+  // What this side earned because the other misjudged the cards that it kept face down.
+  own_silence: Int = 0,
+  // The same for the other side's cards, so it's negative when their silence paid them.
+  their_silence: Int = 0,
+  // How much better the price was than one that's built on both sides' guesses.
+  haggling: Int = 0,
+}
+
+pub fn Account.total(self) -> Int { @half_bonus + @own_silence + @their_silence + @haggling }
+
+pub fn Round.account(self, side: Side) -> Account {
+  claim result.total() == @deal.gain(side)
+  claim if @deal.stage != :sold { result == Account {} }
+
+  if @deal.stage != :sold { return Account {} }
+  price = @deal.price() else panic("a rug that's sold has a price")
+  prove @deal.worth() == @value_held_by(side) + @value_held_by(side.other()) by { cases side }
+  prove @deal.gain(side) == @deal.bonus() / 2 + side.benefit(price - @deal.worth())
+  own_guess = @guess_at(side)
+  their_guess = @guess_at(side.other())
+  Account {
+    half_bonus: @deal.bonus() / 2,
+    own_silence: side.benefit(own_guess - @value_held_by(side)),
+    their_silence: side.benefit(their_guess - @value_held_by(side.other())),
+    haggling: side.benefit(price - own_guess - their_guess),
+  }
+}
