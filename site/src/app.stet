@@ -1,11 +1,10 @@
-import ./rules/game { Game, market_count }
-import ./views/rug { Rug }
-import ./views/weave { Design }
-
-var game = Game(Random.below(market_count), :soraya)
+import ./session
+import ./views/stall { Stall }
 
 view Page() {
-  <main>
-    <Rug design={Design.of(@game.market, 1)} known={@game.current.seat().known_cards()}/>
-  </main>
+  if session.current is some(game) {
+    <Stall game={game} key="{game.market} {game.deal_number()}"/>
+  } else {
+    <main><button on.click={session.start(:soraya)}>"Play"</button></main>
+  }
 }

@@ -1,7 +1,7 @@
 // One deal between the player and the rival, and the account of where its gains came from.
 import json { Json }
-import ./cards { Side, value_of }
-import ./deal { Deal }
+import ./cards { Card, Side, value_of }
+import ./deal { Deal, max_offers }
 import ./reading { Reading, Wariness, most_wary }
 import ./rival { Temper }
 import ./seat { Seat }
@@ -16,6 +16,17 @@ pub fn Round.rival(self) -> Side { @player.other() }
 pub fn Round.seat(self) -> Seat { Seat.at(@deal, @player) }
 
 pub fn Round.is_turn_of(self, side: Side) -> Bool { not @deal.is_over() and @deal.turn() == side }
+
+// Whether the player has an offer left to make, with which this card could be shown.
+pub fn Round.can_show(self, card: Card) -> Bool {
+  own = @deal.trader(@player)
+  not @deal.is_over() and own.offers.size < max_offers / 2 and own.can_show(card)
+}
+
+// The cards that the player has seen. They're all turned over when the deal ends.
+pub fn Round.known_cards(self) -> List<Card> {
+  if @deal.is_over() { @deal.seller.hand[..] + @deal.buyer.hand[..] } else { @seat().known_cards() }
+}
 
 pub fn Round.reading_of(self, side: Side) -> Reading { Reading.of(side, @deal.trader(side).offers) }
 

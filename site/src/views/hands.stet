@@ -1,0 +1,88 @@
+// Each side's three cards, with what the other side guesses about those that are face down.
+import icons { Icon }
+import ../rules/cards { Card, Side }
+import ../rules/round { Round }
+import ./card_face { Back, Front }
+import ./words { name_of }
+
+pub view RivalHand(round: Round) {
+  trader = round.deal.trader(round.rival())
+
+  <ul class="hand theirs" aria-label="{name_of(round.temper.rival)}'s cards">
+    for i, card in trader.hand key i {
+      <li style.--turn-delay="{if round.deal.is_over() { i * 200 } else { 0 }}ms">
+        if trader.has_shown(card) or round.deal.is_over() {
+          <Front card={card}/>
+        } else {
+          <Back aspect={card.aspect}/>
+        }
+        <Caption round={round} holder={round.rival()} card={card}/>
+      </li>
+    }
+  </ul>
+}
+
+pub view OwnHand(round: Round, picked: Card?, on.pick: Card?) {
+  <ul class="hand yours" aria-label="Your cards">
+    for i, card in round.deal.trader(round.player).hand key i {
+      is_picked = picked == card
+      <li>
+        <button
+          type="button"
+          class="plain"
+          class.shown={round.deal.trader(round.player).has_shown(card)}
+          aria-label="Show {card.title()}, worth {card.value()}"
+          aria-pressed={is_picked}
+          disabled={not round.can_show(card)}
+          on.click={on.pick(if is_picked { none } else { card })}
+        >
+          <Front card={card}/>
+        </button>
+        if is_picked {
+          <small class="caption picked">"To be shown"</small>
+        } else {
+          <Caption round={round} holder={round.player} card={card}/>
+        }
+      </li>
+    }
+  </ul>
+}
+
+view Caption(round: Round, holder: Side, card: Card) {
+  guess = round.reading_of(holder).card_guess(round.wariness_toward(holder))
+  guesser = if holder == round.player { "Their" } else { "Your" }
+
+  if round.deal.trader(holder).has_shown(card) {
+    <small class="caption face-up"><Icon name={icons.eye}/>"Shown"</small>
+  } else {
+    <small class="caption">"{guesser} guess: " <b key={guess}>"{guess}"</b></small>
+  }
+}
+
+// Says what the rival makes of the player's hand, and what the next offer would do to that.
+pub view Impression(round: Round, picked: Card?) {
+  name = name_of(round.temper.rival)
+  now = round.guess_at(round.player)
+  next = round.seat().own_hand_after(picked).hand_guess(round.temper.wariness)
+  change = round.player.benefit(next - now)
+
+  <div class="impression">
+    <h2>"Your cards add up to {round.value_held_by(round.player)}"</h2>
+    if not round.deal.trader(round.player).hand.any(card => round.can_show(card)) {
+      <p>"{name} took them for {now}."</p>
+    } else {
+      <p>
+        "{name} takes them for {now}. "
+        if picked is some(card) { "Show “{card.title()}”" } else { "Say nothing" }
+        if change == 0 { ", and that stays at " } else { ", and that becomes " }
+        <b class.better={change > 0} class.worse={change < 0}>"{next}"</b>
+        "."
+      </p>
+      <p class="tip">
+        "Pick a card to show with your offer. "
+        if round.player == :seller { "High" } else { "Low" }
+        " cards help your price."
+      </p>
+    }
+  </div>
+}

@@ -1,0 +1,39 @@
+import test_tabs { css }
+import ../pages { open_deal }
+import ../rules/samples { coarse_knots, fine_dye, offer }
+
+with test_tabs
+
+test "the player sees their own cards, and only those of the rival's that were shown" {
+  tab = open_deal(:seller, [offer(800, shown: fine_dye), offer(625, shown: coarse_knots)])
+  expect tab.texts(css(".yours .title")) == ["Fine dye", "Moth damage", "Plain wool"]
+  expect tab.texts(css(".yours .value")) == ["140", "20", "100"]
+  expect tab.texts(css(".yours .caption")) == ["Shown", "Their guess: 88", "Their guess: 88"]
+  expect tab.texts(css(".theirs .title")) == ["Coarse knots"]
+  expect tab.texts(css(".theirs .caption")) == ["Shown", "Your guess: 120", "Your guess: 120"]
+  expect tab.is_disabled("Show Fine dye, worth 140")
+}
+
+test "the rug gives nothing away until the deal is over" {
+  secrets = css(".fringe-superb, .stamp-fine")
+  open = open_deal(:seller)
+  expect open.count(css(".rug .holes")) == 1 and open.count(secrets) == 0
+  expect open.attribute(css(".rug"), "aria-label")
+    == "The Jade Kazak. Known: Fine dye, Moth damage, Plain wool"
+
+  over = open_deal(:seller, [:walk_away])
+  expect over.count(secrets) == 3
+  expect over.texts(css(".theirs .title")) == ["Coarse knots", "Gold tassels", "Signed piece"]
+}
+
+test "picking a card says what the rival would make of it, and picking it again puts it back" {
+  tab = open_deal(:seller)
+  forecast = css(".impression p:first-of-type")
+  silence: List<Text> = ["Soraya takes them for 300. Say nothing, and that becomes 228."]
+  expect tab.is_visible("Your cards add up to 260") and tab.texts(forecast) == silence
+  tab.click("Show Fine dye, worth 140")
+  expect tab.texts(forecast)
+    == ["Soraya takes them for 300. Show “Fine dye”, and that becomes 316."]
+  tab.click("Show Fine dye, worth 140")
+  expect tab.texts(forecast) == silence
+}

@@ -1,0 +1,31 @@
+.stall {
+  display: grid;
+  grid-template: "across sheet" auto "floor sheet" 1fr "near sheet" auto / minmax(0, 1fr) 29rem;
+  gap: 0.6rem 2rem;
+  max-width: 80rem;
+  margin: 0 auto;
+  padding: 0.25rem 1.5rem 1rem;
+}
+
+.across, .near { display: grid; grid-template-columns: minmax(0, 1fr) 22.2rem; gap: 1rem; }
+.across { grid-area: across; }
+.near { grid-area: near; padding-top: 0.6rem; }
+
+.floor {
+  grid-area: floor;
+  display: grid;
+  grid-template-columns: minmax(0, clamp(26rem, (100dvh - 26rem) * 1.92, 42rem)) auto;
+  justify-content: center;
+  align-items: center;
+  gap: 1rem;
+}
+
+@media (max-width: 68rem) {
+  .stall { grid-template: "across" "floor" "near" "sheet" / minmax(0, 1fr); max-width: 46rem; }
+}
+
+@media (max-width: 42rem) {
+  .stall { padding-inline: 0.75rem; }
+  .across, .near { grid-template-columns: minmax(0, 1fr); }
+  .floor { gap: 0.4rem; }
+}
