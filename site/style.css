@@ -32,6 +32,14 @@ body {
   background: radial-gradient(90rem 50rem at 32% 42%, #3d2530, var(--night) 70%);
 }
 
+.paper {
+  padding: 1rem 1.25rem;
+  border-radius: 12px;
+  color: var(--ink);
+  background: var(--paper);
+  box-shadow: 0 10px 30px rgb(0 0 0 / 45%), inset 0 0 60px rgb(170 130 60 / 16%);
+}
+
 @media (prefers-reduced-motion: reduce) {
   *, ::before, ::after { animation: none !important; transition: none !important; }
 }

@@ -20,6 +20,9 @@
   gap: 1rem;
 }
 
+.sheet { grid-area: sheet; display: grid; gap: 0.4rem; align-content: space-between; }
+h2 { margin: 0; font-size: 1.35rem; }
+
 @media (max-width: 68rem) {
   .stall { grid-template: "across" "floor" "near" "sheet" / minmax(0, 1fr); max-width: 46rem; }
 }

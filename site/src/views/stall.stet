@@ -1,18 +1,23 @@
 // The screen for one deal: the rival across the rug, and the player's cards in front of it.
 import ../rules/cards { Card }
 import ../rules/game { Game }
+import ../session
+import ./haggle { Haggle, starting_price }
 import ./hands { Impression, OwnHand, RivalHand }
+import ./parts { Button }
 import ./rug { Rug }
 import ./weave { Design }
 
 pub view Stall(game: Game) {
   var choice: Card? = none
+  var typed_price: Text? = none
 
   live round = game.current
   live design = Design.of(game.market, game.deal_number())
 
   // A choice lapses once that card has been shown, or there's no offer left to show it with.
   live picked = if @choice is some(card) and @round.can_show(card) { @choice } else { none }
+  live price: Text = @typed_price else "{starting_price(@round)}"
 
   <main class="stall">
     <section class="across"><RivalHand round={@round}/></section>
@@ -20,6 +25,25 @@ pub view Stall(game: Game) {
     <section class="near">
       <Impression round={@round} picked={@picked}/>
       <OwnHand round={@round} picked={@picked} on.pick={@choice = value}/>
+    </section>
+    <section class="sheet paper light">
+      <header>
+        <h2>
+          if @round.player == :seller { "You're selling" } else { "You're buying" }
+          " the {@design.title()}"
+        </h2>
+      </header>
+      if @round.deal.is_over() {
+        <Button on.press={session.next_deal()}>"Next rug"</Button>
+      } else {
+        <Haggle
+          round={@round}
+          picked={@picked}
+          price={@price}
+          on.price={@typed_price = value}
+          on.move={session.play(value)}
+        />
+      }
     </section>
   </main>
 }

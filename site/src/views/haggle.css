@@ -1,0 +1,19 @@
+.haggle { display: grid; gap: 0.4rem; outline: none; }
+
+input[type="range"] { width: 100%; margin: 0; accent-color: var(--you); }
+
+.stepper { display: flex; justify-content: center; align-items: center; gap: 0.4rem; }
+.stepper label { margin-right: 0.4rem; color: var(--soft-ink); }
+#price { width: 6rem; color: var(--you); font: 700 1.5rem var(--font-heading); text-align: center; }
+
+.prompt { min-height: 1.4em; margin: 0; color: var(--them); font-size: 0.85rem; text-align: center; }
+
+.choices { display: flex; gap: 0.6rem; }
+.choice { flex: 1 1 auto; flex-direction: column; gap: 0; height: 3.6rem; padding-inline: 0.5rem; }
+.choice strong { font-size: 1rem; }
+.choice small { color: inherit; font-weight: 400; }
+#offer { color: white; background: var(--you); }
+#accept { border: 1.5px solid var(--them); }
+#accept strong { color: var(--them); }
+[aria-disabled="true"] { opacity: 0.5; cursor: not-allowed; }
+.leave { justify-self: center; color: var(--soft-ink); font-size: 0.85rem; }

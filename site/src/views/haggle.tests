@@ -1,0 +1,80 @@
+import test_tabs { css, open_tab, wait }
+import ../pages { open_deal }
+import ../rules/samples { coarse_knots, fine_dye, offer }
+
+with test_tabs
+
+const ask = css("#offer")
+const accept = css("#accept")
+
+test "an offer shows the card that was picked, and the rival answers it" {
+  tab = open_deal(:seller)
+  expect tab.value("Your price") == "640" and not tab.is_visible(accept)
+  tab.type("Your price", "900")
+  tab.click("Show Fine dye, worth 140")
+  expect tab.is_visible("Ask 900 and show Dye") and tab.is_visible("If it's taken, about +420")
+  tab.click(ask)
+  expect tab.is_visible("Soraya is thinking…")
+  wait(2s)
+  expect tab.is_visible("Accept 625") and tab.is_visible("You'd gain about +135")
+  expect tab.is_visible("Ask 900 in silence")
+}
+
+test "the same price gets a lower bid if it's asked in silence" {
+  tab = open_deal(:seller)
+  tab.type("Your price", "900")
+  tab.press_in("Your price", "enter")
+  wait(2s)
+  expect tab.is_visible("Accept 540")
+}
+
+test "the slider, the steps and the field all set one price" {
+  tab = open_deal(:seller)
+  tab.type("Slide your price", "700")
+  tab.click("Raise")
+  expect tab.value("Your price") == "705"
+  tab.type("Your price", "655")
+  tab.click("Lower")
+  expect tab.value("Slide your price") == "650" and tab.is_visible("Ask 650 in silence")
+}
+
+test "a price that's missing or out of range isn't offered" {
+  tab = open_deal(:seller)
+  for typed in ["", "49", "1201", "-5", "lots", "6.5", "9223372036854775807"] {
+    tab.type("Your price", "600")
+    tab.type("Your price", typed)
+    tab.press_in("Your price", "enter")
+    expect tab.is_visible("Name a whole price from 50 to 1200.")
+  }
+}
+
+test "the player can't undercut a price that's already theirs for the taking" {
+  tab = open_deal(:seller, [offer(900, shown: fine_dye), offer(625, shown: coarse_knots)])
+  tab.type("Your price", "600")
+  tab.press_in("Your price", "enter")
+  expect tab.is_visible("You can already have 625, which is at least as good for you.")
+}
+
+test "a rival who's selling opens, even after a reload in the middle of thinking" {
+  tab = open_deal(:buyer)
+  wait(500ms)
+  tab.reload()
+  wait(2s)
+  expect tab.is_visible("Accept 640") and tab.is_visible("Bid 600 in silence")
+}
+
+test "the eighth offer can be taken but not countered" {
+  tab = open_deal(:seller, List.filled(4, [offer(900), offer(500)]).flat_map(pair => pair[..]))
+  expect tab.is_visible("That was the last offer. Take it or leave it.")
+  expect tab.is_visible("Accept 500") and not tab.is_visible(ask)
+}
+
+test "two tabs on one game get one answer between them" {
+  first = open_deal(:seller)
+  second = open_tab("/")
+  first.type("Your price", "900")
+  first.click(ask)
+  second.press_in("Your price", "enter")
+  wait(5s)
+  for tab in [first, second] { expect tab.is_visible("Accept 540") }
+}

@@ -1,0 +1,2 @@
+.gain { color: var(--gain); }
+.loss { color: var(--loss); }
