@@ -1,6 +1,6 @@
 @import "stet/look";
 
-@palette { color: #a3262c; gray: warm }
+@palette { color: #17696b; gray: warm }
 
 :root {
   --font-heading: "Iowan Old Style", "Palatino Linotype", Palatino, Georgia, "Liberation Serif", serif;
@@ -32,7 +32,13 @@ body {
   background: radial-gradient(90rem 50rem at 32% 42%, #3d2530, var(--night) 70%);
 }
 
+h1, h2, h3 { font-family: var(--font-heading); letter-spacing: 0; }
+
 .paper {
+  --secondary: var(--paper-shade);
+  --background: var(--paper);
+  --border: var(--rule);
+
   padding: 1rem 1.25rem;
   border-radius: 12px;
   color: var(--ink);

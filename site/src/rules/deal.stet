@@ -73,6 +73,14 @@ pub fn Deal.turn(self) -> Side {
   if @seller.offers.size == @buyer.offers.size { :seller } else { :buyer }
 }
 
+// Both sides' offers, in the order that they were made.
+pub fn Deal.history(self) -> List<(Side, Offer)> {
+  List.filled_by(@offer_count(), i => {
+    side = if i % 2 == 0 { Side.seller } else { :buyer }
+    (side, @trader(side).offers[i / 2])
+  })
+}
+
 // The latest offer's price, which is the rug's price once it's sold.
 pub fn Deal.price(self) -> Price? { @trader(@turn().other()).offers.last()?.price }
 

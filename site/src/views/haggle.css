@@ -1,6 +1,7 @@
 .haggle { display: grid; gap: 0.4rem; outline: none; }
 
-input[type="range"] { width: 100%; margin: 0; accent-color: var(--you); }
+/* The thumb lines up with the chart above, whose scale runs from 68 to 396 of its 420 units. */
+input[type="range"] { width: calc(78.1% + 16px); margin: 0 0 0 calc(16.2% - 8px); }
 
 .stepper { display: flex; justify-content: center; align-items: center; gap: 0.4rem; }
 .stepper label { margin-right: 0.4rem; color: var(--soft-ink); }
@@ -12,7 +13,6 @@ input[type="range"] { width: 100%; margin: 0; accent-color: var(--you); }
 .choice { flex: 1 1 auto; flex-direction: column; gap: 0; height: 3.6rem; padding-inline: 0.5rem; }
 .choice strong { font-size: 1rem; }
 .choice small { color: inherit; font-weight: 400; }
-#offer { color: white; background: var(--you); }
 #accept { border: 1.5px solid var(--them); }
 #accept strong { color: var(--them); }
 [aria-disabled="true"] { opacity: 0.5; cursor: not-allowed; }

@@ -19,7 +19,7 @@ pub fn starting_price(round: Round) -> Price {
 
 // The field is kept as text, so that what's offered is never an earlier number than the one on
 // view.
-fn as_price(typed: Str) -> Price? { Price.of(try typed.trim().to_int()) }
+pub fn as_price(typed: Str) -> Price? { Price.of(try typed.trim().to_int()) }
 
 // Says what's wrong with offering this price, if anything is.
 fn objection(round: Round, typed: Str) -> Text? {
@@ -76,7 +76,7 @@ pub view Haggle(round: Round, picked: Card?, price: Text, on.price: Text, on.mov
         <Button id="accept" class="choice" on.press={on.move(:accept)}>
           <strong>"Accept {heard}"</strong>
           <small>
-            "You'd gain about "
+            "For you, about "
             <Gain amount={round.seat().gain_by_accepting(heard, player_wariness)}/>
           </small>
         </Button>

@@ -16,7 +16,7 @@ test "an offer shows the card that was picked, and the rival answers it" {
   tab.click(ask)
   expect tab.is_visible("Soraya is thinking…")
   wait(2s)
-  expect tab.is_visible("Accept 625") and tab.is_visible("You'd gain about +135")
+  expect tab.is_visible("Accept 625") and tab.is_visible("For you, about +135")
   expect tab.is_visible("Ask 900 in silence")
 }
 

@@ -1,4 +1,4 @@
-// The range of prices that a deal's slider covers.
+// The range of prices that a deal's chart and slider cover.
 import ../rules/cards { average_value, hand_size, spread }
 import ../rules/deal { highest_price, lowest_price }
 import ../rules/round { Round }
@@ -19,4 +19,13 @@ pub fn Scale.of(round: Round) -> Scale {
     low: max(low / 100 * 100, lowest_price),
     high: min(high.ceil_div(100) * 100, highest_price),
   }
+}
+
+// How far along the scale a price lies, from 0 to 1.
+pub fn Scale.fraction(self, price: Int) -> F64 {
+  F64(price.clamp(@low, @high) - @low) / F64(@high - @low)
+}
+
+pub fn Scale.ticks(self) -> List<Int> {
+  List.filled_by(@high / 100 + 1, i => i * 100).filter(tick => tick >= @low)
 }

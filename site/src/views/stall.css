@@ -20,7 +20,7 @@
   gap: 1rem;
 }
 
-.sheet { grid-area: sheet; display: grid; gap: 0.4rem; align-content: space-between; }
+.sheet { grid-area: sheet; display: grid; grid-template-rows: auto auto 1fr; gap: 0.3rem; }
 h2 { margin: 0; font-size: 1.35rem; }
 
 @media (max-width: 68rem) {

@@ -2,8 +2,10 @@
 import ../rules/cards { Card }
 import ../rules/game { Game }
 import ../session
-import ./haggle { Haggle, starting_price }
+import ./bonus { Bonus }
+import ./haggle { Haggle, as_price, starting_price }
 import ./hands { Impression, OwnHand, RivalHand }
+import ./ladder { Ladder }
 import ./parts { Button }
 import ./rug { Rug }
 import ./weave { Design }
@@ -21,7 +23,10 @@ pub view Stall(game: Game) {
 
   <main class="stall">
     <section class="across"><RivalHand round={@round}/></section>
-    <section class="floor"><Rug design={@design} known={@round.known_cards()}/></section>
+    <section class="floor">
+      <Rug design={@design} known={@round.known_cards()}/>
+      <Bonus amount={@round.deal.bonus()}/>
+    </section>
     <section class="near">
       <Impression round={@round} picked={@picked}/>
       <OwnHand round={@round} picked={@picked} on.pick={@choice = value}/>
@@ -33,6 +38,7 @@ pub view Stall(game: Game) {
           " the {@design.title()}"
         </h2>
       </header>
+      <Ladder round={@round} draft={as_price(@price)}/>
       if @round.deal.is_over() {
         <Button on.press={session.next_deal()}>"Next rug"</Button>
       } else {

@@ -1,0 +1,109 @@
+// A chart of the haggling. Prices run across it, and each offer is a rung further down.
+import ../rules/deal { Offer, Price, bonus_after, max_offers }
+import ../rules/round { Round, player_wariness }
+import ./scale { Scale }
+import ./words { name_of }
+
+const left = 68.0
+const width = 328.0
+const top = 24
+const rung_height = 27
+const bottom = top + max_offers * rung_height
+
+fn x_of(scale: Scale, price: Int) -> F64 { (left + width * scale.fraction(price)).round() }
+
+fn y_of(rung: Int) -> Int { top + rung * rung_height + rung_height / 2 }
+
+fn describe(round: Round) -> Text {
+  offers = round.deal.history().map(((side, offer)) => {
+    who = if side == round.player { "You" } else { name_of(round.temper.rival) }
+    manner = if offer.shown is some(card) { "showing {card.title()}" } else { "in silence" }
+    "{who} offered {offer.price}, {manner}."
+  })
+
+  if offers.is_empty() { "No offers yet." } else { offers.join(" ") }
+}
+
+pub view Ladder(round: Round, draft: Price?) {
+  scale = Scale.of(round)
+  history = round.deal.history()
+  (least, most) = round.seat().possible_worth()
+  guess = round.seat().guess_worth(player_wariness)
+
+  <figure>
+    <figcaption>
+      "Your guess at its worth is " <b>"{guess}"</b>
+      if least < most { ". It must be from {least} to {most}." } else { ", and that's certain." }
+    </figcaption>
+    <svg class="ladder" viewBox="0 0 420 {bottom + 18}" role="img" aria-label={describe(round)}>
+      <rect
+        class="possible"
+        x={x_of(scale, least)}
+        y={top}
+        width={x_of(scale, most) - x_of(scale, least)}
+        height={bottom - top}
+      />
+      <Rungs scale={scale} current={max(history.size - 1, 0)}/>
+      if round.deal.is_over() {
+        <Marker class="worth" x={x_of(scale, round.deal.worth())} label="true worth"/>
+      } else {
+        <Marker class="guess" x={x_of(scale, guess)} label="your guess"/>
+      }
+      <polyline
+        points={
+          List.filled_by(history.size, i => "{x_of(scale, history[i].1.price)},{y_of(i)}").join(" ")
+        }
+      />
+      for rung, (side, offer) in history key rung {
+        <OfferTag
+          offer={offer}
+          x={x_of(scale, offer.price)}
+          rung={rung}
+          is_own={side == round.player}
+        />
+      }
+      if draft is some(price) and round.is_turn_of(round.player) and history.size < max_offers {
+        <g class="draft" transform="translate({x_of(scale, price)} {y_of(history.size)})">
+          <Tag price={price}/>
+        </g>
+      }
+    </svg>
+  </figure>
+}
+
+view Rungs(scale: Scale, current: Int) {
+  <text class="heading" x="0" y={top - 8}>"Bonus"</text>
+  for rung in 0..max_offers {
+    <g class="rung" class.passed={rung < current} class.current={rung == current}>
+      <text x="26" y={y_of(rung) + 4}>"{bonus_after(rung + 1)}"</text>
+      <path d="M36 {y_of(rung)}H420"/>
+    </g>
+  }
+  for tick in scale.ticks() {
+    <text class="tick" x={x_of(scale, tick)} y={bottom + 14}>"{tick}"</text>
+  }
+}
+
+view Marker(x: F64, label: Str, ...g) {
+  <g style.translate="{x}px" ...>
+    <path d="M0 {top - 4}V{bottom}"/>
+    <text y={top - 8}>{label}</text>
+  </g>
+}
+
+view Tag(price: Price) {
+  <rect x="-21" y="-10" width="42" height="20" rx="10"/>
+  <text class="price" y="4.5">"{price}"</text>
+}
+
+view OfferTag(offer: Offer, x: F64, rung: Int, is_own: Bool) {
+  // Remarks face outward, away from the line between offers, unless they'd run off the chart.
+  is_flipped = if rung % 2 == 0 { x > left + width - 85.0 } else { x > left + 75.0 }
+
+  <g class="offer" class.own={is_own} transform="translate({x} {y_of(rung)})">
+    <Tag price={offer.price}/>
+    <text class="remark" class.flipped={is_flipped} x={if is_flipped { -26 } else { 26 }} y="4">
+      {offer.shown?.title() else "silence"}
+    </text>
+  </g>
+}

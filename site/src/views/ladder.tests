@@ -1,0 +1,50 @@
+import test_tabs { css }
+import ../pages { open_deal }
+import ../rules/deal { Move }
+import ../rules/samples { coarse_knots, fine_dye, offer }
+
+with test_tabs
+
+const moves: List<Move> = [
+  offer(800, shown: fine_dye),
+  offer(600),
+  offer(700),
+  offer(500, shown: coarse_knots),
+]
+
+// The player holds 260, so the scale runs from 200 to 900, at 328 / 700 units to a coin.
+test "each offer is drawn at its price, a rung below the last" {
+  tab = open_deal(:seller, moves)
+  expect tab.texts(css(".tick")) == ["200", "300", "400", "500", "600", "700", "800", "900"]
+  expect tab.attribute(css("polyline"), "points") == "349,37 255,64 302,91 209,118"
+  expect tab.attribute(css(".offer", showing: "600"), "transform") == "translate(255 64)"
+  expect tab.texts(css(".offer.own .price")) == ["800", "700"]
+  expect tab.texts(css(".remark")) == ["Fine dye", "silence", "silence", "Coarse knots"]
+  tab.type("Your price", "550")
+  expect tab.attribute(css(".draft"), "transform") == "translate(232 145)"
+}
+
+test "the band and the guess come from the cards that the player has seen" {
+  tab = open_deal(:seller, moves)
+  expect tab.is_visible("Your guess at its worth is 600. It must be from 360 to 680.")
+  expect tab.attribute(css(".possible"), "x") == "143"
+  expect tab.attribute(css(".possible"), "width") == "150"
+  expect (tab.attribute(css(".guess"), "style") else "").contains("255px")
+  expect tab.count(css(".worth")) == 0
+}
+
+test "the true worth is marked once the deal is over" {
+  tab = open_deal(:seller, moves + [:accept])
+  expect (tab.attribute(css(".worth"), "style") else "").contains("274px")
+}
+
+test "the coins and the chart agree on the bonus that's left" {
+  tab = open_deal(:seller, moves)
+  expect tab.texts(css(".bonus b")) == ["100"] and tab.texts(css(".rung.current")) == ["100"]
+  expect tab.count(css(".coin:not(.spent)")) == 5
+}
+
+test "the scale stretches to hold an outlandish offer" {
+  tab = open_deal(:seller, [offer(1200), offer(50)])
+  expect tab.attribute(css("polyline"), "points") == "396,37 68,64"
+}
