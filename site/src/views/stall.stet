@@ -6,8 +6,8 @@ import ./bonus { Bonus }
 import ./haggle { Haggle, as_price, starting_price }
 import ./hands { Impression, OwnHand, RivalHand }
 import ./ladder { Ladder }
-import ./parts { Button }
 import ./rug { Rug }
+import ./settlement { Settlement }
 import ./weave { Design }
 
 pub view Stall(game: Game) {
@@ -40,7 +40,7 @@ pub view Stall(game: Game) {
       </header>
       <Ladder round={@round} draft={as_price(@price)}/>
       if @round.deal.is_over() {
-        <Button on.press={session.next_deal()}>"Next rug"</Button>
+        <Settlement round={@round} is_last={game.is_over()} on.next={session.next_deal()}/>
       } else {
         <Haggle
           round={@round}

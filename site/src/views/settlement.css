@@ -1,0 +1,15 @@
+.settlement { display: grid; gap: 0.4rem; align-content: space-between; animation: arrive 0.6s; }
+h3 { margin: 0; font-size: 1.2rem; }
+p { margin: 0; }
+
+.causes { display: grid; grid-template-columns: 1fr; gap: 0; margin: 0; font-size: 0.9rem; }
+.causes div { display: flex; justify-content: space-between; border-bottom: 1px dotted var(--rule); }
+dt, dd { margin: 0; color: var(--ink); font-weight: 400; }
+
+.split { display: flex; justify-content: space-evenly; align-items: end; color: var(--soft-ink); font-size: 0.85rem; }
+.split span { display: grid; color: var(--ink); text-align: center; }
+.split :global(b) { font: 700 1.7rem/1 var(--font-heading); }
+
+.lesson { color: var(--soft-ink); font-size: 0.85rem; font-style: italic; text-align: center; }
+
+@keyframes arrive { from { opacity: 0; } }

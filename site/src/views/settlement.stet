@@ -1,0 +1,68 @@
+// How a deal came out, once all six cards have been turned over.
+import ../rules/game { wariness_after }
+import ../rules/round { Round }
+import ./parts { Button, Gain }
+import ./words { name_of }
+
+fn headline(round: Round) -> Text {
+  deal = round.deal
+  if deal.stage == :sold and deal.price() is some(price) {
+    verb = if round.player == :seller { "Sold" } else { "Bought" }
+    return "{verb} for {price}. It was worth {deal.worth()}."
+  }
+
+  leaver = if deal.turn() == round.player { "You" } else { name_of(round.temper.rival) }
+  "{leaver} walked away. It was worth {deal.worth()}."
+}
+
+fn lesson(round: Round) -> Text {
+  name = name_of(round.temper.rival)
+  change = wariness_after(round) - round.temper.wariness
+  if change > 0 {
+    "{name} has seen what you hid, and will be warier of your silence."
+  } else if change < 0 {
+    "{name} doubted you too much, and will trust your silence more."
+  } else {
+    ""
+  }
+}
+
+pub view Settlement(round: Round, is_last: Bool, on.next) {
+  name = name_of(round.temper.rival)
+
+  <div class="settlement">
+    <h3 role="status">{headline(round)}</h3>
+    if round.deal.stage == :sold {
+      <Causes round={round}/>
+    } else {
+      <p>"With no sale, the bonus is lost to you both."</p>
+    }
+    <p class="split">
+      <span>"You " <Gain amount={round.deal.gain(round.player)}/></span>
+      " and "
+      <span>"{name} " <Gain amount={round.deal.gain(round.rival())}/></span>
+      " make "
+      <span>"the bonus " <b>"{round.deal.bonus()}"</b></span>
+    </p>
+    if not is_last { <p class="lesson">{lesson(round)}</p> }
+    <Button id="next" class="primary" autofocus on.press={on.next()}>
+      if is_last { "Open the ledger" } else { "Next rug" }
+    </Button>
+  </div>
+}
+
+view Causes(round: Round) {
+  account = round.account(round.player)
+  name = name_of(round.temper.rival)
+
+  <dl class="causes">
+    <Cause label="Your half of the bonus" amount={account.half_bonus}/>
+    <Cause label="What you kept face down" amount={account.own_silence}/>
+    <Cause label="What {name} kept face down" amount={account.their_silence}/>
+    <Cause label="Haggling" amount={account.haggling}/>
+  </dl>
+}
+
+view Cause(label: Str, amount: Int) {
+  <div><dt>{label}</dt><dd><Gain amount={amount}/></dd></div>
+}

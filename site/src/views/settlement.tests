@@ -1,0 +1,42 @@
+import test_tabs { css, wait }
+import ../pages { open_deal }
+import ../rules/samples { coarse_knots, fine_dye, offer }
+
+with test_tabs
+
+test "accepting turns the cards over and accounts for the gain" {
+  tab = open_deal(:seller, [offer(900, shown: fine_dye), offer(625, shown: coarse_knots)])
+  tab.click(css("#accept"))
+  expect tab.is_visible("Sold for 625. It was worth 640.")
+  expect tab.texts(css(".causes dd")) == ["+70", "+56", "−80", "+9"]
+  expect tab.texts(css(".split span")) == ["You +55", "Soraya +85", "the bonus 140"]
+  expect tab.is_visible("Soraya has seen what you hid, and will be warier of your silence.")
+  expect tab.is_focused("Next rug")
+}
+
+test "a buyer's account runs the other way" {
+  tab = open_deal(:buyer, [offer(760, shown: fine_dye), :accept])
+  expect tab.is_visible("Bought for 760. It was worth 640.")
+  expect tab.texts(css(".causes dd")) == ["+80", "+80", "−40", "−160"]
+  expect tab.texts(css(".split span")) == ["You −40", "Soraya +200", "the bonus 160"]
+}
+
+test "walking away says who left, and forfeits the bonus" {
+  tab = open_deal(:seller)
+  tab.click("Walk away")
+  expect tab.is_visible("You walked away. It was worth 640.")
+  expect tab.texts(css(".split span")) == ["You 0", "Soraya 0", "the bonus 0"]
+
+  spurned = open_deal(:buyer, List.filled(8, offer(100)))
+  wait(2s)
+  expect spurned.is_visible("Soraya walked away. It was worth 640.")
+}
+
+test "the next rug starts afresh, with the roles swapped" {
+  tab = open_deal(:seller)
+  tab.type("Your price", "1111")
+  tab.click("Walk away")
+  tab.click("Next rug")
+  expect tab.is_visible("You're buying the Midnight Shiraz")
+  expect tab.value("Your price") != "1111" and tab.texts(css(".bonus b")) == ["160"]
+}
