@@ -8,6 +8,7 @@ import ./hands { Impression, OwnHand, RivalHand }
 import ./ladder { Ladder }
 import ./rug { Rug }
 import ./settlement { Settlement }
+import ./speaker { Speaker }
 import ./weave { Design }
 
 pub view Stall(game: Game) {
@@ -22,7 +23,7 @@ pub view Stall(game: Game) {
   live price: Text = @typed_price else "{starting_price(@round)}"
 
   <main class="stall">
-    <section class="across"><RivalHand round={@round}/></section>
+    <section class="across"><Speaker round={@round}/><RivalHand round={@round}/></section>
     <section class="floor">
       <Rug design={@design} known={@round.known_cards()}/>
       <Bonus amount={@round.deal.bonus()}/>

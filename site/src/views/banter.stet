@@ -1,0 +1,90 @@
+// What a rival says. Until a deal is over, that depends only on what both sides have seen.
+import ../rules/rival { Rival }
+import ../rules/round { Round }
+
+pub type Mood = calm | doubtful | pleased | sour
+
+pub table Cue   | mood: Mood {
+  greeting      | :calm
+  opening       | :pleased
+  first_silence | :doubtful
+  more_silence  | :doubtful
+  strong_card   | :calm
+  weak_card     | :doubtful
+  open_hand     | :pleased
+  won           | :pleased
+  even          | :calm
+  lost          | :sour
+  no_deal       | :sour
+}
+
+// A rival calls a deal even if the two gains are within this of each other.
+const close_call = 40
+
+pub fn Cue.of(round: Round) -> Cue {
+  if round.deal.stage == :abandoned { return :no_deal }
+  if round.deal.stage == :sold {
+    lead = round.deal.gain(round.rival()) - round.deal.gain(round.player)
+    return if lead > close_call { :won } else if lead < -close_call { :lost } else { :even }
+  }
+
+  player = round.deal.trader(round.player)
+  latest = player.offers.last()
+    else return if round.player == :seller { :greeting } else { :opening }
+  if player.face_down().is_empty() { return :open_hand }
+  match latest.shown {
+    some(card) if card.help_to(round.player) > 0 => :strong_card
+    some(_) => :weak_card
+    none if player.offers.count(offer => offer.shown is none) == 1 => :first_silence
+    none => :more_silence
+  }
+}
+
+pub table line(rival: Rival, cue: Cue) -> Str {
+  :tobias | :greeting      => "Oh, that would look lovely in the hall. How much is it?"
+  :tobias | :opening       => "It was my aunt's. She was terribly fond of it."
+  :tobias | :first_silence => "Nothing to show? I expect it's mostly fine."
+  :tobias | :more_silence  => "You're awfully quiet. The guidebook warned me about that."
+  :tobias | :strong_card   => "Goodness, I'd never have spotted that."
+  :tobias | :weak_card     => "Is that your best card? Oh dear."
+  :tobias | :open_hand     => "All three! How very decent of you."
+  :tobias | :won           => "Did I just win? I must write home."
+  :tobias | :even          => "That seems fair all round. Shake on it!"
+  :tobias | :lost          => "Ah. I shan't mention this one on the postcard."
+  :tobias | :no_deal       => "What a pity. And the tea's gone cold."
+  :soraya | :greeting      => "Every rug has a flaw. Name your price, and show me this one's."
+  :soraya | :opening       => "Sit, drink. For you, I'm practically giving it away."
+  :soraya | :first_silence => "If you had good news, you'd have told me."
+  :soraya | :more_silence  => "Silent again? Then it's worse than I thought."
+  :soraya | :strong_card   => "Granted. But I notice what you didn't turn over."
+  :soraya | :weak_card     => "If that's what you show, I can imagine what you hide."
+  :soraya | :open_hand     => "An open hand. How unusual."
+  :soraya | :won           => "A pleasure. Do come again, and bring your purse."
+  :soraya | :even          => "Neither of us is happy, so it must be fair."
+  :soraya | :lost          => "Well played. I have a long memory."
+  :soraya | :no_deal       => "Then we've both wasted good tea."
+  :ilyas  | :greeting      => "Fifty years I've looked at rugs. Begin."
+  :ilyas  | :opening       => "I don't need to sell it. Remember that."
+  :ilyas  | :first_silence => "Your silence is the loudest thing in this market."
+  :ilyas  | :more_silence  => "Say nothing, by all means. I assume the worst."
+  :ilyas  | :strong_card   => "Hm. So that is the best of them."
+  :ilyas  | :weak_card     => "A poor card, and still your best. Noted."
+  :ilyas  | :open_hand     => "At last, nothing left to guess."
+  :ilyas  | :won           => "Consider the difference a fee for the lesson."
+  :ilyas  | :even          => "Correct, more or less."
+  :ilyas  | :lost          => "It has been some years since anyone did that."
+  :ilyas  | :no_deal       => "The rug will outlast us both."
+}
+
+// The rival's offer in their own words, if one is waiting for an answer.
+pub fn pitch(round: Round) -> Text? {
+  if not round.is_turn_of(round.player) { return none }
+  offer = try round.seat().heard.last()
+  terms = if round.player == :seller {
+    "I'll give {offer.price}."
+  } else {
+    "Yours for {offer.price}."
+  }
+
+  if offer.shown is some(card) { "Look: {card.title().lower_ascii()}. {terms}" } else { terms }
+}
