@@ -5,11 +5,15 @@ import ./rules/deal { Move }
 import ./rules/game { Game, market_count }
 import ./rules/rival { Rival }
 
-data Saved is Json { game: Game? = none }
+data Saved is Json { game: Game? = none, is_ledger_open: Bool = false }
 
 live saved = storage.slot("show-me-the-flaw", Saved {})
 
 pub live current: Game? = @saved.value.game
+
+pub live is_ledger_open = @saved.value.is_ledger_open
+
+pub fn leave() { @saved.set(Saved {}) }
 
 pub fn start(rival: Rival) {
   @saved.set(Saved { game: Game(Random.below(market_count), rival) })
@@ -23,7 +27,16 @@ fn advance(step: pure fn(edit Game)) {
 
 pub fn play(move: Move) { advance(game => game.play(move)) }
 
-pub fn next_deal() { advance(game => game.next_deal()) }
+// Goes on from a deal that's over, to the next one or to the ledger.
+pub fn go_on() {
+  if @current is some(game) and game.is_over() {
+    @saved.change(it => it.is_ledger_open = it.game?.is_over() else false)
+  } else {
+    advance(game => game.next_deal())
+  }
+
+  Window.scroll("html", 0, 0)
+}
 
 pub const thinking_time = 1100ms
 

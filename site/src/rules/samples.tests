@@ -27,3 +27,12 @@ pub fn after(moves: [Move]) -> Deal {
 pub fn round_after(player: Side, moves: [Move]) -> Round {
   Round { deal: after(moves), player, temper: Temper { rival: :soraya, wariness: 6, bluff: 24 } }
 }
+
+// A sale, a purchase, and a deal that fell through.
+pub fn sample_rounds() -> List<Round> {
+  [
+    round_after(:seller, [offer(900, shown: fine_dye), offer(625, shown: coarse_knots), :accept]),
+    round_after(:buyer, [offer(760, shown: fine_dye), :accept]),
+    round_after(:seller, [:walk_away]),
+  ]
+}

@@ -41,7 +41,7 @@ pub view Stall(game: Game) {
       </header>
       <Ladder round={@round} draft={as_price(@price)}/>
       if @round.deal.is_over() {
-        <Settlement round={@round} is_last={game.is_over()} on.next={session.next_deal()}/>
+        <Settlement round={@round} is_last={game.is_over()} on.next={session.go_on()}/>
       } else {
         <Haggle
           round={@round}

@@ -1,0 +1,48 @@
+import test_tabs { BrowserTab, css }
+import ../pages { open_saved, saved_game }
+import ../rules/samples { sample_rounds }
+
+with test_tabs
+
+// Three sales, three purchases and two deals that fell through.
+fn open_ledger() -> BrowserTab {
+  rounds = sample_rounds() + sample_rounds() + sample_rounds()
+  tab = open_saved(saved_game(rounds[..7], rounds[7]))
+  tab.click("Open the ledger")
+  tab
+}
+
+test "the ledger says who won, and who profited from saying less" {
+  tab = open_ledger()
+  expect tab.is_visible("Soraya beat you by 810")
+  expect tab.is_visible("Your +45 and Soraya's +855 make up the 900 of bonus that you saved.")
+  expect tab.is_visible("You kept more cards face down. Your silence paid better.")
+  expect tab.texts(css(".question .yours > *")) == ["You hid 21 of 24 cards, for", "+408"]
+  expect tab.texts(css(".question .theirs > *")) == ["Soraya hid 18 of 24 cards, for", "+360"]
+}
+
+test "each deal has its line" {
+  tab = open_ledger()
+  expect tab.count(css("tbody tr")) == 8
+  expect tab.texts(css("tbody tr:nth-child(-n+3) td")).chunks(9).map(row => row.join(" | ")) == [
+    "1 | Selling the Jade Kazak | 640 | 625 | 2 | 2 | +55 | +85 | 140",
+    "2 | Buying the Midnight Shiraz | 640 | 760 | 3 | 2 | −40 | +200 | 160",
+    "3 | Selling the Indigo Heriz | 640 | no sale | 3 | 3 | 0 | 0 | 0",
+  ]
+}
+
+test "the bars are as tall as what silence earned" {
+  tab = open_ledger()
+  expect tab.texts(css(".silences .yours")) == ["+56", "+80", "+56", "+80", "+56", "+80"]
+  expect tab.texts(css(".silences .theirs")) == ["+80", "+40", "+80", "+40", "+80", "+40"]
+  expect tab.attribute(css(".silences li:first-child .yours rect"), "height") == "77"
+  expect tab.attribute(css(".silences li:first-child .theirs rect"), "height") == "110"
+}
+
+test "the verdict allows for ties, and for silence that only cost" {
+  costly = Tally { gain: 10, face_down: 9, from_silence: -30 }
+  costlier = Tally { gain: 10, face_down: 12, from_silence: -50 }
+  expect outcome(costly, costlier, "Ilyas").0 == "You and Ilyas are level"
+  expect verdict(costly, costlier, "Ilyas")
+    == "Ilyas kept more cards face down. Silence paid neither of you."
+}

@@ -1,0 +1,64 @@
+// The ledger's lines, one for each deal.
+import fields
+import extra/data_table { column }
+import ../rules/ledger { Tally }
+import ../rules/round { Round }
+import ./parts { Gain }
+import ./weave { Design }
+
+data Line {
+  number: Int,
+  rug: Text,
+  worth: Int,
+  price: Int?,
+  own_hidden: Int,
+  their_hidden: Int,
+  own_gain: Int,
+  their_gain: Int,
+  bonus: Int,
+}
+
+pub Line is fields.Fields
+
+fn Line.of(market: Int, number: Int, round: Round) -> Line {
+  (own, theirs) = (Tally.of([round], :player), Tally.of([round], :rival))
+  role = if round.player == :seller { "Selling" } else { "Buying" }
+  Line {
+    number,
+    rug: "{role} the {Design.of(market, number).title()}",
+    worth: round.deal.worth(),
+    price: if round.deal.stage == :sold { round.deal.price() } else { none },
+    own_hidden: own.face_down,
+    their_hidden: theirs.face_down,
+    own_gain: own.gain,
+    their_gain: theirs.gain,
+    bonus: round.deal.bonus(),
+  }
+}
+
+pub view LedgerTable(market: Int, rounds: List<Round>, name: Str) {
+  live lines = List.filled_by(rounds.size, i => Line.of(market, i + 1, rounds[i]))
+  live columns = [
+    column("number", "Deal"),
+    column("rug", "Rug"),
+    column("worth", "Worth", numeric: true),
+    column("price", "Price", numeric: true),
+    column("own_hidden", "You hid", numeric: true),
+    column("their_hidden", "{name} hid", numeric: true),
+    column("own_gain", "Your gain", numeric: true),
+    column("their_gain", "{name}'s gain", numeric: true),
+    column("bonus", "Bonus", numeric: true),
+  ]
+  live table = data_table.table(@lines, line => "{line.number}", @columns)
+
+  <data_table.Table table={@table} label="The eight deals">
+    view cell(line, field) {
+      match field {
+        "own_gain" => <Gain amount={line.own_gain}/>
+        "their_gain" => <Gain amount={line.their_gain}/>
+        "price" if line.price is none => "no sale"
+        else => "{@table.cell_text(line, field)}"
+      }
+    }
+  </data_table.Table>
+}

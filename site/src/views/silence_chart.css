@@ -1,0 +1,14 @@
+.silences { display: grid; grid-template-columns: repeat(8, minmax(0, 1fr)); margin: 0; padding: 0; list-style: none; }
+li { display: grid; margin: 0; text-align: center; }
+li :global(.rug) { padding-inline: 4%; filter: none; }
+small { color: var(--soft-ink); }
+
+path { stroke: var(--soft-ink); stroke-width: 0.7; }
+text { fill: var(--soft-ink); font-size: 12px; text-anchor: middle; }
+.yours, .yours text { fill: var(--you); font-weight: 700; }
+.theirs, .theirs text { fill: var(--them); font-weight: 700; }
+
+@media (max-width: 42rem) {
+  .silences { grid-template-columns: repeat(4, minmax(0, 1fr)); }
+  text { font-size: 15px; }
+}
