@@ -1,11 +1,93 @@
-import test_tabs { css, open_tab }
+import test_tabs { BrowserTab, css, open_tab, wait }
+import ./pages { open_deal, open_saved, saved_game }
+import ./rules/samples { fine_dye, offer, round_after, sample_rounds }
 
 with test_tabs
 
+const soraya = css("#soraya")
+
+fn number_in(tab: BrowserTab, selector: Str) -> Int {
+  tab.texts(css(selector))[0].replace("−", "-").to_int() else panic("{selector} isn't a number")
+}
+
+test "through a whole game, each gain follows from the cards, the price and the bonus" {
+  tab = open_tab("/")
+  tab.click(soraya)
+  var score = 0
+  for number in 1..=8 {
+    expect tab.is_visible("Deal {number} of 8")
+    is_selling = number % 2 == 1
+    if is_selling {
+      tab.type("Your price", "1200")
+      tab.click(css("#offer"))
+    }
+
+    wait(2s)
+    price = number_in(tab, ".offer:not(.own) .price")
+    tab.click(css("#accept"))
+    worth = tab.texts(css(".hand .value")).sum(value => value.to_int() else panic("not a value"))
+    gain = if is_selling { 70 + price - worth } else { 80 + worth - price }
+    score += gain
+    expect number_in(tab, ".split b") == gain and number_in(tab, ".score b") == score
+    tab.click(css("#next"))
+  }
+
+  expect tab.is_visible("Who profited from saying less?") and number_in(tab, "hgroup b") == score
+  tab.reload()
+  tab.click("Play again")
+  expect tab.is_visible("Choose a rival for eight deals")
+}
+
+test "the score counts the deals that are settled" {
+  tab = open_saved(saved_game(sample_rounds(), round_after(:buyer, [offer(700)])))
+  expect tab.texts(css(".score")) == ["You +15", "Soraya +285"] and tab.is_visible("Deal 4 of 8")
+}
+
 test "a game is still there after a reload" {
   tab = open_tab("/")
-  tab.click("Play")
+  tab.click(soraya)
   cards = tab.texts(css(".yours .title"))
   tab.reload()
   expect cards.size == 3 and tab.texts(css(".yours .title")) == cards
+}
+
+test "a saved game in which a card was forged isn't loaded" {
+  honest = saved_game([], round_after(:seller, [offer(700, shown: fine_dye)]))
+  expect open_saved(honest).is_visible("Deal 1 of 8")
+  forged = honest.replace(
+    `"shown":{"aspect":"dye","grade":"fine"}`,
+    `"shown":{"aspect":"dye","grade":"superb"}`,
+  )
+  expect open_saved(forged).is_visible("Choose a rival for eight deals")
+}
+
+test "giving up asks first, and the rival doesn't answer a game that has gone" {
+  tab = open_deal(:buyer)
+  tab.click("New game")
+  tab.click("Keep playing")
+  expect tab.is_visible("Deal 1 of 8")
+  tab.click("New game")
+  tab.click("Give up")
+  wait(2s)
+  expect tab.is_visible("Choose a rival for eight deals")
+}
+
+test "the rules open and close" {
+  tab = open_tab("/")
+  tab.click("How to play")
+  expect tab.is_visible("Silence is heard.")
+  tab.click("Got it")
+  expect not tab.is_visible("Silence is heard.")
+}
+
+test "the card on the first screen turns over and shows on the rug" {
+  tab = open_tab("/")
+  expect tab.count(css(".holes")) == 0
+  tab.click("Turn the card over")
+  expect tab.is_visible("Moth damage") and tab.count(css(".holes")) == 1
+}
+
+test "clicking at random never breaks the page" {
+  set_time_limit(120s)
+  open_deal(:seller).run_random_steps(60)
 }

@@ -17,6 +17,7 @@ pub fn leave() { @saved.set(Saved {}) }
 
 pub fn start(rival: Rival) {
   @saved.set(Saved { game: Game(Random.below(market_count), rival) })
+  Window.scroll("html", 0, 0)
 }
 
 // Changes the game, unless another tab has just moved it on from what this one shows.

@@ -1,0 +1,42 @@
+// The rules, in a dialog.
+import widgets/dialog
+import ../rules/deal { cost_of_delay, full_bonus, max_offers }
+
+pub view Help(on.close) {
+  <dialog.Dialog class="help paper light" aria-label="How to play" on.close={on.close()}>
+    <h2 tabindex="-1" autofocus>"How to play"</h2>
+    <ol>
+      <li>
+        <b>"Six cards make the worth. "</b>
+        "Each is 20, 60, 100, 140 or 180, with equal chances. You see three, and your rival sees"
+        " the other three."
+      </li>
+      <li>
+        <b>"Take turns naming a price. "</b>
+        "With each offer you may turn over one of your cards. A seller wants to show high ones,"
+        " and a buyer low ones."
+      </li>
+      <li>
+        <b>"Silence is heard. "</b>
+        "Each side supposes that the other leads with their best card, and that a silence hides"
+        " bad ones. The warier your rival, the more yours will cost you, until even a flaw is"
+        " worth showing."
+      </li>
+      <li>
+        <b>"Delay costs you both. "</b>
+        "The bonus starts at {full_bonus}, and each counteroffer takes {cost_of_delay} off it. There"
+        " are {max_offers} offers at most, and walking away forfeits it all."
+      </li>
+      <li>
+        <b>"Beat the worth. "</b>
+        "You each get half the bonus. The seller also gains whatever the price is above the worth,"
+        " and the buyer loses it. Below the worth, it's the other way round."
+      </li>
+    </ol>
+    <p>
+      "Your guess counts only cards and silences, so watch your rival's prices too. A buyer who"
+      " bids high knows something good."
+    </p>
+    <button class="primary" on.click={on.close()}>"Got it"</button>
+  </dialog.Dialog>
+}

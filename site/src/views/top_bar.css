@@ -1,0 +1,34 @@
+.top-bar {
+  --gain: #93dba2;
+  --loss: #ff9f8c;
+  display: flex;
+  flex-wrap: wrap;
+  align-items: center;
+  justify-content: space-between;
+  gap: 0.2rem 1rem;
+  max-width: 80rem;
+  margin: 0 auto;
+  padding: 0.6rem 1.5rem;
+}
+
+.name { font: 700 1.35rem var(--font-heading); }
+.name em { color: var(--brass); }
+nav { display: flex; gap: 0.25rem; }
+nav:only-child { margin-left: auto; }
+nav button { color: var(--faint); }
+nav button:hover { color: var(--cream); background: rgb(255 255 255 / 10%); }
+
+.progress { display: flex; align-items: center; justify-content: space-between; gap: 1.1rem; white-space: nowrap; }
+.count { color: var(--faint); }
+.pips { display: flex; gap: 0.5rem; }
+.pips i { width: 0.55rem; height: 0.55rem; border: 1px solid #8a7660; rotate: 45deg; }
+.pips .done { border-color: var(--brass); background: var(--brass); }
+.pips .now { border-color: var(--cream); scale: 1.3; }
+
+@media (max-width: 56rem) {
+  .top-bar { padding-inline: 0.75rem; }
+  .name { font-size: 1.1rem; }
+  .progress { order: 1; width: 100%; gap: 0.5rem; font-size: 0.85rem; }
+  .pips { gap: 0.3rem; }
+  .pips i { width: 0.4rem; height: 0.4rem; }
+}

@@ -1,0 +1,56 @@
+// The bar above every screen, with the game's progress and its score.
+import icons { Icon }
+import widgets/dialog
+import ../rules/game { Game, deals_in_game }
+import ../rules/ledger { total_gain }
+import ./help { Help }
+import ./parts { Gain }
+import ./words { name_of }
+
+pub view TopBar(game: Game?, on.leave) {
+  var is_help_open = false
+
+  action leave() {
+    skip if running
+
+    is_finished = game?.is_over() else true
+    if is_finished
+        or await dialog.confirm("Give up this game?", accept: "Give up", decline: "Keep playing") {
+      await on.leave()
+    }
+  }
+
+  <header class="top-bar">
+    if game is some(playing) {
+      <span class="name">"Show Me " <em>"the Flaw"</em></span>
+      <Progress game={playing}/>
+    }
+    <nav>
+      <button class="ghost small" on.click={@is_help_open = true}>
+        <Icon name={icons.book_open}/>
+        "How to play"
+      </button>
+      if game is not none {
+        <button class="ghost small" on.click={leave()}>"New game"</button>
+      }
+    </nav>
+  </header>
+  if @is_help_open { <Help on.close={@is_help_open = false}/> }
+}
+
+view Progress(game: Game) {
+  settled = game.settled()
+
+  <div class="progress">
+    <span class="count">"Deal {game.deal_number()} of {deals_in_game}"</span>
+    <span class="pips" aria-hidden="true">
+      for index in 0..deals_in_game {
+        <i class.done={index < settled.size} class.now={index + 1 == game.deal_number()}></i>
+      }
+    </span>
+    <span class="score">"You " <Gain amount={total_gain(settled, :player)}/></span>
+    <span class="score">
+      "{name_of(game.rival())} " <Gain amount={total_gain(settled, :rival)}/>
+    </span>
+  </div>
+}

@@ -1,0 +1,73 @@
+// The first screen, which shows what the game is and offers three rivals.
+import ../rules/cards { Card }
+import ../rules/rival { Rival }
+import ./card_face { Back, Front }
+import ./parts { Button }
+import ./portrait { Portrait }
+import ./rug { Rug }
+import ./weave { Design }
+import ./words { name_of }
+
+const boast = Card { aspect: :dye, grade: :fine }
+const flaw = Card { aspect: :pile, grade: :ruined }
+
+table introduction(rival: Rival) -> (Str, Str) {
+  :tobias => ("Easy", "A traveler who thinks the best of everyone, at first.")
+  :soraya => ("Fair fight", "A dealer who listens for what you leave out.")
+  :ilyas  => ("Hard", "An old appraiser who assumes the worst, and is in no hurry.")
+}
+
+pub view Welcome(on.choose: Rival) {
+  <main class="welcome">
+    <div class="pitch">
+      <h1>"Show Me " <em>"the Flaw"</em></h1>
+      <p class="lead">"You can't lie about the rug. But you needn't mention the moths."</p>
+      <p>
+        "A rug is worth the sum of six hidden cards. You hold three, and your rival holds three."
+        " Haggle, turn over the cards that help your price, and keep quiet about the rest."
+        " Just remember that silence says something too."
+      </p>
+    </div>
+    <Teaser/>
+    <section>
+      <h2>"Choose a rival for eight deals"</h2>
+      <div class="rivals">
+        for rival in Rival.all {
+          (difficulty, character) = introduction(rival)
+          <Button class="plain rival" id={rival.name} on.press={on.choose(rival)}>
+            <Portrait rival={rival} mood={:calm}/>
+            <span>
+              <strong>{name_of(rival)} " " <small>{difficulty}</small></strong>{character}
+            </span>
+          </Button>
+        }
+      </div>
+    </section>
+  </main>
+}
+
+// A rug with one card that can be turned over, to show how the cards change the picture.
+view Teaser() {
+  var is_turned = false
+
+  <div class="teaser">
+    <Rug
+      design={Design { palette: :crimson, layout: :medallion }}
+      known={if @is_turned { [boast, flaw] } else { [boast] }}
+    />
+    <div class="fan">
+      <div><Front card={boast}/></div>
+      <button
+        class="plain"
+        aria-label="Turn the card over"
+        aria-pressed={@is_turned}
+        on.click={@is_turned = not @is_turned}
+      >
+        if @is_turned { <Front card={flaw}/> } else { <Back aspect={flaw.aspect}/> }
+      </button>
+      <p>
+        if @is_turned { "Ah." } else { "← Turn it over" }
+      </p>
+    </div>
+  </div>
+}
