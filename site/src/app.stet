@@ -1,4 +1,5 @@
 import widgets/dialog
+import ./invitation
 import ./session
 import ./views/ledger_screen { LedgerScreen }
 import ./views/stall { Stall }
@@ -6,9 +7,12 @@ import ./views/top_bar { TopBar }
 import ./views/welcome { Welcome }
 
 view Page() {
-  <TopBar game={session.current} on.leave={session.leave()}/>
-  match session.current {
-    none => <Welcome on.choose={session.start(value)}/>
+  // An invitation covers the saved game, but only replaces it once a rival is chosen.
+  live shown = if invitation.market is none { session.current } else { none }
+
+  <TopBar game={@shown} on.leave={session.leave()}/>
+  match @shown {
+    none => <Welcome has_game={session.current is not none} on.choose={session.start(value)}/>
     some(game) if session.is_ledger_open => <LedgerScreen game={game} on.again={session.leave()}/>
     some(game) => <Stall game={game} key="{game.market} {game.deal_number()}"/>
   }

@@ -1,6 +1,7 @@
 // The game in progress, which is kept in the browser so that a reload loses nothing.
 import json { Json }
 import storage
+import ./invitation
 import ./rules/deal { Move }
 import ./rules/game { Game, market_count }
 import ./rules/rival { Rival }
@@ -16,7 +17,9 @@ pub live is_ledger_open = @saved.value.is_ledger_open
 pub fn leave() { @saved.set(Saved {}) }
 
 pub fn start(rival: Rival) {
-  @saved.set(Saved { game: Game(Random.below(market_count), rival) })
+  market = invitation.market else Random.below(market_count)
+  @saved.set(Saved { game: Game(market, rival) })
+  invitation.dismiss()
   Window.scroll("html", 0, 0)
 }
 

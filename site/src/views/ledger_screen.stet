@@ -1,6 +1,7 @@
 // The last screen, which says who won and who profited from saying less.
+import ../invitation
 import ../rules/cards { hand_size }
-import ../rules/game { Game }
+import ../rules/game { Game, Market }
 import ../rules/ledger { Tally, leader, total_bonus }
 import ./banter { Mood }
 import ./ledger_table { LedgerTable }
@@ -50,7 +51,10 @@ pub view LedgerScreen(game: Game, on.again) {
           " make up the {total_bonus(rounds)} of bonus that you saved."
         </p>
       </hgroup>
-      <div class="row"><Button class="primary" on.press={on.again()}>"Play again"</Button></div>
+      <div class="row">
+        <Challenge market={game.market}/>
+        <Button class="primary" on.press={on.again()}>"Play again"</Button>
+      </div>
     </header>
     <section>
       <div class="question">
@@ -69,6 +73,20 @@ pub view LedgerScreen(game: Game, on.again) {
     </section>
     <LedgerTable market={game.market} rounds={rounds} name={name}/>
   </main>
+}
+
+view Challenge(market: Market) {
+  var notice = ""
+
+  action copy_link() {
+    skip if running
+
+    link = invitation.link_to(market)
+    @notice = if await Clipboard.write(link) { "Link copied." } else { "Send them {link}" }
+  }
+
+  <small role="status">{@notice}</small>
+  <button on.click={copy_link()}>"Share these rugs"</button>
 }
 
 view Silence(who: Str, tally: Tally, deals: Int, ...p) {

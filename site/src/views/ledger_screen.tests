@@ -39,6 +39,15 @@ test "the bars are as tall as what silence earned" {
   expect tab.attribute(css(".silences li:first-child .theirs rect"), "height") == "110"
 }
 
+test "sharing copies a link to this market" {
+  tab = open_ledger()
+  tab.click("Share these rugs")
+  link = tab.copied() else ""
+  expect link.starts_with("http")
+    and link.ends_with("/?market=0")
+    and tab.is_visible("Link copied.")
+}
+
 test "the verdict allows for ties, and for silence that only cost" {
   costly = Tally { gain: 10, face_down: 9, from_silence: -30 }
   costlier = Tally { gain: 10, face_down: 12, from_silence: -50 }

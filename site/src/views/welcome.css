@@ -23,6 +23,8 @@ p { margin: 0; color: var(--faint); font-size: 1.02rem; }
 
 section { grid-column: 1 / -1; }
 h2 { margin: 0 0 0.75rem; color: var(--cream); font-size: 1.4rem; }
+.invited { margin-bottom: 0.75rem; color: var(--brass); }
+.invited a { color: var(--cream); text-decoration: underline; }
 .rivals { display: grid; grid-template-columns: repeat(auto-fit, minmax(17rem, 1fr)); gap: 1rem; }
 
 .rival {

@@ -1,4 +1,5 @@
 // The first screen, which shows what the game is and offers three rivals.
+import ../invitation
 import ../rules/cards { Card }
 import ../rules/rival { Rival }
 import ./card_face { Back, Front }
@@ -17,7 +18,7 @@ table introduction(rival: Rival) -> (Str, Str) {
   :ilyas  => ("Hard", "An old appraiser who assumes the worst, and is in no hurry.")
 }
 
-pub view Welcome(on.choose: Rival) {
+pub view Welcome(has_game: Bool, on.choose: Rival) {
   <main class="welcome">
     <div class="pitch">
       <h1>"Show Me " <em>"the Flaw"</em></h1>
@@ -31,6 +32,12 @@ pub view Welcome(on.choose: Rival) {
     <Teaser/>
     <section>
       <h2>"Choose a rival for eight deals"</h2>
+      if invitation.market is some(market) {
+        <p class="invited">
+          "You've been invited to market {market}, so you'll get the same rugs as your friend. "
+          if has_game { <a href="/">"Or go back to your own game."</a> }
+        </p>
+      }
       <div class="rivals">
         for rival in Rival.all {
           (difficulty, character) = introduction(rival)
