@@ -4,6 +4,7 @@
 
 :root {
   --font-heading: "Iowan Old Style", "Palatino Linotype", Palatino, Georgia, "Liberation Serif", serif;
+  --font-size: 0.9375rem;
   --radius: 8px;
 
   --night: #17101a;
@@ -37,6 +38,7 @@ h1, h2, h3 { font-family: var(--font-heading); letter-spacing: 0; }
 .paper {
   --secondary: var(--paper-shade);
   --background: var(--paper);
+  --card: var(--paper);
   --border: var(--rule);
 
   padding: 1rem 1.25rem;
@@ -45,6 +47,9 @@ h1, h2, h3 { font-family: var(--font-heading); letter-spacing: 0; }
   background: var(--paper);
   box-shadow: 0 10px 30px rgb(0 0 0 / 45%), inset 0 0 60px rgb(170 130 60 / 16%);
 }
+
+/* The stall is laid out in rems, so on a large screen all of it grows. */
+@media (min-width: 1600px) and (min-height: 860px) { :root { font-size: 118%; } }
 
 @media (prefers-reduced-motion: reduce) {
   *, ::before, ::after { animation: none !important; transition: none !important; }

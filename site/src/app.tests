@@ -91,3 +91,22 @@ test "clicking at random never breaks the page" {
   set_time_limit(120s)
   open_deal(:seller).run_random_steps(60)
 }
+
+test "a double click makes one move, and not another on the button that appears" {
+  tab = open_deal(:buyer, [offer(700)])
+  tab.double_click(css("#accept"))
+  expect tab.is_visible("Bought for 700. It was worth 640.")
+  tab.double_click("Next rug")
+  expect tab.is_visible("Deal 2 of 8") and tab.count(css(".settlement")) == 0
+}
+
+test "every screen fits a phone" {
+  set_time_limit(120s)
+  rounds = sample_rounds() + sample_rounds() + sample_rounds()
+  tab = open_saved(saved_game(rounds[..7], round_after(:buyer, [offer(1200, shown: fine_dye)])))
+  tab.resize(360, 740)
+  for step in [css("#accept"), "Open the ledger", "Play again", "How to play"] {
+    expect not tab.overflows_horizontally(css("html"))
+    tab.click(step)
+  }
+}

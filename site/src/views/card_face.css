@@ -4,7 +4,7 @@
   justify-items: center;
   align-items: center;
   width: 100%;
-  height: 7.5rem;
+  height: var(--card-height, 7.5rem);
   padding: 0.55rem 0.25rem;
   border-radius: 9px;
   box-shadow: 0 4px 10px rgb(0 0 0 / 45%);

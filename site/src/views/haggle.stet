@@ -1,7 +1,7 @@
 // The controls for making an offer, accepting one, or walking away.
 import icons { Icon }
 import ../rules/cards { Card }
-import ../rules/deal { Move, Offer, Price, highest_price, lowest_price, max_offers }
+import ../rules/deal { Move, Offer, Price, bonus_after, highest_price, lowest_price, max_offers }
 import ../rules/rival { price_step, round_price }
 import ../rules/round { Round, player_wariness }
 import ./parts { Button, Gain }
@@ -56,8 +56,12 @@ pub view Haggle(round: Round, picked: Card?, price: Text, on.price: Text, on.mov
         "{name_of(round.temper.rival)} is thinking…"
       } else if not @can_offer {
         "That was the last offer. Take it or leave it."
+      } else if @problem is some(words) {
+        <span class="problem">{words}</span>
+      } else if round.deal.offer_count() == 0 {
+        "You open. Pick a card to show, or keep them all face down."
       } else {
-        {@problem else ""}
+        "A counteroffer shrinks the bonus to {bonus_after(round.deal.offer_count() + 1)}."
       }
     </p>
     <div class="choices">

@@ -18,6 +18,7 @@ test "an offer shows the card that was picked, and the rival answers it" {
   wait(2s)
   expect tab.is_visible("Accept 625") and tab.is_visible("For you, about +135")
   expect tab.is_visible("Ask 900 in silence")
+  expect tab.is_visible("A counteroffer shrinks the bonus to 120.")
 }
 
 test "the same price gets a lower bid if it's asked in silence" {

@@ -80,7 +80,7 @@ pub view Impression(round: Round, picked: Card?) {
       </p>
       <p class="tip">
         "Pick a card to show with your offer. "
-        if round.player == :seller { "High" } else { "Low" }
+        if round.player == :seller { "You're selling, so high" } else { "You're buying, so low" }
         " cards help your price."
       </p>
     }

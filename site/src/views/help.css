@@ -1,4 +1,4 @@
-.help { width: 36rem; }
+.help { margin-top: 0.75rem; width: 36rem; }
 h2 { outline: none; font-size: 1.6rem; }
 ol { display: grid; gap: 0.5rem; margin: 0; padding-left: 1.3rem; }
-p { color: var(--soft-ink); font-style: italic; }
+p { margin-top: 0.75rem; color: var(--soft-ink); font-style: italic; }

@@ -28,4 +28,6 @@ polyline { fill: none; stroke: #b5a17c; stroke-width: 1.5; }
 .remark { fill: var(--side); stroke: #f1e3c2; stroke-width: 3; paint-order: stroke; font-style: italic; text-anchor: start; }
 .flipped { text-anchor: end; }
 
+@media (max-width: 28rem) { text, .price { font-size: 14px; } }
+
 @keyframes arrive { from { opacity: 0; } }

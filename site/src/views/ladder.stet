@@ -32,8 +32,13 @@ pub view Ladder(round: Round, draft: Price?) {
 
   <figure>
     <figcaption>
-      "Your guess at its worth is " <b>"{guess}"</b>
-      if least < most { ". It must be from {least} to {most}." } else { ", and that's certain." }
+      if round.deal.is_over() {
+        "Your last guess at its worth was " <b>"{guess}"</b> "."
+      } else if least == most {
+        "You've seen every card, and it's worth " <b>"{guess}"</b> "."
+      } else {
+        "Your guess at its worth is " <b>"{guess}"</b> ". It must be from {least} to {most}."
+      }
     </figcaption>
     <svg class="ladder" viewBox="0 0 420 {bottom + 18}" role="img" aria-label={describe(round)}>
       <rect

@@ -1,6 +1,7 @@
-.settlement { display: grid; gap: 0.4rem; align-content: space-between; animation: arrive 0.6s; }
+.settlement { display: grid; gap: 0.4rem; padding-top: 0.5rem; align-content: space-between; animation: arrive 0.6s; }
 h3 { margin: 0; font-size: 1.2rem; }
 p { margin: 0; }
+.secrets { color: var(--soft-ink); font-size: 0.85rem; }
 
 .causes { display: grid; grid-template-columns: 1fr; gap: 0; margin: 0; font-size: 0.9rem; }
 .causes div { display: flex; justify-content: space-between; border-bottom: 1px dotted var(--rule); }

@@ -15,6 +15,14 @@ fn headline(round: Round) -> Text {
   "{leaver} walked away. It was worth {deal.worth()}."
 }
 
+fn secrets(round: Round) -> Text {
+  name = name_of(round.temper.rival)
+  hidden = round.deal.trader(round.rival()).face_down()
+  if hidden.is_empty() { return "{name} hid nothing." }
+  listed = hidden.map(card => "{card.title().lower_ascii()} ({card.value()})").join(", ")
+  "{name} hid: {listed}."
+}
+
 fn lesson(round: Round) -> Text {
   name = name_of(round.temper.rival)
   change = wariness_after(round) - round.temper.wariness
@@ -31,7 +39,10 @@ pub view Settlement(round: Round, is_last: Bool, on.next) {
   name = name_of(round.temper.rival)
 
   <div class="settlement">
-    <h3 role="status">{headline(round)}</h3>
+    <hgroup role="status">
+      <h3>{headline(round)}</h3>
+      <p class="secrets">{secrets(round)}</p>
+    </hgroup>
     if round.deal.stage == :sold {
       <Causes round={round}/>
     } else {

@@ -8,6 +8,7 @@ test "accepting turns the cards over and accounts for the gain" {
   tab = open_deal(:seller, [offer(900, shown: fine_dye), offer(625, shown: coarse_knots)])
   tab.click(css("#accept"))
   expect tab.is_visible("Sold for 625. It was worth 640.")
+  expect tab.is_visible("Soraya hid: gold tassels (180), signed piece (140).")
   expect tab.texts(css(".causes dd")) == ["+70", "+56", "−80", "+9"]
   expect tab.texts(css(".split span")) == ["You +55", "Soraya +85", "the bonus 140"]
   expect tab.is_visible("Soraya has seen what you hid, and will be warier of your silence.")

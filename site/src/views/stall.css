@@ -3,8 +3,9 @@
   grid-template: "across sheet" auto "floor sheet" 1fr "near sheet" auto / minmax(0, 1fr) 29rem;
   gap: 0.6rem 2rem;
   max-width: 80rem;
+  outline: none;
   margin: 0 auto;
-  padding: 0.25rem 1.5rem 1rem;
+  padding: clamp(0.25rem, 50dvh - 23rem, 3rem) 1.5rem 1rem;
 }
 
 .across, .near { display: grid; grid-template-columns: minmax(0, 1fr) 22.2rem; gap: 1rem; }
@@ -28,7 +29,7 @@ h2 { margin: 0; font-size: 1.35rem; }
 }
 
 @media (max-width: 42rem) {
-  .stall { padding-inline: 0.75rem; }
+  .stall { --card-height: 6.4rem; padding: 0.25rem 0.75rem 1rem; }
   .across, .near { grid-template-columns: minmax(0, 1fr); }
   .floor { gap: 0.4rem; }
 }

@@ -22,7 +22,7 @@ pub view Stall(game: Game) {
   live picked = if @choice is some(card) and @round.can_show(card) { @choice } else { none }
   live price: Text = @typed_price else "{starting_price(@round)}"
 
-  <main class="stall">
+  <main class="stall" tabindex="-1" autofocus>
     <section class="across"><Speaker round={@round}/><RivalHand round={@round}/></section>
     <section class="floor">
       <Rug design={@design} known={@round.known_cards()}/>

@@ -2,8 +2,10 @@
   display: grid;
   grid-template-columns: minmax(0, 5fr) minmax(0, 6fr);
   align-items: center;
-  gap: 1.5rem 3rem;
+  gap: 2rem 3rem;
+  align-content: center;
   max-width: 72rem;
+  min-height: calc(100dvh - 6rem);
   margin: 0 auto;
   padding: 1vh 1.5rem 2rem;
 }
