@@ -4,7 +4,7 @@ import ../rules/cards { Card }
 import ../rules/deal { Move, Offer, Price, bonus_after, highest_price, lowest_price, max_offers }
 import ../rules/rival { price_step, round_price }
 import ../rules/round { Round, player_wariness }
-import ./parts { Button, Gain }
+import ./gain { Gain }
 import ./scale { Scale }
 import ./words { name_of, signed }
 
@@ -67,28 +67,28 @@ pub view Haggle(round: Round, picked: Card?, price: Text, on.price: Text, on.mov
     <div class="choices">
       // These stay focusable while the rival thinks, so that a keyboard doesn't lose its place.
       if @can_offer {
-        <Button
+        <button
           id="offer"
           class="primary choice"
           aria-disabled={@is_waiting or @problem is not none}
-          on.press={make_offer()}
+          on.click={make_offer()}
         >
           <OfferLabel round={round} picked={picked} price={price}/>
-        </Button>
+        </button>
       }
       if not @is_waiting and round.seat().price_heard() is some(heard) {
-        <Button id="accept" class="choice" on.press={on.move(:accept)}>
+        <button id="accept" class="choice" on.click={on.move(:accept)}>
           <strong>"Accept {heard}"</strong>
           <small>
             "For you, about "
             <Gain amount={round.seat().gain_by_accepting(heard, player_wariness)}/>
           </small>
-        </Button>
+        </button>
       }
     </div>
-    <Button class="link leave" aria-disabled={@is_waiting} on.press={on.move(:walk_away)}>
+    <button class="link leave" aria-disabled={@is_waiting} on.click={on.move(:walk_away)}>
       "Walk away"
-    </Button>
+    </button>
   </div>
 }
 

@@ -5,7 +5,7 @@ import ../rules/game { Game, Market }
 import ../rules/ledger { Tally, leader, total_bonus }
 import ./banter { Mood }
 import ./ledger_table { LedgerTable }
-import ./parts { Button, Gain }
+import ./gain { Gain }
 import ./portrait { Portrait }
 import ./silence_chart { SilenceChart }
 import ./words { name_of }
@@ -53,7 +53,7 @@ pub view LedgerScreen(game: Game, on.again) {
       </hgroup>
       <div class="row">
         <Challenge market={game.market}/>
-        <Button class="primary" on.press={on.again()}>"Play again"</Button>
+        <button class="primary" on.click={on.again()}>"Play again"</button>
       </div>
     </header>
     <section>

@@ -3,7 +3,7 @@ import fields
 import extra/data_table { column }
 import ../rules/ledger { Tally }
 import ../rules/round { Round }
-import ./parts { Gain }
+import ./gain { Gain }
 import ./weave { Design }
 
 data Line {

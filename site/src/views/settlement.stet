@@ -1,7 +1,7 @@
 // How a deal came out, once all six cards have been turned over.
 import ../rules/game { wariness_after }
 import ../rules/round { Round }
-import ./parts { Button, Gain }
+import ./gain { Gain }
 import ./words { name_of }
 
 fn headline(round: Round) -> Text {
@@ -56,9 +56,9 @@ pub view Settlement(round: Round, is_last: Bool, on.next) {
       <span>"the bonus " <b>"{round.deal.bonus()}"</b></span>
     </p>
     if not is_last { <p class="lesson">{lesson(round)}</p> }
-    <Button id="next" class="primary" autofocus on.press={on.next()}>
+    <button id="next" class="primary" autofocus on.click={on.next()}>
       if is_last { "Open the ledger" } else { "Next rug" }
-    </Button>
+    </button>
   </div>
 }
 

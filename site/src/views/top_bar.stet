@@ -4,7 +4,7 @@ import widgets/dialog
 import ../rules/game { Game, deals_in_game }
 import ../rules/ledger { total_gain }
 import ./help { Help }
-import ./parts { Gain }
+import ./gain { Gain }
 import ./words { name_of }
 
 pub view TopBar(game: Game?, on.leave) {

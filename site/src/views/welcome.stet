@@ -3,7 +3,6 @@ import ../invitation
 import ../rules/cards { Card }
 import ../rules/rival { Rival }
 import ./card_face { Back, Front }
-import ./parts { Button }
 import ./portrait { Portrait }
 import ./rug { Rug }
 import ./weave { Design }
@@ -41,12 +40,12 @@ pub view Welcome(has_game: Bool, on.choose: Rival) {
       <div class="rivals">
         for rival in Rival.all {
           (difficulty, character) = introduction(rival)
-          <Button class="plain rival" id={rival.name} on.press={on.choose(rival)}>
+          <button class="plain rival" id={rival.name} on.click={on.choose(rival)}>
             <Portrait rival={rival} mood={:calm}/>
             <span>
               <strong>{name_of(rival)} " " <small>{difficulty}</small></strong>{character}
             </span>
-          </Button>
+          </button>
         }
       </div>
     </section>
