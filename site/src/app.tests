@@ -110,3 +110,13 @@ test "every screen fits a phone" {
     tab.click(step)
   }
 }
+
+test "the game goes on when the browser can't save it" {
+  tab = open_deal(:seller)
+  tab.set_storage_full(true)
+  tab.type("Your price", "900")
+  tab.click(css("#offer"))
+  wait(2s)
+  tab.click(css("#accept"))
+  expect tab.is_visible("Sold for 540. It was worth 640.")
+}

@@ -42,7 +42,7 @@ pub fn go_on() {
   Window.scroll("html", 0, 0)
 }
 
-pub const thinking_time = 1100ms
+const thinking_time = 1100ms
 
 live is_rivals_turn = @current is some(game) and game.current.is_turn_of(game.current.rival())
 

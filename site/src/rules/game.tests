@@ -41,3 +41,26 @@ test "a rival grows warier when they were fooled, and less so when they doubted 
   expect wariness_after(round_after(:seller, [offer(700, shown: fine_dye), :accept])) == 7
   expect wariness_after(round_after(:seller, [offer(700), :accept])) == 5
 }
+
+test "what the rival learned is carried into the next deal" (market: Market) {
+  var game = Game(market, :soraya)
+  game.play(:walk_away)
+  held = game.current.value_held_by(:seller)
+  game.next_deal()
+  expect game.current.temper.wariness == if held < 300 { 7 } else if held > 300 { 5 } else { 6 }
+}
+
+test "the true worth is always within the range that the player is told" (
+  market: Market,
+  rival: Rival,
+) {
+  var game = Game(market, rival)
+  while not game.is_over() {
+    game.let_rival_move()
+    (least, most) = game.current.seat().possible_worth()
+    expect least <= game.current.deal.worth() <= most
+    stubborn = if game.current.player == :seller { offer(1200) } else { offer(50) }
+    game.play(if game.current.deal.offer_count() < 8 { stubborn } else { :walk_away })
+    game.next_deal()
+  }
+}

@@ -118,7 +118,7 @@ view PricePicker(scale: Scale, price: Text, on.price: Text, on.enter) {
     min={scale.low}
     max={scale.high}
     step={price_step}
-    value={@amount}
+    value={@amount.clamp(scale.low, scale.high)}
     on.input={on.price("{value}")}
   />
   <div class="stepper">

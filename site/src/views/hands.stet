@@ -68,8 +68,10 @@ pub view Impression(round: Round, picked: Card?) {
 
   <div class="impression">
     <h2>"Your cards add up to {round.value_held_by(round.player)}"</h2>
-    if not round.deal.trader(round.player).hand.any(card => round.can_show(card)) {
+    if round.deal.is_over() {
       <p>"{name} took them for {now}."</p>
+    } else if not round.deal.trader(round.player).hand.any(card => round.can_show(card)) {
+      <p>"{name} takes them for {now}."</p>
     } else {
       <p>
         "{name} takes them for {now}. "

@@ -21,5 +21,5 @@ section { display: grid; gap: 0.5rem; }
 .yours, .theirs { display: grid; padding-left: 0.6rem; border-left: 0.6rem solid var(--you); font-size: 0.85rem; }
 .theirs { border-color: var(--them); }
 .question :global(b) { justify-self: start; font: 700 1.6rem/1.1 var(--font-heading); }
-.ledger :global(table :is(tr, th, td)) { --row-background: var(--paper); background: none; }
+.ledger :global(table :is(tr, th, td)) { --row-background: transparent; background: none; }
 .note { font-size: 0.85rem; text-align: center; }
