@@ -79,3 +79,12 @@ test "two tabs on one game get one answer between them" {
   wait(5s)
   for tab in [first, second] { expect tab.is_visible("Accept 540") }
 }
+
+test "a buyer may bid below the asking price, but not above it" {
+  tab = open_deal(:buyer, [offer(700)])
+  tab.type("Your price", "705")
+  expect tab.is_visible("You can already have 700, which is at least as good for you.")
+  tab.type("Your price", "695")
+  tab.click(ask)
+  expect tab.is_visible("Soraya is thinking…")
+}

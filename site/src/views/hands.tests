@@ -37,3 +37,11 @@ test "picking a card says what the rival would make of it, and picking it again 
   tab.click("Show Fine dye, worth 140")
   expect tab.texts(forecast) == silence
 }
+
+test "a forecast is marked as good or bad for the side that the player is on" {
+  tab = open_deal(:buyer, [offer(700)])
+  tab.click("Show Gold tassels, worth 180")
+  expect tab.texts(css(".impression .worse")) == ["476"]
+  tab.click("Show Coarse knots, worth 60")
+  expect tab.texts(css(".impression .better")) == ["284"]
+}

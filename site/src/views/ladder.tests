@@ -48,3 +48,8 @@ test "the scale stretches to hold an outlandish offer" {
   tab = open_deal(:seller, [offer(1200), offer(50)])
   expect tab.attribute(css("polyline"), "points") == "396,37 68,64"
 }
+
+test "the player's offers are marked as theirs when they're buying too" {
+  tab = open_deal(:buyer, moves[..3])
+  expect tab.texts(css(".offer.own .price")) == ["600"]
+}

@@ -1,6 +1,6 @@
 import test_tabs { BrowserTab, css }
 import ../pages { open_saved, saved_game }
-import ../rules/samples { sample_rounds }
+import ../rules/samples { offer, round_after, sample_rounds }
 
 with test_tabs
 
@@ -54,4 +54,15 @@ test "the verdict allows for ties, and for silence that only cost" {
   expect outcome(costly, costlier, "Ilyas").0 == "You and Ilyas are level"
   expect verdict(costly, costlier, "Ilyas")
     == "Ilyas kept more cards face down. Silence paid neither of you."
+}
+
+test "silence that cost the player hangs below the line, even in a game that they won" {
+  // She guessed 228 for cards worth 260, and the player guessed 300 for cards worth 380.
+  round = round_after(:seller, [offer(700), :accept])
+  tab = open_saved(saved_game(List.filled(7, round), round))
+  tab.click("Open the ledger")
+  expect tab.is_visible("You beat Soraya by 960")
+  expect tab.attribute(css(".silences li:first-child > svg > path"), "d") == "M0 96H100"
+  expect tab.attribute(css(".silences li:first-child .yours rect"), "y") == "96"
+  expect tab.attribute(css(".silences li:first-child .theirs rect"), "y") == "18"
 }
