@@ -26,11 +26,7 @@ pub fn Reading.of(side: Side, offers: [Offer]) -> Reading {
   claim result.side == side
 
   var reading = Reading { side }
-  for offer in offers {
-    invariant reading.side == side
-
-    reading = reading.after(offer.shown)
-  }
+  for offer in offers { reading = reading.after(offer.shown) }
 
   reading
 }

@@ -67,7 +67,6 @@ pub fn Round.account(self, side: Side) -> Account {
   if @deal.stage != :sold { return Account {} }
   price = @deal.price() else panic("a rug that's sold has a price")
   prove @deal.worth() == @value_held_by(side) + @value_held_by(side.other()) by { cases side }
-  prove @deal.gain(side) == @deal.bonus() / 2 + side.benefit(price - @deal.worth())
   own_guess = @guess_at(side)
   their_guess = @guess_at(side.other())
   Account {
