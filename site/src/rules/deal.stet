@@ -133,12 +133,25 @@ pub fn Deal.refusal(self, side: Side, move: Move) -> Refusal? {
   }
 }
 
+// Whether this deal is an earlier one with just this move made in it.
+pub spec fn Deal.follows(self, earlier: Deal, side: Side, move: Move) -> Bool {
+  (own, was) = (@trader(side), earlier.trader(side))
+  identical(@trader(side.other()), earlier.trader(side.other()))
+    and own.hand == was.hand
+    and match move {
+      :offer(offer) => @stage == :haggling and own.offers == was.offers + [offer]
+      :accept => @stage == :sold and own.offers == was.offers
+      :walk_away => @stage == :abandoned and own.offers == was.offers
+    }
+}
+
 pub fn Deal.play(edit self, side: Side, move: Move) {
   // No move changes a card, so the rug's worth never changes either.
   claim @seller.hand == old @seller.hand and @buyer.hand == old @buyer.hand
   claim @worth() == old @worth()
   claim succeeds == (old @refusal(side, move) is none)
   claim if fails or old @is_over() { identical(self, old self) }
+  claim if succeeds { @follows(old self, side, move) }
 
   // Nobody is bound to any price but the one that they accepted.
   claim if succeeds and move == :accept { @stage == :sold and @price() == old @price() }

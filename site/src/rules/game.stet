@@ -53,6 +53,12 @@ pub fn Game.settled(self) -> List<Round> {
 // Makes the player's move. One that the rules refuse, such as a second click, changes nothing.
 pub fn Game.play(edit self, move: Move) {
   claim @earlier == old @earlier and @current.deal.worth() == old @current.deal.worth()
+  claim @current.player == old @current.player and @current.temper == old @current.temper
+  claim if old @current.deal.refusal(@current.player, move) is none {
+    @current.deal.follows(old @current.deal, @current.player, move)
+  } else {
+    identical(self, old self)
+  }
 
   @current.deal.play(@current.player, move) catch _ {}
 }
@@ -60,11 +66,41 @@ pub fn Game.play(edit self, move: Move) {
 // Makes the rival's move, if it's their turn.
 pub fn Game.let_rival_move(edit self) {
   claim @earlier == old @earlier and @current.deal.worth() == old @current.deal.worth()
+  claim @current.player == old @current.player and @current.temper == old @current.temper
+  claim never panics
+
+  // The move that's played is the one that the claims in rival.stet speak of. It's chosen in this
+  // round's frame of mind, and from the rival's own seat.
+  spec was = old @current
+  spec seat = Seat.at(was.deal, was.player.other())
+  claim if was.deal.is_over() or was.deal.turn() == was.player {
+    identical(self, old self)
+  } else {
+    @current.deal.follows(was.deal, seat.side, was.temper.choose(seat))
+  }
 
   side = @current.rival()
   if not @current.is_turn_of(side) { return }
   move = @current.temper.choose(Seat.at(@current.deal, side))
   @current.deal.play(side, move) catch _ { panic("a rival's moves are proved to be legal") }
+}
+
+// Two games that differ in the cards that the player is hiding look the same to the rival after the
+// rival's move, just as they did before it.
+pub fn the_game_keeps_your_secrets(edit one: Game, edit another: Game) {
+  require one.current.player == another.current.player
+  require one.current.temper == another.current.temper
+  require looks_alike_to_the_rival(one.current, another.current)
+  claim looks_alike_to_the_rival(one.current, another.current)
+
+  one.let_rival_move()
+  another.let_rival_move()
+}
+
+fn looks_alike_to_the_rival(one: Round, another: Round) -> Bool {
+  one.deal.stage == another.deal.stage
+    and one.deal.trader(one.player).offers == another.deal.trader(one.player).offers
+    and one.deal.trader(one.rival()) == another.deal.trader(one.rival())
 }
 
 pub fn Game.next_deal(edit self) {

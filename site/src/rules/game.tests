@@ -64,3 +64,24 @@ test "the true worth is always within the range that the player is told" (
     game.next_deal()
   }
 }
+
+test "the rival haggles with the wariness that they've learned, and not their first" {
+  var game = Game { market: 0, current: round_after(:seller, [offer(900)]) }
+  game.current.temper.wariness = 10
+  game.let_rival_move()
+
+  // She holds 380 and her margin is 70. She guesses 3 * 60, where at first she'd guess 3 * 76.
+  expect game.current.deal.price() == 490
+}
+
+test "neither side can move for the other" {
+  opening = Game(0, :soraya)
+  var game = copy opening
+  game.let_rival_move()
+  expect game == opening
+
+  game.play(offer(1200))
+  waiting = copy game
+  for move in [offer(50), :accept, :walk_away] { game.play(move) }
+  expect game == waiting and waiting.current.deal.price() == 1200
+}
