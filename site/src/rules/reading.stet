@@ -3,7 +3,7 @@
 // The listener supposes that anyone leads with their best card. So a card that's shown is a
 // ceiling on the rest, and a silence means that nothing left is worth showing.
 import ./cards { Card, Side, average_value, hand_size, spread }
-import ./deal { Offer }
+import ./deal { Offer, max_offers }
 
 pub const most_wary = 10
 
@@ -24,15 +24,56 @@ pub type Reading {
 
 pub fn Reading.of(side: Side, offers: [Offer]) -> Reading {
   claim result.side == side
+  claim result == read_in_order(side, offers)
 
   var reading = Reading { side }
-  for offer in offers { reading = reading.after(offer.shown) }
+  for at, offer in offers {
+    invariant reading == read_in_order(side, offers[..at])
+
+    reading = reading.after(offer.shown)
+  }
 
   reading
 }
 
+// Every offer is read, once and in order, and its price is never looked at.
+spec fn read_in_order(side: Side, offers: [Offer]) -> Reading {
+  claim result.side == side
+
+  latest = offers.last() else return Reading { side }
+  read_in_order(side, offers[..offers.size - 1]).after(latest.shown)
+}
+
+pub proof fn one_more_offer_is_read(side: Side, earlier: [Offer], latest: Offer, offers: [Offer]) {
+  require offers == earlier + [latest]
+  claim Reading.of(side, offers) == Reading.of(side, earlier).after(latest.shown)
+}
+
+pub proof fn prices_are_not_read(side: Side, one: [Offer], another: [Offer]) {
+  require one.size == another.size and every i in 0..one.size { one[i].shown == another[i].shown }
+  claim Reading.of(side, one) == Reading.of(side, another)
+
+  if one.size > 0 {
+    prices_are_not_read(side, one[..one.size - 1], another[..one.size - 1])
+  }
+}
+
 // The reading after one more offer, which shows this card or is silent.
 pub fn Reading.after(self, shown: Card?) -> Reading {
+  claim result.side == @side
+
+  // A silence halves the hope, and a card that's shown counts at its true value.
+  claim if @face_down > 0 and shown is none { result == Reading { ..self, hope: @hope / 2 } }
+  claim if @face_down > 0 and shown is some(card) {
+    result.shown_value == @shown_value + card.value() and result.face_down == @face_down - 1
+  }
+
+  // No offer wins back hope, and the rest are never guessed to be better than a card that's shown.
+  claim result.hope <= @hope
+  claim if result.face_down > 0 and shown is some(card) {
+    @side.benefit(result.card_guess(most_wary) - card.value()) <= 0
+  }
+
   if @face_down == 0 { return self }
   card = shown else return Reading { ..self, hope: @hope / 2 }
 
@@ -72,4 +113,13 @@ pub proof fn opening_in_silence_costs(side: Side, silence: Offer, wariness: Wari
   require silence.shown is none
   claim Reading.of(side, []).hand_guess(wariness) == 300
   claim side.benefit(Reading.of(side, [silence]).hand_guess(wariness) - 300) == -12 * wariness
+}
+
+// After two silences or three, as after one, the next one still costs something.
+pub proof fn every_silence_of_a_closed_hand_costs(side: Side, offers: [Offer], wariness: Wariness) {
+  require 1 <= offers.size <= max_offers / 2 and offers.all(offer => offer.shown is none)
+  claim side.benefit(
+    Reading.of(side, offers).hand_guess(wariness)
+      - Reading.of(side, offers[..offers.size - 1]).hand_guess(wariness)
+  ) < 0
 }

@@ -115,3 +115,37 @@ pub proof fn opening_silence_worsens_the_offer(temper: Temper, seat: Seat, silen
       > 0
   }
 }
+
+// At any point in a deal, the counter to a silence is no better for the player than the price that
+// the rival would have named at that point had they not heard it.
+pub proof fn the_counter_to_a_silence_is_no_better(
+  temper: Temper,
+  before: Seat,
+  silence: Offer,
+  seat: Seat,
+) {
+  require silence.shown is none and seat.heard == before.heard + [silence]
+  require seat.side == before.side and seat.own.hand == before.own.hand
+  require seat.offer_count() <= max_offers
+
+  spec unmoved = before.guess_worth(temper.wariness)
+  claim seat.side.benefit(seat.guess_worth(temper.wariness) - unmoved) >= 0
+  claim if temper.choose(seat) is :offer(offer) {
+    seat.side.benefit(offer.price - temper.price_for(seat.side, unmoved, seat.offer_count())) >= 0
+  }
+
+  reading.one_more_offer_is_read(seat.side.other(), before.heard, silence, seat.heard)
+  silence_never_wins_a_better_offer(temper, before, min(seat.offer_count(), max_offers - 1))
+}
+
+// The player's prices may decide whether the rival counters, but never what the counter is.
+pub proof fn a_counter_ignores_the_prices_heard(temper: Temper, one: Seat, another: Seat) {
+  require one.side == another.side and identical(one.own, another.own)
+  require one.heard.size == another.heard.size and one.offer_count() <= max_offers
+  require every i in 0..one.heard.size { one.heard[i].shown == another.heard[i].shown }
+  claim if temper.choose(one) is :offer(first) and temper.choose(another) is :offer(second) {
+    first == second
+  }
+
+  reading.prices_are_not_read(one.side.other(), one.heard, another.heard)
+}

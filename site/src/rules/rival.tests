@@ -32,3 +32,13 @@ test "a rival takes the last offer unless she expects to lose by it" {
   expect reply(stalling + [offer(685)]) == :accept
   expect reply(stalling + [offer(684)]) == :walk_away
 }
+
+test "every silence lowers a buyer's guess, though her shrinking margin can outweigh it" {
+  // She guesses 608, 572, 554 and 545, and takes off margins of 70, 50, 30 and 10.
+  bids = [1, 3, 5, 7].map(count => match reply(List.filled(count, offer(900))) {
+    :offer(bid) => Int(bid.price)
+    else => panic("900 should be countered")
+  })
+
+  expect bids == [540, 520, 525, 535]
+}
