@@ -48,6 +48,12 @@ pub type Deal {
   claim 0 <= @seller.offers.size - @buyer.offers.size <= 1
   claim @seller.offers.size + @buyer.offers.size <= max_offers
   claim if @stage == :sold { @seller.offers.size > 0 }
+  // No method, even one that's added later, changes a card or reopens a deal.
+  claim every method {
+    @seller.hand == old @seller.hand
+      and @buyer.hand == old @buyer.hand
+      and (if old @stage != :haggling { identical(self, old self) })
+  }
 
 pub Deal is Json
 
@@ -91,6 +97,7 @@ pub fn bonus_after(offers: Int) -> Int { full_bonus - cost_of_delay * max(offers
 pub fn Deal.bonus(self) -> Int {
   claim 0 <= result <= full_bonus
   claim (result == 0) == (@stage == :abandoned)
+  claim if @stage != :abandoned { result == 160 - 20 * max(@offer_count() - 1, 0) }
 
   if @stage == :abandoned { 0 } else { bonus_after(@offer_count()) }
 }
@@ -102,6 +109,11 @@ pub fn gain_at(side: Side, price: Int, worth: Int, bonus: Int) -> Int {
 
 pub fn Deal.gain(self, side: Side) -> Int {
   claim if @stage != :sold { result == 0 }
+  claim if @stage == :sold {
+    @price() is some(price)
+      and result
+        == @bonus() / 2 + (if side == :seller { price - @worth() } else { @worth() - price })
+  }
 
   if @stage == :sold and @price() is some(price) {
     gain_at(side, price, @worth(), @bonus())
@@ -122,6 +134,21 @@ pub proof fn a_fair_price_hurts_nobody(deal: Deal, side: Side) {
 
 // Says why a move isn't allowed, or gives none if it is.
 pub fn Deal.refusal(self, side: Side, move: Move) -> Refusal? {
+  // The moves that are allowed are spelled out, since `play` would keep its claims if all were
+  // refused.
+  spec made = @seller.offers.size + @buyer.offers.size
+  spec own = if side == :seller { @seller } else { @buyer }
+  spec is_open_to_side = @stage == :haggling and (side == :seller) == (made % 2 == 0)
+  claim (result is none)
+    == (is_open_to_side and match move {
+      :walk_away => true
+      :accept => made > 0
+      :offer(offer) => made < 8
+        and (if offer.shown is some(card) {
+          own.hand.has(card) and every earlier in own.offers { earlier.shown != card }
+        })
+    })
+
   if @is_over() { return :deal_is_over }
   if side != @turn() { return :out_of_turn }
   match move {

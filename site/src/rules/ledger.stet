@@ -1,5 +1,6 @@
 // The ledger, which adds up what each side gained and what keeping quiet was worth to them.
 import ./cards { Side }
+import ./game { Game }
 import ./round { Round }
 
 pub type Party = player | rival
@@ -11,11 +12,19 @@ pub fn Party.side_in(self, round: Round) -> Side {
 pub data Tally { gain: Int, face_down: Int, from_silence: Int }
 
 pub fn Tally.of(rounds: [Round], party: Party) -> Tally {
+  // Each party is credited with their own side of each deal, whichever role they had in it.
+  claim result.gain == rounds.sum(round => round.deal.gain(side_of(party, round)))
+  claim result.from_silence == rounds.sum(round => round.account(side_of(party, round)).own_silence)
+
   Tally {
     gain: total_gain(rounds, party),
     face_down: rounds.sum(round => round.deal.trader(party.side_in(round)).face_down().size),
     from_silence: rounds.sum(round => round.account(party.side_in(round)).own_silence),
   }
+}
+
+spec fn side_of(party: Party, round: Round) -> Side {
+  if (party == :player) == (round.player == :seller) { :seller } else { :buyer }
 }
 
 pub fn total_gain(rounds: [Round], party: Party) -> Int {
@@ -27,6 +36,14 @@ pub fn total_bonus(rounds: [Round]) -> Int { rounds.sum(round => round.deal.bonu
 pub proof fn the_ledger_balances(rounds: [Round]) {
   require rounds.all(round => round.deal.is_over())
   claim total_gain(rounds, :player) + total_gain(rounds, :rival) == total_bonus(rounds)
+}
+
+// The rounds that the score and the ledger are given always meet that condition.
+pub proof fn every_games_ledger_balances(game: Game) {
+  claim Tally.of(game.settled(), :player).gain + Tally.of(game.settled(), :rival).gain
+    == total_bonus(game.settled())
+
+  the_ledger_balances(game.settled())
 }
 
 // Whoever has the larger figure, or none for a tie.

@@ -44,6 +44,29 @@ pub fn Temper.choose(self, seat: Seat) -> Move {
     offer.price == @price_for(seat.side, seat.guess_worth(@wariness), seat.offer_count())
   }
 
+  // They leave only when no offer is left and the last one would be a loss, so a rival who refused
+  // everything wouldn't do. Nor do they haggle over a price that gives them the whole bonus.
+  claim if result == :walk_away {
+    seat.offer_count() == max_offers
+      and (if seat.price_heard() is some(price) { seat.gain_by_accepting(price, @wariness) < 0 })
+  }
+
+  claim if seat.price_heard() is some(price)
+      and seat.gain_by_accepting(price, @wariness) >= bonus_after(seat.offer_count()) {
+    result == :accept
+  }
+
+  // They show a card only if it does more for their price than silence, and if any would, they do.
+  claim if result is :offer(offer) {
+    if offer.shown is some(card) {
+      impression(seat, card) > impression(seat, none)
+    } else {
+      every card in seat.own.hand {
+        if seat.own.can_show(card) { impression(seat, card) <= impression(seat, none) }
+      }
+    }
+  }
+
   if seat.price_heard() is some(price) and @would_take(seat, price) { return :accept }
   if seat.offer_count() == max_offers { return :walk_away }
   price = @price_for(seat.side, seat.guess_worth(@wariness), seat.offer_count())
