@@ -6,8 +6,20 @@ with test_tabs
 
 const soraya = css("#soraya")
 
+// A whole game in market 4242, as the first release played and saved it.
+const first_release: [u8] = embed "first_release.json"
+
 fn number_in(tab: BrowserTab, selector: Str) -> Int {
   tab.texts(css(selector))[0].replace("−", "-").to_int() else panic("{selector} isn't a number")
+}
+
+fn is_loaded(saved: Str) -> Bool {
+  not open_saved(saved).is_visible("Choose a rival for eight deals")
+}
+
+fn forge(saved: Str, part: Str, forgery: Str) -> Text {
+  expect saved.contains(part)
+  saved.replace(part, forgery)
 }
 
 test "through a whole game, each gain follows from the cards, the price and the bonus" {
@@ -51,6 +63,12 @@ test "a game is still there after a reload" {
   expect cards.size == 3 and tab.texts(css(".yours .title")) == cards
 }
 
+test "a game that the first release saved is still loaded" {
+  tab = open_saved(first_release.utf8_lossy())
+  expect tab.is_visible("Soraya beat you by 640")
+  expect tab.texts(css(".score")) == ["You −10", "Soraya +630"]
+}
+
 test "a saved game in which a card was forged isn't loaded" {
   honest = saved_game([], round_after(:seller, [offer(700, shown: fine_dye)]))
   expect open_saved(honest).is_visible("Deal 1 of 8")
@@ -59,6 +77,24 @@ test "a saved game in which a card was forged isn't loaded" {
     `"shown":{"aspect":"dye","grade":"superb"}`,
   )
   expect open_saved(forged).is_visible("Choose a rival for eight deals")
+}
+
+test "a saved game in which one card is shown more than once isn't loaded" {
+  moves = [offer(700, shown: fine_dye), offer(500), offer(690), offer(510), offer(680)]
+  honest = saved_game([], round_after(:seller, moves))
+  expect is_loaded(honest)
+
+  shown = `"shown":{"aspect":"dye","grade":"fine"}`
+  twice = forge(honest, `"price":680`, `"price":680,` + shown)
+  expect not is_loaded(twice)
+  expect not is_loaded(forge(twice, `"price":690`, `"price":690,` + shown))
+}
+
+test "a saved game whose rug has two cards for one aspect isn't loaded" {
+  honest = saved_game([], round_after(:seller, []))
+  expect is_loaded(honest)
+  expect not is_loaded(forge(honest, `"wool"`, `"dye"`))
+  expect not is_loaded(forge(honest, `"knots"`, `"dye"`))
 }
 
 test "giving up asks first, and the rival doesn't answer a game that has gone" {

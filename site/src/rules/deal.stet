@@ -30,8 +30,22 @@ pub type Trader { pub readonly hand: Hand, pub readonly offers: List<Offer> = []
   claim every offer in @offers {
     if offer.shown is some(card) { @hand.has(card) }
   }
+  // A card can only be turned over once, so the listener never counts it twice.
+  // allow(slow-guard): the outer loop is over three cards.
+  claim every card in @hand { @offers.count(offer => offer.shown == card) <= 1 }
+  claim is_of_three_aspects(@hand)
 
 pub Trader is Json
+
+fn is_of_three_aspects(hand: Hand) -> Bool {
+  hand[0].aspect != hand[1].aspect
+    and hand[0].aspect != hand[2].aspect
+    and hand[1].aspect != hand[2].aspect
+}
+
+fn share_no_aspect(one: Hand, another: Hand) -> Bool {
+  one.all(card => another.all(other => other.aspect != card.aspect))
+}
 
 pub fn Trader.has_shown(self, card: Card) -> Bool { @offers.any(offer => offer.shown == card) }
 
@@ -48,6 +62,8 @@ pub type Deal {
   claim 0 <= @seller.offers.size - @buyer.offers.size <= 1
   claim @seller.offers.size + @buyer.offers.size <= max_offers
   claim if @stage == :sold { @seller.offers.size > 0 }
+  // A rug has one card for each aspect.
+  claim share_no_aspect(@seller.hand, @buyer.hand)
   // No method, even one that's added later, changes a card or reopens a deal.
   claim every method {
     @seller.hand == old @seller.hand
@@ -58,6 +74,9 @@ pub type Deal {
 pub Deal is Json
 
 pub fn Deal.new(seller: Hand, buyer: Hand) -> Deal {
+  require is_of_three_aspects(seller) and is_of_three_aspects(buyer)
+  require share_no_aspect(seller, buyer)
+
   Deal { seller: Trader { hand: seller }, buyer: Trader { hand: buyer } }
 }
 

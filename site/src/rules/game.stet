@@ -29,6 +29,8 @@ pub fn Game.new(market: Market, rival: Rival) -> Game {
 }
 
 fn deal_round(market: Market, index: Int, rival: Rival, wariness: Wariness) -> Round {
+  claim never panics
+
   var rng = random.stream(market, index)
   var cards = Aspect.all.map(aspect => Card { aspect, grade: Grade.all[rng.below(Grade.all.size)] })
   rng.shuffle(edit cards)
