@@ -1,6 +1,6 @@
 import test_tabs { BrowserTab, css, open_tab, wait }
-import ./pages { open_deal, open_saved, saved_game }
-import ./rules/samples { fine_dye, offer, round_after, sample_rounds }
+import ./pages { open_deal, open_saved, saved_game, storage_key }
+import ./rules/samples { eight_rounds, fine_dye, offer, round_after, sample_rounds }
 
 with test_tabs
 
@@ -95,6 +95,29 @@ test "a saved game whose rug has two cards for one aspect isn't loaded" {
   expect is_loaded(honest)
   expect not is_loaded(forge(honest, `"wool"`, `"dye"`))
   expect not is_loaded(forge(honest, `"knots"`, `"dye"`))
+}
+
+test "a saved game whose ledger is open before the eighth deal has ended isn't loaded" {
+  last = round_after(:buyer, [offer(700)])
+  for honest in [
+    saved_game([], round_after(:seller, [])),
+    saved_game([], round_after(:seller, [:walk_away])),
+    saved_game(eight_rounds()[..7], last),
+  ] {
+    expect is_loaded(honest)
+    expect not is_loaded(forge(honest, `{"game":`, `{"is_ledger_open":true,"game":`))
+  }
+}
+
+test "a move in a tab that hasn't heard the latest offer doesn't accept a price unseen" {
+  moves = [offer(900), offer(600)]
+  tab = open_deal(:seller, moves)
+  newer = saved_game([], round_after(:seller, moves + [offer(800), offer(500)]))
+  tab.store(:local, storage_key, newer, is_heard: false)
+  expect tab.is_visible("Accept 600")
+  tab.click(css("#accept"))
+  tab.reload()
+  expect tab.is_visible("Accept 500")
 }
 
 test "giving up asks first, and the rival doesn't answer a game that has gone" {

@@ -1,32 +1,29 @@
 // The game in progress, which is kept in the browser so that a reload loses nothing.
-import json { Json }
 import storage
 import ./invitation
 import ./rules/deal { Move }
 import ./rules/game { Game, market_count }
 import ./rules/rival { Rival }
+import ./rules/saved { Saved }
 
-data Saved is Json { game: Game? = none, is_ledger_open: Bool = false }
-
-live saved = storage.slot("show-me-the-flaw", Saved {})
+live saved = storage.slot("show-me-the-flaw", Saved(none))
 
 pub live current: Game? = @saved.value.game
 
 pub live is_ledger_open = @saved.value.is_ledger_open
 
-pub fn leave() { @saved.set(Saved {}) }
+pub fn leave() { @saved.set(Saved(none)) }
 
 pub fn start(rival: Rival) {
   market = invitation.market else Random.below(market_count)
-  @saved.set(Saved { game: Game(market, rival) })
+  @saved.set(Saved(Game(market, rival)))
   invitation.dismiss()
   Window.scroll("html", 0, 0)
 }
 
-// Changes the game, unless another tab has just moved it on from what this one shows.
 fn advance(step: pure fn(edit Game)) {
   seen = copy @current
-  @saved.change(it => if it.game == seen and edit it.game is some(game) { step(edit game) })
+  @saved.change(it => it.advance(seen, step))
 }
 
 pub fn play(move: Move) { advance(game => game.play(move)) }
@@ -34,7 +31,7 @@ pub fn play(move: Move) { advance(game => game.play(move)) }
 // Goes on from a deal that's over, to the next one or to the ledger.
 pub fn go_on() {
   if @current is some(game) and game.is_over() {
-    @saved.change(it => it.is_ledger_open = it.game?.is_over() else false)
+    @saved.change(it => it.open_ledger())
   } else {
     advance(game => game.next_deal())
   }

@@ -36,3 +36,10 @@ pub fn sample_rounds() -> List<Round> {
     round_after(:seller, [:walk_away]),
   ]
 }
+
+// A whole game: three sales, three purchases and two deals that fell through.
+pub fn eight_rounds() -> List<Round> {
+  first = sample_rounds()
+  (sale, purchase) = (first[0], first[1])
+  first + [purchase, sale, round_after(:buyer, [:walk_away]), sale, purchase]
+}
