@@ -1,13 +1,10 @@
 import test_tabs { BrowserTab, css, open_tab, wait }
 import ./pages { open_deal, open_saved, saved_game, storage_key }
-import ./rules/samples { eight_rounds, fine_dye, offer, round_after, sample_rounds }
+import ./rules/samples { eight_rounds, fine_dye, first_release, offer, round_after, sample_rounds }
 
 with test_tabs
 
 const soraya = css("#soraya")
-
-// A whole game in market 4242, as the first release played and saved it.
-const first_release: [u8] = embed "first_release.json"
 
 fn number_in(tab: BrowserTab, selector: Str) -> Int {
   tab.texts(css(selector))[0].replace("−", "-").to_int() else panic("{selector} isn't a number")

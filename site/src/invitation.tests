@@ -1,4 +1,4 @@
-import test_tabs { css, open_tab }
+import test_tabs { BrowserTab, css, open_tab, wait }
 import ./pages { open_deal }
 import ./rules/game { Game }
 
@@ -10,6 +10,36 @@ test "an invitation deals that market's rugs, and then leaves the address" {
   hand = Game(4242, :ilyas).current.deal.seller.hand
   expect tab.texts(css(".yours .title")) == hand.map(card => "{card.title()}")
   expect not tab.address().contains("market")
+}
+
+// Walks away from all eight deals, and lists each rug's name and six cards.
+fn browse_rugs(tab: BrowserTab) -> List<Text> {
+  var seen = List<Text>()
+  for _ in 0..8 {
+    wait(2s)
+    tab.click("Walk away")
+    seen.append(tab.texts(css(".sheet h2, .hand .title")))
+    tab.click(css("#next"))
+  }
+
+  seen
+}
+
+test "a friend who follows the shared link sees the same eight rugs, and the next game doesn't" {
+  yours = open_tab("/")
+  yours.click(css("#tobias"))
+  rugs = browse_rugs(yours)
+  expect rugs.size == 8 * 7
+  yours.click("Share these rugs")
+  (_, query) = (yours.copied() else "").cut('?')
+
+  theirs = open_tab("/?{query else ""}", browser: "friend")
+  theirs.click(css("#ilyas"))
+  expect browse_rugs(theirs) == rugs
+
+  theirs.click("Play again")
+  theirs.click(css("#ilyas"))
+  expect browse_rugs(theirs) != rugs
 }
 
 test "following an invitation doesn't lose the game in progress" {

@@ -21,10 +21,18 @@ pub type Game {
 }
   claim @earlier.size < deals_in_game
   claim every round in @earlier { round.deal.is_over() }
+  // However a game is played, its rugs stay those of its market.
+  claim every method {
+    @market == old @market and (if old @has_markets_rugs() { @has_markets_rugs() })
+  }
 
 pub Game is Json
 
 pub fn Game.new(market: Market, rival: Rival) -> Game {
+  claim result.market == market and result.has_markets_rugs()
+  claim result.earlier.is_empty() and is_unplayed(result.current.deal)
+  claim result.rival() == rival and result.current.temper.wariness == rival.first_wariness
+
   Game { market, current: deal_round(market, 0, rival, rival.first_wariness) }
 }
 
@@ -39,6 +47,30 @@ fn deal_round(market: Market, index: Int, rival: Rival, wariness: Wariness) -> R
     player: if index % 2 == 0 { :seller } else { :buyer },
     temper: Temper { rival, wariness, bluff: rng.between(0, biggest_bluff) },
   }
+}
+
+spec fn is_unplayed(deal: Deal) -> Bool { deal.stage == :haggling and deal.offer_count() == 0 }
+
+// Whether these are the cards that a market has for this deal. Any rival would do as the yardstick.
+spec fn is_markets_rug(market: Market, index: Int, deal: Deal) -> Bool {
+  dealt = deal_round(market, index, :tobias, 3).deal
+  deal.seller.hand == dealt.seller.hand and deal.buyer.hand == dealt.buyer.hand
+}
+
+spec fn Game.has_markets_rugs(self) -> Bool {
+  is_markets_rug(@market, @earlier.size, @current.deal)
+    and every index, round in @earlier { is_markets_rug(@market, index, round.deal) }
+}
+
+// Two people who play one market get the same cards in each deal, whoever their rivals are and
+// whatever moves they've made.
+pub proof fn friends_get_the_same_rugs(yours: Game, theirs: Game, index: Int) {
+  require yours.has_markets_rugs() and theirs.has_markets_rugs() and yours.market == theirs.market
+  require 0 <= index < min(yours.deal_number(), theirs.deal_number())
+
+  spec one = yours.earlier.get(index)?.deal else yours.current.deal
+  spec another = theirs.earlier.get(index)?.deal else theirs.current.deal
+  claim one.seller.hand == another.seller.hand and one.buyer.hand == another.buyer.hand
 }
 
 pub fn Game.rival(self) -> Rival { @current.temper.rival }
@@ -111,6 +143,8 @@ pub fn Game.next_deal(edit self) {
     identical(self, old self)
   } else {
     @earlier == old @earlier + [old @current]
+      and is_unplayed(@current.deal)
+      and @current.temper.wariness == wariness_after(old @current)
   }
 
   if @is_over() or not @current.deal.is_over() { return }
@@ -121,6 +155,13 @@ pub fn Game.next_deal(edit self) {
 
 // All the cards are turned over after a deal, so the rival learns whether to trust your silence.
 pub fn wariness_after(round: Round) -> Wariness {
+  spec was = round.temper.wariness
+  spec held = round.value_held_by(round.player)
+  spec guess = Seat.at(round.deal, round.rival()).their_hand().hand_guess(was)
+  spec was_fooled = if round.player == :seller { guess > held } else { guess < held }
+  claim result
+    == if guess == held { was } else if was_fooled { min(was + 1, 10) } else { max(was - 1, 3) }
+
   misjudgment = round.misjudgment_of(round.player)
   change = if misjudgment > 0 { 1 } else if misjudgment < 0 { -1 } else { 0 }
   Wariness.of(round.temper.wariness + change) else round.temper.wariness

@@ -1,4 +1,6 @@
-import ./samples { fine_dye, offer, round_after }
+import ./cards { Hand }
+import ./samples { fine_dye, first_release, offer, round_after }
+import ./saved { Saved }
 
 test "every deal has one card for each aspect, and the player sells and buys by turns" (
   market: Market,
@@ -21,6 +23,77 @@ test "every deal has one card for each aspect, and the player sells and buys by 
 test "a market has the same rugs whoever the rival is" (market: Market) {
   expect Game(market, :tobias).current.deal == Game(market, :ilyas).current.deal
 }
+
+// The hands of all eight deals, in a game where the player tries these moves and then walks away.
+fn hands_in(market: Market, rival: Rival, moves: [Move]) -> List<(Hand, Hand)> {
+  var game = Game(market, rival)
+  for move in moves + List.filled(deals_in_game, Move.walk_away) {
+    game.let_rival_move()
+    game.play(move)
+    game.next_deal()
+  }
+
+  (game.earlier + [game.current]).map(round => (round.deal.seller.hand, round.deal.buyer.hand))
+}
+
+test "all eight rugs are the same whoever the rival is, and however they're played" (
+  market: Market,
+  rival: Rival,
+  moves: List<Move>,
+) {
+  expect hands_in(market, rival, moves) == hands_in(market, :soraya, [])
+}
+
+test "a link that was shared from the first release still deals the same rugs" {
+  rounds = (json.decode<Saved>(first_release).game else panic("it has a game")).settled()
+  expect rounds.size == 8
+  expect hands_in(4242, :ilyas, [])
+    == rounds.map(round => (round.deal.seller.hand, round.deal.buyer.hand))
+}
+
+// 5,000 markets have 40,000 rugs. The tests of chance allow five standard deviations either way,
+// and since a market's cards are fixed, they give the same answer on every run.
+fn many_rounds() -> List<Round> {
+  List.filled_by(40_000, i => deal_round(i / 8 * 20, i % 8, :soraya, 6))
+}
+
+fn cards_of(round: Round) -> List<Card> { round.deal.seller.hand[..] + round.deal.buyer.hand[..] }
+
+test "each aspect has each grade with equal chances, and is as likely to be anywhere in the hands" {
+  var grades = List.filled(6 * 5, 0), places = List.filled(6 * 6, 0)
+  for round in many_rounds() {
+    for place, card in cards_of(round) {
+      grades[Int(card.aspect) * 5 + Int(card.grade)] += 1
+      places[Int(card.aspect) * 6 + place] += 1
+    }
+  }
+
+  for count in grades { expect (count - 8000).abs() <= 400 }
+  for count in places { expect (count - 6667).abs() <= 375 }
+}
+
+test "one card's grade says nothing about another's" {
+  var pairs = Map<(Int, Int, Grade, Grade), Int>()
+  for round in many_rounds() {
+    cards = cards_of(round)
+    for later in 1..6 {
+      for earlier in 0..later {
+        pairs.get_or_insert((earlier, later, cards[earlier].grade, cards[later].grade), 0) += 1
+      }
+    }
+  }
+
+  expect pairs.size == 15 * 25
+  for _, count in pairs { expect (count - 1600).abs() <= 200 }
+}
+
+test "every bluff is as likely as any other" {
+  var bluffs = List.filled(81, 0)
+  for round in many_rounds() { bluffs[round.temper.bluff] += 1 }
+  for count in bluffs { expect (count - 494).abs() <= 110 }
+}
+
+expect Grade.all.map(grade => grade.value) == [20, 60, 100, 140, 180]
 
 test "any moves at all leave a game that can be saved and read back" (
   market: Market,

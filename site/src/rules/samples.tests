@@ -11,6 +11,9 @@ pub const coarse_knots = Card { aspect: :knots, grade: :poor }
 pub const gold_tassels = Card { aspect: :fringe, grade: :superb }
 pub const signed_piece = Card { aspect: :origin, grade: :fine }
 
+// A whole game in market 4242, as the first release played and saved it.
+pub const first_release: [u8] = embed "first_release.json"
+
 // The seller's cards come to 260 and the buyer's to 380, so the rug is worth 640.
 pub fn sample_deal() -> Deal {
   Deal([fine_dye, moth_damage, plain_wool], [coarse_knots, gold_tassels, signed_piece])
