@@ -94,6 +94,17 @@ test "a saved game whose rug has two cards for one aspect isn't loaded" {
   expect not is_loaded(forge(honest, `"knots"`, `"dye"`))
 }
 
+test "a saved game in which the roles don't alternate, or the rival changes, isn't loaded" {
+  (sale, purchase) = (round_after(:seller, [:walk_away]), round_after(:buyer, [:walk_away]))
+  expect is_loaded(saved_game([sale], purchase))
+  expect not is_loaded(saved_game([sale], sale))
+  expect not is_loaded(saved_game([purchase], purchase))
+
+  var stranger = copy purchase
+  stranger.temper.rival = :tobias
+  expect not is_loaded(saved_game([sale], stranger))
+}
+
 test "a saved game whose ledger is open before the eighth deal has ended isn't loaded" {
   last = round_after(:buyer, [offer(700)])
   for honest in [
@@ -121,7 +132,7 @@ test "giving up asks first, and the rival doesn't answer a game that has gone" {
   tab = open_deal(:buyer)
   tab.click("New game")
   tab.click("Keep playing")
-  expect tab.is_visible("Deal 1 of 8")
+  expect tab.is_visible("Deal 2 of 8")
   tab.click("New game")
   tab.click("Give up")
   wait(2s)
@@ -153,12 +164,12 @@ test "a double click makes one move, and not another on the button that appears"
   tab.double_click(css("#accept"))
   expect tab.is_visible("Bought for 700. It was worth 640.")
   tab.double_click("Next rug")
-  expect tab.is_visible("Deal 2 of 8") and tab.count(css(".settlement")) == 0
+  expect tab.is_visible("Deal 3 of 8") and tab.count(css(".settlement")) == 0
 }
 
 test "every screen fits a phone" {
   set_time_limit(120s)
-  rounds = sample_rounds() + sample_rounds() + sample_rounds()
+  rounds = eight_rounds()
   tab = open_saved(saved_game(rounds[..7], round_after(:buyer, [offer(1200, shown: fine_dye)])))
   tab.resize(360, 740)
   for step in [css("#accept"), "Open the ledger", "Play again", "How to play"] {

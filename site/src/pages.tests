@@ -19,7 +19,9 @@ pub fn open_saved(text: Str) -> BrowserTab {
   tab
 }
 
-// The sample deal, against Soraya, after these moves.
+// The sample deal, against Soraya, after these moves. The player first buys in the second deal, so
+// a buyer has walked away from one already.
 pub fn open_deal(player: Side, moves: [Move] = []) -> BrowserTab {
-  open_saved(saved_game([], round_after(player, moves)))
+  earlier: List<Round> = if player == :seller { [] } else { [round_after(:seller, [:walk_away])] }
+  open_saved(saved_game(earlier, round_after(player, moves)))
 }

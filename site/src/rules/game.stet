@@ -21,6 +21,11 @@ pub type Game {
 }
   claim @earlier.size < deals_in_game
   claim every round in @earlier { round.deal.is_over() }
+  // The player sells first, then buys and sells by turns, and always faces the same rival.
+  claim (@current.player == :seller) == (@earlier.size % 2 == 0)
+  claim every index, round in @earlier {
+    (round.player == :seller) == (index % 2 == 0) and round.temper.rival == @current.temper.rival
+  }
   // However a game is played, its rugs stay those of its market.
   claim every method {
     @market == old @market and (if old @has_markets_rugs() { @has_markets_rugs() })

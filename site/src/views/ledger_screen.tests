@@ -1,12 +1,11 @@
 import test_tabs { BrowserTab, css }
 import ../pages { open_saved, saved_game }
-import ../rules/samples { offer, round_after, sample_rounds }
+import ../rules/samples { eight_rounds, offer, round_after }
 
 with test_tabs
 
-// Three sales, three purchases and two deals that fell through.
 fn open_ledger() -> BrowserTab {
-  rounds = sample_rounds() + sample_rounds() + sample_rounds()
+  rounds = eight_rounds()
   tab = open_saved(saved_game(rounds[..7], rounds[7]))
   tab.click("Open the ledger")
   tab
@@ -33,8 +32,8 @@ test "each deal has its line" {
 
 test "the bars are as tall as what silence earned" {
   tab = open_ledger()
-  expect tab.texts(css(".silences .yours")) == ["+56", "+80", "+56", "+80", "+56", "+80"]
-  expect tab.texts(css(".silences .theirs")) == ["+80", "+40", "+80", "+40", "+80", "+40"]
+  expect tab.texts(css(".silences .yours")) == ["+56", "+80", "+80", "+56", "+56", "+80"]
+  expect tab.texts(css(".silences .theirs")) == ["+80", "+40", "+40", "+80", "+80", "+40"]
   expect tab.attribute(css(".silences li:first-child .yours rect"), "height") == "77"
   expect tab.attribute(css(".silences li:first-child .theirs rect"), "height") == "110"
 }
@@ -58,10 +57,10 @@ test "the verdict allows for ties, and for silence that only cost" {
 
 test "silence that cost the player hangs below the line, even in a game that they won" {
   // She guessed 228 for cards worth 260, and the player guessed 300 for cards worth 380.
-  round = round_after(:seller, [offer(700), :accept])
-  tab = open_saved(saved_game(List.filled(7, round), round))
+  pair = [round_after(:seller, [offer(700), :accept]), round_after(:buyer, [:walk_away])]
+  tab = open_saved(saved_game(List.filled_by(7, i => pair[i % 2]), pair[1]))
   tab.click("Open the ledger")
-  expect tab.is_visible("You beat Soraya by 960")
+  expect tab.is_visible("You beat Soraya by 480")
   expect tab.attribute(css(".silences li:first-child > svg > path"), "d") == "M0 96H100"
   expect tab.attribute(css(".silences li:first-child .yours rect"), "y") == "96"
   expect tab.attribute(css(".silences li:first-child .theirs rect"), "y") == "18"
