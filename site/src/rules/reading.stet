@@ -2,8 +2,8 @@
 //
 // The listener supposes that anyone leads with their best card. So a card that's shown is a
 // ceiling on the rest, and a silence means that nothing left is worth showing.
-import ./cards { Card, Side, average_value, hand_size, spread }
-import ./deal { Offer, max_offers }
+import ./cards { Card, Hand, Side, average_value, hand_size, spread }
+import ./deal { Offer, Trader, max_offers }
 
 pub const most_wary = 10
 
@@ -101,6 +101,60 @@ pub fn Reading.hand_guess(self, wariness: Wariness) -> Int {
   claim if @face_down == 0 { result == @shown_value }
 
   @shown_value + @face_down * @card_guess(wariness)
+}
+
+spec fn turned(offers: [Offer], card: Card) -> Int { offers.count(offer => offer.shown == card) }
+
+spec fn value_shown(offers: [Offer], card: Card) -> Int {
+  if turned(offers, card) > 0 { card.value() } else { 0 }
+}
+
+// Whether a reading has counted just the cards of this hand that these offers show.
+spec fn Reading.has_counted(self, hand: Hand, offers: [Offer]) -> Bool {
+  @face_down == 3 - turned(offers, hand[0]) - turned(offers, hand[1]) - turned(offers, hand[2])
+    and @shown_value
+      == value_shown(offers, hand[0]) + value_shown(offers, hand[1]) + value_shown(offers, hand[2])
+}
+
+proof fn shown_cards_are_counted_once(side: Side, trader: Trader, made: Int) {
+  require 0 <= made <= trader.offers.size
+  claim Reading.of(side, trader.offers[..made]).has_counted(trader.hand, trader.offers[..made])
+
+  if made > 0 {
+    shown_cards_are_counted_once(side, trader, made - 1)
+    spec (earlier, offers) = (trader.offers[..made - 1], trader.offers[..made])
+    spec latest = trader.offers[made - 1]
+    one_more_offer_is_read(side, earlier, latest, offers)
+    prove every card in trader.hand {
+      turned(offers, card) == turned(earlier, card) + (if latest.shown == card { 1 } else { 0 })
+    }
+
+    prove every card in trader.hand { turned(offers, card) <= 1 }
+  }
+}
+
+// What a hand would be worth if each of its face-down cards had this value.
+pub spec fn worth_supposing(trader: Trader, guess: Int) -> Int {
+  supposed(trader, 0, guess) + supposed(trader, 1, guess) + supposed(trader, 2, guess)
+}
+
+spec fn supposed(trader: Trader, place: Int, guess: Int) -> Int {
+  require 0 <= place < hand_size
+
+  if trader.has_shown(trader.hand[place]) { trader.hand[place].value() } else { guess }
+}
+
+// A listener only guesses at the cards that are face down, and takes the rest at their true value.
+pub proof fn only_hidden_cards_are_guessed(side: Side, trader: Trader, guess: Int) {
+  spec reading = Reading.of(side, trader.offers)
+  claim reading.shown_value + reading.face_down * guess == worth_supposing(trader, guess)
+
+  shown_cards_are_counted_once(side, trader, trader.offers.size)
+  prove trader.offers[..trader.offers.size] == trader.offers
+  prove reading.has_counted(trader.hand, trader.offers)
+  prove every card in trader.hand {
+    turned(trader.offers, card) == if trader.has_shown(card) { 1 } else { 0 }
+  }
 }
 
 pub proof fn silence_never_helps(reading: Reading, wariness: Wariness) {

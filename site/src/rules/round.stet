@@ -2,7 +2,7 @@
 import json { Json }
 import ./cards { Card, Side, value_of }
 import ./deal { Deal, max_offers }
-import ./reading { Reading, Wariness, most_wary }
+import ./reading { Reading, Wariness, most_wary, worth_supposing }
 import ./rival { Temper }
 import ./seat { Seat }
 
@@ -39,6 +39,10 @@ pub fn Round.value_held_by(self, side: Side) -> Int { value_of(@deal.trader(side
 
 // What the listener takes this side's three cards to be worth.
 pub fn Round.guess_at(self, side: Side) -> Int {
+  spec card_guess = @reading_of(side).card_guess(@wariness_toward(side))
+  claim result == worth_supposing(@deal.trader(side), card_guess)
+
+  proof reading.only_hidden_cards_are_guessed(side, @deal.trader(side), card_guess)
   @reading_of(side).hand_guess(@wariness_toward(side))
 }
 
@@ -60,9 +64,24 @@ pub data Account {
 
 pub fn Account.total(self) -> Int { @half_bonus + @own_silence + @their_silence + @haggling }
 
+// How far the listener's guess erred in the holder's favor, added up over the face-down cards
+// alone.
+spec fn earned_by_silence(round: Round, holder: Side) -> Int {
+  trader = round.deal.trader(holder)
+  wariness = if holder == round.player { round.temper.wariness } else { 10 }
+  guess = Reading.of(holder, trader.offers).card_guess(wariness)
+  overrated = worth_supposing(trader, guess) - value_of(trader.hand)
+  if holder == :seller { overrated } else { -overrated }
+}
+
 pub fn Round.account(self, side: Side) -> Account {
   claim result.total() == @deal.gain(side)
   claim if @deal.stage != :sold { result == Account {} }
+  claim result.half_bonus * 2 == if @deal.stage == :sold { @deal.bonus() } else { 0 }
+  claim if @deal.stage == :sold {
+    result.own_silence == earned_by_silence(self, side)
+      and result.their_silence == -earned_by_silence(self, side.other())
+  }
 
   if @deal.stage != :sold { return Account {} }
   price = @deal.price() else panic("a rug that's sold has a price")

@@ -2,7 +2,7 @@
 // that's worked out from it can depend on them.
 import ./cards { Card, Side, average_value, spread, value_of }
 import ./deal { Deal, Offer, Price, Trader, bonus_after, gain_at }
-import ./reading { Reading, Wariness }
+import ./reading { Reading, Wariness, worth_supposing }
 
 pub data Seat { side: Side, own: Trader, heard: List<Offer> }
 
@@ -31,6 +31,21 @@ pub fn Seat.possible_worth(self) -> (Int, Int) {
   theirs = @their_hand()
   middle = value_of(@own.hand) + theirs.shown_value + theirs.face_down * average_value
   (middle - theirs.face_down * spread, middle + theirs.face_down * spread)
+}
+
+pub proof fn the_worth_is_within_the_range(deal: Deal, side: Side) {
+  spec theirs = deal.trader(side.other())
+  spec range = Seat.at(deal, side).possible_worth()
+  claim range.0 <= deal.worth() <= range.1
+
+  // Its ends are what the rug is worth if every face-down card is a 20, or every one a 180.
+  claim range.0 == value_of(deal.trader(side).hand) + worth_supposing(theirs, 20)
+  claim range.1 == value_of(deal.trader(side).hand) + worth_supposing(theirs, 180)
+
+  reading.only_hidden_cards_are_guessed(side.other(), theirs, 20)
+  reading.only_hidden_cards_are_guessed(side.other(), theirs, 180)
+  prove worth_supposing(theirs, 20) <= value_of(theirs.hand) <= worth_supposing(theirs, 180)
+  prove deal.worth() == value_of(deal.trader(side).hand) + value_of(theirs.hand) by { cases side }
 }
 
 pub fn Seat.known_cards(self) -> List<Card> {
