@@ -1,0 +1,62 @@
+import test_tabs { BrowserTab, css }
+import ../pages { open_saved, saved_game }
+import ../rules/cards { Grade, Side }
+import ../rules/deal { Deal, Move }
+import ../rules/round { Round }
+import ../rules/samples { coarse_knots, fine_dye, offer, round_after, sample_deal }
+
+with test_tabs
+
+const attributes: List<Text> = [
+  "class", "style", "title", "aria-label", "x", "width", "d", "points", "transform", "min", "max",
+]
+
+// Lists the attributes of an element and of everything inside it, which a curious player could
+// read.
+fn markup(tab: BrowserTab, selector: Str) -> List<Text> {
+  var found = attributes.filter_map(name => tab.attribute(css(selector), name))
+
+  // The rug has hundreds of shapes, and its label lists every card that it was given.
+  if found.first() == "rug" { return found }
+  for child in 1..=tab.count(css("{selector} > *")) {
+    found.append(markup(tab, "{selector} > :nth-child({child})"))
+  }
+
+  found
+}
+
+// All that the page holds after these moves, when the rival's last two cards have this grade.
+fn page_with(secret: Grade, player: Side, moves: [Move]) -> (Text, List<Text>) {
+  var hands = [sample_deal().seller.hand, sample_deal().buyer.hand]
+  for place in [1, 2] { hands[Int(player.other())][place].grade = secret }
+  var deal = Deal(hands[0], hands[1])
+  for move in moves { deal.play(deal.turn(), move) }
+
+  var round = Round { ..round_after(player, []), deal }
+  round.temper.bluff = Int(secret) * 20
+  earlier: List<Round> = if player == :seller { [] } else { [round_after(:seller, [:walk_away])] }
+  tab = open_saved(saved_game(earlier, round))
+  expect tab.is_visible(css(".stall"))
+  page = (tab.screen(), markup(tab, "header.top-bar") + markup(tab, "main"))
+  tab.close()
+  page
+}
+
+const offers: List<Move> = [
+  offer(800, shown: fine_dye),
+  offer(600, shown: coarse_knots),
+  offer(700),
+]
+
+test "nothing on the page depends on the rival's face-down cards or their bluff" {
+  set_time_limit(120s)
+  player = each(Side.seller, Side.buyer)
+  moves = offers[..each(0..4)]
+  expect page_with(:ruined, player, moves) == page_with(:superb, player, moves)
+}
+
+test "once the deal is over, both the words and the markup do depend on them" {
+  (bad, good) =
+    (page_with(:ruined, :seller, [:walk_away]), page_with(:superb, :seller, [:walk_away]))
+  expect bad.0 != good.0 and bad.1 != good.1
+}
