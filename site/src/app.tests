@@ -47,6 +47,25 @@ test "through a whole game, each gain follows from the cards, the price and the 
   expect tab.is_visible("Choose a rival for eight deals")
 }
 
+test "the rival who's chosen is the one who's played, at their first wariness" {
+  (name, wariness) = each(("Tobias", 3), ("Soraya", 6), ("Ilyas", 9))
+  tab = open_tab("/")
+  tab.click(css(".rival", showing: name))
+  expect tab.texts(css(".who h2, .who small")) == ["{name}", "Wariness {wariness}/10"]
+}
+
+test "the page shows what the rival has learned, and their answer follows it" {
+  var round = round_after(:seller, [])
+  round.temper.wariness = 10
+  tab = open_saved(saved_game([], round))
+  expect tab.is_visible("Wariness 10/10")
+  expect tab.texts(css(".impression .worse")) == ["180"]
+  tab.type("Your price", "900")
+  tab.click(css("#offer"))
+  wait(2s)
+  expect tab.is_visible("Accept 490")
+}
+
 test "the score counts the deals that are settled" {
   tab = open_saved(saved_game(sample_rounds(), round_after(:buyer, [offer(700)])))
   expect tab.texts(css(".score")) == ["You +15", "Soraya +285"] and tab.is_visible("Deal 4 of 8")
@@ -137,6 +156,17 @@ test "giving up asks first, and the rival doesn't answer a game that has gone" {
   tab.click("Give up")
   wait(2s)
   expect tab.is_visible("Choose a rival for eight deals")
+}
+
+test "giving up asks between deals too, but not once the game is over" {
+  tab = open_deal(:seller, [:walk_away])
+  tab.click("New game")
+  tab.click("Keep playing")
+  expect tab.is_visible("Deal 1 of 8")
+
+  finished = open_saved(saved_game(eight_rounds()[..7], eight_rounds()[7]))
+  finished.click("New game")
+  expect finished.is_visible("Choose a rival for eight deals")
 }
 
 test "the rules open and close" {

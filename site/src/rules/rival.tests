@@ -42,3 +42,17 @@ test "every silence lowers a buyer's guess, though her shrinking margin can outw
 
   expect bids == [540, 520, 525, 535]
 }
+
+test "a harder rival starts warier, bids less and holds out for more" {
+  // Each holds 380, and guesses 644, 608 or 572. Their margins are 28, 49 and 63, and they hold out
+  // for 49, 84 and 112, of which their half of the bonus is 80.
+  terms: List<(Rival, Price, Price)> = [
+    (:tobias, 615, 675), (:soraya, 560, 604), (:ilyas, 510, 540),
+  ]
+  for (rival, bid, most) in terms {
+    temper = Temper { rival, wariness: rival.first_wariness, bluff: 0 }
+    expect temper.choose(Seat.at(after([offer(most)]), :buyer)) == :accept
+    expect temper.choose(Seat.at(after([offer(most + 1)]), :buyer))
+      == offer(bid, shown: coarse_knots)
+  }
+}

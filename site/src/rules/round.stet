@@ -1,7 +1,7 @@
 // One deal between the player and the rival, and the account of where its gains came from.
 import json { Json }
 import ./cards { Card, Side, value_of }
-import ./deal { Deal, max_offers }
+import ./deal { Deal, Offer, lowest_price, max_offers }
 import ./reading { Reading, Wariness, most_wary, worth_supposing }
 import ./rival { Temper }
 import ./seat { Seat }
@@ -19,6 +19,11 @@ pub fn Round.is_turn_of(self, side: Side) -> Bool { not @deal.is_over() and @dea
 
 // Whether the player has an offer left to make, with which this card could be shown.
 pub fn Round.can_show(self, card: Card) -> Bool {
+  // On the player's turn, that's just when the rules would take an offer that shows it.
+  claim if @is_turn_of(@player) {
+    result == (@deal.refusal(@player, :offer(Offer { price: lowest_price, shown: card })) is none)
+  }
+
   own = @deal.trader(@player)
   not @deal.is_over() and own.offers.size < max_offers / 2 and own.can_show(card)
 }

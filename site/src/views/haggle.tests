@@ -88,3 +88,19 @@ test "a buyer may bid below the asking price, but not above it" {
   tab.click(ask)
   expect tab.is_visible("Soraya is thinking…")
 }
+
+test "the player can't counter with the very price that they've been offered" {
+  tab = open_deal(:buyer, [offer(700)])
+  tab.type("Your price", "700")
+  tab.press_in("Your price", "enter")
+  expect tab.is_visible("You can already have 700, which is at least as good for you.")
+}
+
+test "a buyer can make the eighth offer, and show a card with it" {
+  tab = open_deal(:buyer, List.filled(7, offer(900)))
+  tab.type("Your price", "700")
+  tab.click("Show Coarse knots, worth 60")
+  tab.click(ask)
+  expect tab.texts(css(".remark")).last() == "Coarse knots" and tab.count(css(".offer")) == 8
+  expect tab.is_disabled("Show Gold tassels, worth 180")
+}

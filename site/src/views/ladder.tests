@@ -1,7 +1,7 @@
 import test_tabs { css }
 import ../pages { open_deal }
 import ../rules/deal { Move }
-import ../rules/samples { coarse_knots, fine_dye, offer }
+import ../rules/samples { coarse_knots, fine_dye, gold_tassels, offer, signed_piece }
 
 with test_tabs
 
@@ -52,4 +52,14 @@ test "the scale stretches to hold an outlandish offer" {
 test "the player's offers are marked as theirs when they're buying too" {
   tab = open_deal(:buyer, moves[..3])
   expect tab.texts(css(".offer.own .price")) == ["600"]
+}
+
+test "the worth is only called certain once the rival's last card is shown" {
+  bids = [coarse_knots, signed_piece, gold_tassels].flat_map(card => [
+    offer(900),
+    offer(500, shown: card),
+  ])
+  expect open_deal(:seller, bids[..4])
+    .is_visible("Your guess at its worth is 620. It must be from 480 to 640.")
+  expect open_deal(:seller, bids).is_visible("You've seen every card, and it's worth 640.")
 }

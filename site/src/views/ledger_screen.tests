@@ -65,3 +65,21 @@ test "silence that cost the player hangs below the line, even in a game that the
   expect tab.attribute(css(".silences li:first-child .yours rect"), "y") == "96"
   expect tab.attribute(css(".silences li:first-child .theirs rect"), "y") == "18"
 }
+
+test "the verdict names whoever's silence paid better, even if they hid fewer cards" {
+  quiet = Tally { gain: 0, face_down: 12, from_silence: 10 }
+  shrewd = Tally { gain: 0, face_down: 9, from_silence: 11 }
+  expect verdict(quiet, shrewd, "Ilyas")
+    == "You kept more cards face down. Ilyas's silence paid better."
+  expect verdict(shrewd, quiet, "Ilyas")
+    == "Ilyas kept more cards face down. Your silence paid better."
+  expect verdict(quiet, quiet, "Ilyas")
+    == "You each kept as many cards face down. Silence paid you both the same."
+}
+
+test "a price that was turned down isn't listed as a sale" {
+  tab = open_saved(saved_game(eight_rounds()[..7], round_after(:buyer, [offer(700), :walk_away])))
+  tab.click("Open the ledger")
+  expect tab.texts(css("tbody tr:last-child td"))[2..].join(" | ")
+    == "640 | no sale | 3 | 3 | 0 | 0 | 0"
+}

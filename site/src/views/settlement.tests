@@ -1,6 +1,6 @@
 import test_tabs { css, wait }
 import ../pages { open_deal }
-import ../rules/samples { coarse_knots, fine_dye, offer }
+import ../rules/samples { coarse_knots, fine_dye, moth_damage, offer, plain_wool }
 
 with test_tabs
 
@@ -40,4 +40,12 @@ test "the next rug starts afresh, with the roles swapped" {
   tab.click("Next rug")
   expect tab.is_visible("You're buying the Midnight Shiraz")
   expect tab.value("Your price") != "1111" and tab.texts(css(".bonus b")) == ["160"]
+}
+
+test "a rival who guessed right learns nothing, and one who doubted too much says so" {
+  all_three =
+    [fine_dye, plain_wool, moth_damage].flat_map(card => [offer(900, shown: card), offer(500)])
+  expect open_deal(:seller, all_three + [:accept]).texts(css(".lesson")).join("") == ""
+  expect open_deal(:seller, [offer(700), :accept]).texts(css(".lesson"))
+    == ["Soraya doubted you too much, and will trust your silence more."]
 }
