@@ -27,11 +27,7 @@ pub fn Reading.of(side: Side, offers: [Offer]) -> Reading {
   claim result == read_in_order(side, offers)
 
   var reading = Reading { side }
-  for at, offer in offers {
-    invariant reading == read_in_order(side, offers[..at])
-
-    reading = reading.after(offer.shown)
-  }
+  for offer in offers { reading = reading.after(offer.shown) }
 
   reading
 }
@@ -150,8 +146,6 @@ pub proof fn only_hidden_cards_are_guessed(side: Side, trader: Trader, guess: In
   claim reading.shown_value + reading.face_down * guess == worth_supposing(trader, guess)
 
   shown_cards_are_counted_once(side, trader, trader.offers.size)
-  prove trader.offers[..trader.offers.size] == trader.offers
-  prove reading.has_counted(trader.hand, trader.offers)
   prove every card in trader.hand {
     turned(trader.offers, card) == if trader.has_shown(card) { 1 } else { 0 }
   }

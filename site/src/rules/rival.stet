@@ -158,7 +158,6 @@ pub proof fn the_counter_to_a_silence_is_no_better(
   }
 
   reading.one_more_offer_is_read(seat.side.other(), before.heard, silence, seat.heard)
-  silence_never_wins_a_better_offer(temper, before, min(seat.offer_count(), max_offers - 1))
 }
 
 // The player's prices may decide whether the rival counters, but never what the counter is.

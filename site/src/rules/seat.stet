@@ -44,7 +44,6 @@ pub proof fn the_worth_is_within_the_range(deal: Deal, side: Side) {
 
   reading.only_hidden_cards_are_guessed(side.other(), theirs, 20)
   reading.only_hidden_cards_are_guessed(side.other(), theirs, 180)
-  prove worth_supposing(theirs, 20) <= value_of(theirs.hand) <= worth_supposing(theirs, 180)
   prove deal.worth() == value_of(deal.trader(side).hand) + value_of(theirs.hand) by { cases side }
 }
 
