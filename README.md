@@ -27,27 +27,46 @@ The brief says that each side "may reveal only the ones that help their price". 
 
 ## What's proved
 
-These hold for every deal, in the rules under site/src/rules.
+These hold for every deal, in the rules under site/src/rules. The proofs stop there: that the page passes on your moves and draws the results is only tested.
 
-- **Revealed cards are true.** A card that a side shows is one that it was dealt.
+- **Revealed cards are true.** A card that a side shows is one that it was dealt, and it's shown only once. A rug has one card for each aspect.
 - **The worth never changes during a deal.** It's the sum of the six cards, and no move changes a card.
-- **The two gains add up exactly to the remaining bonus,** in each deal that's over and in the ledger's totals. At a price equal to the worth, both sides gain, and equally.
-- **The rival's offers take account of your silence.** Each is priced on their guess at the worth. Other things being equal, one more silence never moves that guess or that price your way, and any counter to a silent first offer is worse for you than three average cards would get. How much later silences and shown cards move the guess is only tested.
-- **The rival can't peek.** In the same frame of mind, they choose the same move whatever cards you're hiding. That the game asks them from their own seat is only tested.
-- **The rival plays sensibly.** Their moves are legal, they never offer or accept a price that they expect to lose by, and they never turn down a price only to offer a worse one for themselves.
-- The sides take turns, accepting keeps the price that was offered, a refused move changes nothing, and there's no ninth offer or ninth deal.
-- The four parts into which a gain is split add up to that gain. The size of each part is only tested.
+- **The two gains add up exactly to the remaining bonus,** in each deal that's over and in the ledger's totals. The bonus and each gain are the amounts given above. At a price equal to the worth, both sides gain, and equally.
+- **The rival's offers take account of your silence.** Each is priced on their guess at the worth.
+  - At any point in a deal, a silence never moves that guess your way, and the counter to it is no better for you than they'd have named at that point without hearing it. It can still be better than their last offer, since their margin shrinks with the bonus.
+  - While you've shown nothing, every silence moves the guess against you. Any counter to a silent first offer is worse for you than three average cards would get.
+  - A card that you show counts once, at its true value. Your prices can decide whether they counter, but not with what.
+  - Exactly how far later silences and shown cards move the guess at the rest, and the size of each rival's margin, are only tested.
+- **The game plays the move that those claims speak of,** chosen from the rival's own seat, with the wariness that they have in that deal. Between deals, that wariness changes as described above.
+- **The rival can't peek.** In the same frame of mind, they make the same move in the game whatever cards you're hiding.
+- **The rival plays sensibly.** Their moves are legal, they never offer or accept a price that they expect to lose by, and they never turn down a price only to offer a worse one for themselves. They take any price that they expect to give them the whole bonus, and walk away only from an eighth offer that they expect to lose by. They show a card just when one would move a fully wary guess their way more than silence would.
+- **A market has the same eight rugs for everyone** who starts a game in it, whoever the rival is and whatever moves are made. That the link carries the market, and that the cards have equal chances, are only tested.
+- **Just the moves that the rules allow are taken.** The sides take turns, accepting keeps the price that was offered, a refused move changes nothing, and there's no ninth offer or ninth deal. You sell and buy by turns against one rival, and the ledger opens only after the eighth deal.
+- The rug's worth is always within the range that's worked out for you.
+- The four parts into which a gain is split add up to that gain. What a side's silence earned is the error in the guess at its face-down cards alone, and the ledger credits it to that side.
+
+## What's checked as the page runs
+
+A saved game is checked each time that it's loaded. The page starts afresh if it has a false card, a card shown twice, two cards for one aspect, offers out of turn, too many offers or deals, an earlier deal left open, roles that don't alternate, a change of rival, or a ledger that's open early.
+
+The game isn't replayed, though. A save that's been edited by hand can hold other grades, prices or wariness than play would have given, and then its rugs needn't be its market's.
 
 ## What's only tested
 
-Everything that the page draws: the cards, the rug, both charts, the score and the ledger are read back and compared with figures worked out by hand. So is keeping the rival's cards out of sight, though anyone who opens the browser's storage can read them. Tests also cover dealing, the rival's memory, the range of possible worth, a whole game, bad prices, double clicks, reloads, two tabs, full storage, a forged save, invitations and a phone's width. Colors, faces and animations have only been looked at.
+- **What the page draws.** The cards, the rug, both charts, the score and the ledger are read back and compared with figures worked out by hand.
+- **Keeping the rival's cards out of sight.** Pages that differ only in those cards have the same words and markup, apart from the rug's shapes, which have a few examples of their own. Anyone who opens the browser's storage can still read the cards.
+- **The chances.** Over 40,000 rugs, the grades, pairs of grades, places in the hands and bluffs come up evenly.
+- **Old links and saves.** A game that the first release saved still loads, and its market still deals the same rugs.
+- A whole game, a shared link, each rival's terms, bad prices, double clicks, reloads, two tabs, full storage, forged saves and a phone's width.
+
+Colors, faces and animations have only been looked at.
 
 ## The code
 
 | Where | What |
 |-|-|
-| site/src/rules | The cards, a deal, reading silence, the rival, a game and the ledger. There are no vars or views here |
-| site/src/session.stet | The saved game, and the rival's pause before answering |
+| site/src/rules | The cards, a deal, reading silence, the rival, a game, the ledger and what's saved. There are no vars or views here |
+| site/src/session.stet | Keeping the game in the browser, and the rival's pause before answering |
 | site/src/invitation.stet | Links to a shared set of rugs |
 | site/src/views | The screens and drawings, each with its styles |
 

@@ -82,7 +82,11 @@ pub fn Game.rival(self) -> Rival { @current.temper.rival }
 
 pub fn Game.deal_number(self) -> Int { @earlier.size + 1 }
 
-pub fn Game.is_over(self) -> Bool { @deal_number() == deals_in_game and @current.deal.is_over() }
+pub fn Game.is_over(self) -> Bool {
+  claim result == (@settled().size == 8)
+
+  @deal_number() == deals_in_game and @current.deal.is_over()
+}
 
 // The rounds that have ended, in order.
 pub fn Game.settled(self) -> List<Round> {
