@@ -54,7 +54,7 @@ The game isn't replayed, though. A save that's been edited by hand can hold othe
 ## What's only tested
 
 - **What the page draws.** The cards, the rug, both charts, the score and the ledger are read back and compared with figures worked out by hand.
-- **Keeping the rival's cards out of sight.** Pages that differ only in those cards have the same words and markup, apart from the rug's shapes, which have a few examples of their own. Anyone who opens the browser's storage can still read the cards.
+- **Keeping the rival's cards out of sight.** Pages that differ only in those cards have the same words, labels, classes and shapes. Anyone who opens the browser's storage can still read the cards.
 - **The chances.** Over 40,000 rugs, the grades, pairs of grades, places in the hands and bluffs come up evenly.
 - **Old links and saves.** A game that the first release saved still loads, and its market still deals the same rugs.
 - A whole game, a shared link, each rival's terms, bad prices, double clicks, reloads, two tabs, full storage, forged saves and a phone's width.

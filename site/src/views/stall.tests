@@ -15,9 +15,6 @@ const attributes: List<Text> = [
 // read.
 fn markup(tab: BrowserTab, selector: Str) -> List<Text> {
   var found = attributes.filter_map(name => tab.attribute(css(selector), name))
-
-  // The rug has hundreds of shapes, and its label lists every card that it was given.
-  if found.first() == "rug" { return found }
   for child in 1..=tab.count(css("{selector} > *")) {
     found.append(markup(tab, "{selector} > :nth-child({child})"))
   }
