@@ -49,6 +49,21 @@ test "following an invitation doesn't lose the game in progress" {
   expect tab.is_visible("Your cards add up to 260")
 }
 
+test "taking up an invitation asks before it replaces the game in progress" {
+  tab = open_deal(:buyer)
+  invited = open_tab("/?market=4242")
+  invited.click(css("#ilyas"))
+  expect tab.texts(css(".count, .who h2")) == ["Deal 2 of 8", "Soraya"]
+  invited.click("Keep playing")
+  expect tab.texts(css(".count, .who h2")) == ["Deal 2 of 8", "Soraya"]
+
+  invited.click(css("#ilyas"))
+  invited.click("Give up")
+  hand = Game(4242, :ilyas).current.deal.seller.hand
+  expect invited.texts(css(".yours .title")) == hand.map(card => "{card.title()}")
+  expect tab.texts(css(".count, .who h2")) == ["Deal 1 of 8", "Ilyas"]
+}
+
 test "a damaged invitation is ignored" {
   for query in ["", "rugs", "-1", "100000"] {
     expect open_tab("/?market={query}").count(css(".invited")) == 0
