@@ -1,6 +1,6 @@
 // Opens the page in the middle of a game whose cards are known.
 import json
-import test_tabs { BrowserTab, open_tab }
+import test_tabs { BrowserTab, css, open_tab }
 import ./rules/cards { Side }
 import ./rules/deal { Move }
 import ./rules/round { Round }
@@ -24,4 +24,18 @@ pub fn open_saved(text: Str) -> BrowserTab {
 pub fn open_deal(player: Side, moves: [Move] = []) -> BrowserTab {
   earlier: List<Round> = if player == :seller { [] } else { [round_after(:seller, [:walk_away])] }
   open_saved(saved_game(earlier, round_after(player, moves)))
+}
+
+// Finds every control that's enabled, so that a test also tries those that are added later.
+pub fn controls_in(tab: BrowserTab, selector: Str = "body") -> List<Text> {
+  control = `:is(a, button, input):not(:disabled, [aria-disabled="true"])`
+  if tab.count(css(selector + control)) > 0 { return [css(selector)] }
+  if tab.count(css("{selector} {control}")) == 0 { return [] }
+
+  var found = List<Text>()
+  for child in 1..=tab.count(css("{selector} > *")) {
+    found.append(controls_in(tab, "{selector} > :nth-child({child})"))
+  }
+
+  found
 }
