@@ -1,5 +1,6 @@
 // The game in progress, which is kept in the browser so that a reload loses nothing.
 import storage
+import widgets/dialog
 import ./invitation
 import ./rules/deal { Move }
 import ./rules/game { Game, market_count }
@@ -12,13 +13,37 @@ pub live current: Game? = @saved.value.game
 
 pub live is_ledger_open = @saved.value.is_ledger_open
 
-pub fn leave() { @saved.set(Saved(none)) }
+// Only one game is kept, so this asks before it drops one that's in progress. Returns false if the
+// game was kept.
+fn replace_game(next: Game?) -> Bool {
+  is_finished = @current?.is_over() else true
+  if not is_finished
+      and not await dialog.confirm(
+        "Give up the game that you're playing?",
+        accept: "Give up",
+        decline: "Keep playing",
+      ) {
+    return false
+  }
 
-pub fn start(rival: Rival) {
+  @saved.set(Saved(next))
+  true
+}
+
+pub action leave() {
+  skip if running
+
+  _ = await replace_game(none)
+}
+
+pub action start(rival: Rival) {
+  skip if running
+
   market = invitation.market else Random.below(market_count)
-  @saved.set(Saved(Game(market, rival)))
-  invitation.dismiss()
-  Window.scroll("html", 0, 0)
+  if await replace_game(Game(market, rival)) {
+    invitation.dismiss()
+    Window.scroll("html", 0, 0)
+  }
 }
 
 fn advance(step: pure fn(edit Game)) {

@@ -1,6 +1,5 @@
 // The bar above every screen, with the game's progress and its score.
 import icons { Icon }
-import widgets/dialog
 import ../rules/game { Game, deals_in_game }
 import ../rules/ledger { total_gain }
 import ./help { Help }
@@ -9,16 +8,6 @@ import ./words { name_of }
 
 pub view TopBar(game: Game?, on.leave) {
   var is_help_open = false
-
-  action leave() {
-    skip if running
-
-    is_finished = game?.is_over() else true
-    if is_finished
-        or await dialog.confirm("Give up this game?", accept: "Give up", decline: "Keep playing") {
-      await on.leave()
-    }
-  }
 
   <header class="top-bar">
     if game is some(playing) {
@@ -31,7 +20,7 @@ pub view TopBar(game: Game?, on.leave) {
         "How to play"
       </button>
       if game is not none {
-        <button class="ghost small" on.click={leave()}>"New game"</button>
+        <button class="ghost small" on.click={on.leave()}>"New game"</button>
       }
     </nav>
   </header>
