@@ -1,5 +1,5 @@
 import json
-import test_tabs { BrowserTab, open_blank_tab }
+import test_tabs { BrowserTab, css, open_blank_tab, open_tab, wait }
 import ./pages { controls_in, saved_game, storage_key }
 import ./rules/samples { eight_rounds, offer, round_after, sample_rounds }
 
@@ -35,4 +35,40 @@ test "no one press, on any screen, loses a game in progress" {
     expect stored_game(tab) is some(game) and game.earlier.starts_with(sample_rounds())
     tab.close()
   }
+}
+
+// A game in its fourth deal, as another tab has saved it.
+fn newer_game() -> Text {
+  saved_game(sample_rounds(), round_after(:buyer, [offer(700)]))
+}
+
+fn finished_game() -> Text {
+  saved_game(eight_rounds()[..7], eight_rounds()[7])
+    .replace(`{"game":`, `{"is_ledger_open":true,"game":`)
+}
+
+test "“Play again” in a tab that has slept doesn't erase a newer game" {
+  tab = open_at("/", finished_game())
+  tab.store(:local, storage_key, newer_game(), is_heard: false)
+  tab.click("Play again")
+  expect tab.is_visible("Deal 4 of 8")
+}
+
+test "a question that was left open doesn't give up a game that was started since" {
+  (tab, other) = (open_at("/", newer_game()), open_tab("/"))
+  tab.click("New game")
+  other.click("New game")
+  other.click("Give up")
+  other.click(css("#ilyas"))
+  tab.click("Give up")
+  expect other.texts(css(".count, .who h2")) == ["Deal 1 of 8", "Ilyas"]
+}
+
+test "a game is given up even if the rival answers while the question is open" {
+  tab = open_at("/", saved_game([], round_after(:seller, [offer(900)])))
+  tab.click("New game")
+  wait(2s)
+  expect stored_game(tab)?.current.deal.offer_count() == 2
+  tab.click("Give up")
+  expect tab.is_visible("Choose a rival for eight deals")
 }
