@@ -72,3 +72,24 @@ test "a game is given up even if the rival answers while the question is open" {
   tab.click("Give up")
   expect tab.is_visible("Choose a rival for eight deals")
 }
+
+test "nothing that's pressed or agreed to in a tab changes a game that it hasn't seen" {
+  set_time_limit(120s)
+  address = each("/", "/?market=4242")
+  screens: List<Text?> = [
+    none,
+    saved_game([], round_after(:seller, [offer(900), offer(500)])),
+    saved_game([], round_after(:seller, [:walk_away])),
+    saved_game(eight_rounds()[..7], eight_rounds()[7]),
+    finished_game(),
+  ]
+  seen = screens[each(0..5)]
+  for control in controls_at(address, seen) {
+    tab = open_at(address, seen)
+    tab.store(:local, storage_key, newer_game(), is_heard: false)
+    tab.press_in(control, "enter")
+    if tab.is_visible("Give up") { tab.click("Give up") }
+    expect stored_game(tab) == json.decode<Saved>(newer_game()).game
+    tab.close()
+  }
+}
