@@ -16,7 +16,8 @@ pub live is_ledger_open = @saved.value.is_ledger_open
 // Only one game is kept, so this asks before it drops one that's in progress. Returns false if the
 // game was kept.
 fn replace_game(next: Game?) -> Bool {
-  is_finished = @current?.is_over() else true
+  seen = copy @current
+  is_finished = seen?.is_over() else true
   if not is_finished
       and not await dialog.confirm(
         "Give up the game that you're playing?",
@@ -26,8 +27,7 @@ fn replace_game(next: Game?) -> Bool {
     return false
   }
 
-  @saved.set(Saved(next))
-  true
+  @saved.change(it => it.replace(seen, next))
 }
 
 pub action leave() {

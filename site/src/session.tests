@@ -93,3 +93,16 @@ test "nothing that's pressed or agreed to in a tab changes a game that it hasn't
     tab.close()
   }
 }
+
+test "a game can be started over a save that can't be read, or where there's no room to save" {
+  tab = open_at("/", newer_game().first_bytes(100))
+  tab.click(css("#soraya"))
+  expect stored_game(tab)?.rival() == :soraya
+
+  tab.set_storage_full(true)
+  tab.click("Walk away")
+  tab.click("New game")
+  tab.click("Give up")
+  tab.click(css("#ilyas"))
+  expect tab.texts(css(".count, .who h2")) == ["Deal 1 of 8", "Ilyas"]
+}
