@@ -1,4 +1,4 @@
-import test_tabs { css, open_tab, wait }
+import test_tabs { BrowserTab, css, open_tab, wait }
 import ../pages { open_deal }
 import ../rules/samples { coarse_knots, fine_dye, offer }
 
@@ -103,4 +103,22 @@ test "a buyer can make the eighth offer, and show a card with it" {
   tab.click(ask)
   expect tab.texts(css(".remark")).last() == "Coarse knots" and tab.count(css(".offer")) == 8
   expect tab.is_disabled("Show Gold tassels, worth 180")
+}
+
+fn hold_enter_in(tab: BrowserTab, control: Str) {
+  tab.focus(control)
+  tab.key_down("enter")
+  for _ in 0..8 {
+    wait(500ms)
+    tab.key_repeat("enter")
+  }
+
+  tab.key_up("enter")
+}
+
+test "holding Enter in the price makes one offer, and doesn't counter the answer unseen" {
+  tab = open_deal(:seller)
+  tab.type("Your price", "900")
+  hold_enter_in(tab, "Your price")
+  expect tab.texts(css(".offer .price")) == ["900", "540"]
 }
