@@ -1,5 +1,5 @@
 import test_tabs { BrowserTab, css, open_tab, wait }
-import ../pages { open_deal }
+import ../pages { controls_in, open_deal }
 import ../rules/samples { coarse_knots, fine_dye, offer }
 
 with test_tabs
@@ -121,4 +121,25 @@ test "holding Enter in the price makes one offer, and doesn't counter the answer
   tab.type("Your price", "900")
   hold_enter_in(tab, "Your price")
   expect tab.texts(css(".offer .price")) == ["900", "540"]
+}
+
+test "holding Enter on any control does what one press does" {
+  set_time_limit(120s)
+  moves = [offer(900), offer(500)]
+  first = open_deal(:seller, moves)
+  controls = controls_in(first, "main")
+  first.close()
+  expect controls.size >= 10
+  for control in controls {
+    pressed = open_deal(:seller, moves)
+    pressed.press_in(control, "enter")
+    wait(4s)
+    once = pressed.screen()
+    pressed.close()
+
+    held = open_deal(:seller, moves)
+    hold_enter_in(held, control)
+    expect held.screen() == once
+    held.close()
+  }
 }
