@@ -132,7 +132,7 @@ view PricePicker(scale: Scale, price: Text, on.price: Text, on.enter) {
       autocomplete="off"
       value={price}
       on.input={on.price(value)}
-      on.keydown.enter={on.enter()}
+      on.keydown.enter={if not event.repeat { on.enter() }}
     />
     <button class="icon" aria-label="Raise" on.click={nudge(price_step)}>
       <Icon name={icons.plus}/>
