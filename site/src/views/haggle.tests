@@ -143,3 +143,13 @@ test "holding Enter on any control does what one press does" {
     held.close()
   }
 }
+
+test "Lower and Raise go on from a price that's too high or isn't whole" {
+  tab = open_deal(:seller)
+  tab.type("Your price", "1250")
+  tab.click("Lower")
+  expect tab.value("Your price") == "1195"
+  tab.type("Your price", "650.5")
+  tab.click("Raise")
+  expect tab.value("Your price") == "655"
+}
