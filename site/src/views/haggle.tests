@@ -153,3 +153,19 @@ test "Lower and Raise go on from a price that's too high or isn't whole" {
   tab.click("Raise")
   expect tab.value("Your price") == "655"
 }
+
+test "Lower and Raise make a small step from the nearest legal price, or else from the first one" {
+  starts: List<(Text, Int)> = [
+    ("653", 653), (" 700 ", 700), ("49", 50), ("-5", 50), ("1201", 1200), ("702.25", 702),
+    ("99999999999999999999", 1200), ("", 640), ("lots", 640),
+  ]
+  tab = open_deal(:seller)
+  for (typed, start) in starts {
+    for (button, direction) in [("Lower", -1), ("Raise", 1)] {
+      tab.type("Your price", typed)
+      tab.click(button)
+      price = as_price(tab.value("Your price")) else panic("a step gives a legal price")
+      expect 0 <= (price - start) * direction <= 7
+    }
+  }
+}
