@@ -21,6 +21,11 @@ pub fn starting_price(round: Round) -> Price {
 // view.
 pub fn as_price(typed: Str) -> Price? { Price.of(try typed.trim().to_int()) }
 
+// Where the slider and the steps go on from, even if what's typed can't be offered.
+fn nearest_price(round: Round, typed: Str) -> Int {
+  typed.trim().to_float()?.to_int_clamped(lowest_price, highest_price) else starting_price(round)
+}
+
 // Says what's wrong with offering this price, if anything is.
 fn objection(round: Round, typed: Str) -> Text? {
   price = as_price(typed) else return "Name a whole price from {lowest_price} to {highest_price}."
@@ -47,6 +52,7 @@ pub view Haggle(round: Round, picked: Card?, price: Text, on.price: Text, on.mov
       <PricePicker
         scale={Scale.of(round)}
         price={price}
+        amount={nearest_price(round, price)}
         on.price={on.price(value)}
         on.enter={make_offer()}
       />
@@ -107,10 +113,8 @@ view OfferLabel(round: Round, picked: Card?, price: Text) {
   }
 }
 
-view PricePicker(scale: Scale, price: Text, on.price: Text, on.enter) {
-  live amount: Int = as_price(price) else scale.low
-
-  fn nudge(change: Int) { on.price("{round_price(@amount + change)}") }
+view PricePicker(scale: Scale, price: Text, amount: Int, on.price: Text, on.enter) {
+  fn nudge(change: Int) { on.price("{round_price(amount + change)}") }
 
   <input
     type="range"
@@ -118,7 +122,7 @@ view PricePicker(scale: Scale, price: Text, on.price: Text, on.enter) {
     min={scale.low}
     max={scale.high}
     step={price_step}
-    value={@amount.clamp(scale.low, scale.high)}
+    value={amount.clamp(scale.low, scale.high)}
     on.input={on.price("{value}")}
   />
   <div class="stepper">
