@@ -208,6 +208,20 @@ test "every screen fits a phone" {
   }
 }
 
+test "on a phone, Accept stays on the screen beside an offer that shows a card" {
+  tab = open_deal(:buyer, [offer(700)])
+  tab.resize(360, 740)
+  tab.click("Show Gold tassels, worth 180")
+  accept = tab.bounding_box(css("#accept"))
+  expect accept.x + accept.width <= 360.0
+}
+
+test "in a narrow window, what the rival says doesn't cover their cards" {
+  tab = open_deal(:buyer, [offer(700)])
+  tab.resize(1100, 800)
+  expect not tab.bounding_box(css("blockquote")).overlaps(tab.bounding_box(css(".hand.theirs")))
+}
+
 test "the game goes on when the browser can't save it" {
   tab = open_deal(:seller)
   tab.set_storage_full(true)
