@@ -222,6 +222,26 @@ test "in a narrow window, what the rival says doesn't cover their cards" {
   expect not tab.bounding_box(css("blockquote")).overlaps(tab.bounding_box(css(".hand.theirs")))
 }
 
+// The narrowest phone, common ones, and both sides of each width at which the layout changes.
+const widths = [320, 360, 390, 672, 673, 896, 897, 1088, 1089, 1280, 1600]
+
+test "at any width, each screen keeps its parts in their boxes" {
+  set_time_limit(120s)
+  rounds = eight_rounds()
+  tab = open_saved(saved_game(rounds[..7], round_after(:buyer, [offer(1200)])))
+  tab.type("Your price", "1195")
+  for step in ["Show Gold tassels, worth 180", css("#accept"), "Open the ledger", "Play again"] {
+    tab.click(step)
+    for width in widths {
+      tab.resize(width, 900)
+      boxes: List<Text> = ["html", ".top-bar", ".sheet", ".speaker", ".ledger", "#offer", "#accept"]
+      spilled =
+        boxes.filter(box => tab.count(css(box)) > 0 and tab.overflows_horizontally(css(box)))
+      expect (width, spilled) == (width, [])
+    }
+  }
+}
+
 test "the game goes on when the browser can't save it" {
   tab = open_deal(:seller)
   tab.set_storage_full(true)
