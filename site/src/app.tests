@@ -222,8 +222,8 @@ test "in a narrow window, what the rival says doesn't cover their cards" {
   expect not tab.bounding_box(css("blockquote")).overlaps(tab.bounding_box(css(".hand.theirs")))
 }
 
-// The narrowest phone, common ones, and both sides of each width at which the layout changes.
-const widths = [320, 360, 390, 672, 673, 896, 897, 1088, 1089, 1280, 1600]
+// Phones, wide screens, and both sides of each width at which the stall or the top bar changes.
+const widths = [320, 360, 384, 385, 672, 673, 896, 897, 1088, 1089, 1280, 1600]
 
 test "at any width, each screen keeps its parts in their boxes" {
   set_time_limit(120s)

@@ -10,7 +10,7 @@ input[type="range"] { width: calc(78.1% + 16px); margin: 0 0 0 calc(16.2% - 8px)
 .prompt { min-height: 1.4em; margin: auto 0; color: var(--soft-ink); font-size: 0.9rem; text-align: center; }
 .problem { color: var(--loss); }
 
-.choices { display: flex; gap: 0.6rem; }
+.choices { display: flex; flex-wrap: wrap; gap: 0.6rem; }
 .choice { flex: 1 1 auto; flex-direction: column; gap: 0; height: 3.6rem; padding-inline: 0.5rem; }
 .choice strong { font-size: 1rem; }
 .choice small { color: inherit; font-weight: 400; }

@@ -2,6 +2,7 @@
   display: grid;
   grid-template-columns: repeat(3, minmax(0, 7rem));
   justify-content: center;
+  align-items: start;
   gap: 0.6rem;
   margin: 0;
   padding: 0;

@@ -1,6 +1,6 @@
 .stall {
   display: grid;
-  grid-template: "across sheet" auto "floor sheet" 1fr "near sheet" auto / minmax(0, 1fr) 29rem;
+  grid-template: "across sheet" auto "floor sheet" 1fr "near sheet" auto / minmax(0, 1fr) min(29rem, 36.25vw);
   gap: 0.6rem 2rem;
   max-width: 80rem;
   outline: none;

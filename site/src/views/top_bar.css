@@ -32,3 +32,6 @@ nav button:hover { color: var(--cream); background: rgb(255 255 255 / 10%); }
   .pips { gap: 0.3rem; }
   .pips i { width: 0.4rem; height: 0.4rem; }
 }
+
+/* The pips only repeat the count, so they make way for long scores. */
+@media (max-width: 24rem) { .pips { display: none; } }

@@ -49,5 +49,5 @@ h2 { margin: 0 0 0.75rem; color: var(--cream); font-size: 1.4rem; }
 
 @media (max-width: 52rem) {
   .welcome { grid-template-columns: minmax(0, 1fr); padding-inline: 1rem; }
-  .fan { margin-top: -2rem; grid-template-columns: 6.2rem 6.2rem 7.2rem; }
+  .fan { margin-top: -2rem; grid-template-columns: 6.2rem 6.2rem minmax(0, 7.2rem); }
 }
