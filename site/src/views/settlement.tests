@@ -1,4 +1,4 @@
-import test_tabs { css, wait }
+import test_tabs { css, open_tab, wait }
 import ../pages { open_deal }
 import ../rules/samples { coarse_knots, fine_dye, moth_damage, offer, plain_wool }
 
@@ -48,4 +48,17 @@ test "a rival who guessed right learns nothing, and one who doubted too much say
   expect open_deal(:seller, all_three + [:accept]).texts(css(".lesson")).join("") == ""
   expect open_deal(:seller, [offer(700), :accept]).texts(css(".lesson"))
     == ["Soraya doubted you too much, and will trust your silence more."]
+}
+
+test "a rival who heard no silence doesn't claim to have doubted it" {
+  // The player takes the first price, holding 260, and so the guess at each card is still 100.
+  tab = open_tab("/?market=2")
+  tab.click(css("#soraya"))
+  tab.click("Walk away")
+  tab.click("Next rug")
+  wait(2s)
+  tab.click(css("#accept"))
+  expect tab.is_visible("Your cards add up to 260") and tab.is_visible("Soraya took them for 300.")
+  expect tab.texts(css(".lesson"))
+    == ["Soraya guessed too high at your cards, and will trust your silence more."]
 }
