@@ -1,5 +1,8 @@
 import test_tabs { css, open_tab, wait }
 import ../pages { open_deal }
+import ../rules/deal { Move }
+import ../rules/game { Game, Market }
+import ../rules/rival { Rival }
 import ../rules/samples { coarse_knots, fine_dye, moth_damage, offer, plain_wool }
 
 with test_tabs
@@ -61,4 +64,26 @@ test "a rival who heard no silence doesn't claim to have doubted it" {
   expect tab.is_visible("Your cards add up to 260") and tab.is_visible("Soraya took them for 300.")
   expect tab.texts(css(".lesson"))
     == ["Soraya guessed too high at your cards, and will trust your silence more."]
+}
+
+test "a rival's reason for trusting more agrees with the figures beside it" (
+  market: Market,
+  rival: Rival,
+  moves: List<Move>,
+) {
+  var game = Game(market, rival)
+  for move in moves + List.filled(8, Move.walk_away) {
+    game.let_rival_move()
+    game.play(move)
+    game.next_deal()
+  }
+
+  for round in game.settled() {
+    words = lesson(round)
+    trusts_more = wariness_after(round) < round.temper.wariness
+    error = round.guess_at(round.player) - round.value_held_by(round.player)
+    expect words.contains("trust your silence more") == trusts_more
+    expect words.contains("too high") == (trusts_more and error > 0)
+    expect words.contains("too low") == (trusts_more and error < 0)
+  }
 }
