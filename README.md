@@ -19,7 +19,7 @@ The game is saved in your browser. "Share these rugs" copies a link that deals a
 - **Offers.** The seller opens. A price is a whole number from 50 to 1200, and a deal has eight offers at most.
 - **The bonus** starts at 160, and each counteroffer takes 20 off it. Walking away forfeits it, and both sides gain nothing.
 - **Gains.** Each side gets half the bonus. The seller also gains the price less the worth, and the buyer loses that. A gain can be negative.
-- **Silence.** A face-down card is first guessed at 100. A fully wary listener moves that guess halfway to the card that's worst for its holder at each silence, and takes a card that's shown as a ceiling on the rest. "Your guess" is fully wary. A rival's wariness, from 3 to 10, is how many tenths of that doubt they act on. After a deal it rises by one if your face-down cards fooled them, and falls by one if they doubted too much.
+- **Silence.** A face-down card is first guessed at 100. A fully wary listener moves that guess halfway to the card that's worst for its holder at each silence, and takes a card that's shown as a ceiling on the rest. "Your guess" is fully wary. A rival's wariness, from 3 to 10, is how many tenths of that doubt they act on. After a deal it rises by one if your face-down cards fooled them, and falls by one if their guess erred against you.
 - **The rival** offers their guess at the worth plus a margin, part of which is a secret bluff. They read your cards and silences, but not your prices.
 - **What silence earned** is how far the other side's last guess at the face-down cards erred in their holder's favor, in a deal that ended in a sale. For the rival's cards that's the page's guess, since it can't know yours.
 

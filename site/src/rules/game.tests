@@ -110,7 +110,7 @@ test "any moves at all leave a game that can be saved and read back" (
   expect json.decode<Game>(json.encode(game)) == game
 }
 
-test "a rival grows warier when they were fooled, and less so when they doubted too much" {
+test "a rival grows warier when they were fooled, and less so when they erred against you" {
   expect wariness_after(round_after(:seller, [offer(700, shown: fine_dye), :accept])) == 7
   expect wariness_after(round_after(:seller, [offer(700), :accept])) == 5
 }

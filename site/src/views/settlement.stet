@@ -29,7 +29,8 @@ fn lesson(round: Round) -> Text {
   if change > 0 {
     "{name} has seen what you hid, and will be warier of your silence."
   } else if change < 0 {
-    "{name} doubted you too much, and will trust your silence more."
+    direction = if round.player == :seller { "low" } else { "high" }
+    "{name} guessed too {direction} at your cards, and will trust your silence more."
   } else {
     ""
   }

@@ -50,7 +50,7 @@ test "a rival who guessed right learns nothing, and one who doubted too much say
     [fine_dye, plain_wool, moth_damage].flat_map(card => [offer(900, shown: card), offer(500)])
   expect open_deal(:seller, all_three + [:accept]).texts(css(".lesson")).join("") == ""
   expect open_deal(:seller, [offer(700), :accept]).texts(css(".lesson"))
-    == ["Soraya doubted you too much, and will trust your silence more."]
+    == ["Soraya guessed too low at your cards, and will trust your silence more."]
 }
 
 test "a rival who heard no silence doesn't claim to have doubted it" {
