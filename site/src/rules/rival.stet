@@ -4,7 +4,7 @@ import ./cards { Card, Side, value_of }
 import ./deal {
   Deal, Move, Offer, Price, bonus_after, full_bonus, highest_price, lowest_price, max_offers,
 }
-import ./reading { Wariness, most_wary }
+import ./reading { Reading, Wariness, most_wary }
 import ./seat { Seat }
 
 // Greed is the percentage of the bonus that a rival asks for on top of a fair price. Firmness is
@@ -101,6 +101,18 @@ fn best_to_show(seat: Seat) -> Card? {
 
 fn impression(seat: Seat, shown: Card?) -> Int {
   seat.side.benefit(seat.own_hand_after(shown).hand_guess(most_wary))
+}
+
+// What a rival weighs, in choosing a card, is the guess that a fully wary listener will really have
+// once the offer is made.
+pub proof fn an_impression_is_the_listeners_next_guess(seat: Seat, offer: Offer) {
+  require seat.offer_count() < max_offers
+
+  spec offers = seat.own.offers + [offer]
+  claim impression(seat, offer.shown)
+    == seat.side.benefit(Reading.of(seat.side, offers).hand_guess(10))
+
+  reading.one_more_offer_is_read(seat.side, seat.own.offers, offer, offers)
 }
 
 pub proof fn moves_are_legal(temper: Temper, deal: Deal) {

@@ -60,3 +60,46 @@ pub fn Seat.gain_by_accepting(self, price: Price, wariness: Wariness) -> Int {
 pub fn Seat.gain_by_offering(self, price: Price, wariness: Wariness) -> Int {
   gain_at(@side, price, @guess_worth(wariness), bonus_after(@offer_count() + 1))
 }
+
+// The rival's claims speak of what they expect, so the three lemmas below tie that to the deal.
+pub proof fn a_guess_is_the_cards_seen_and_a_reading_of_the_rest(
+  deal: Deal,
+  side: Side,
+  wariness: Wariness,
+) {
+  spec theirs = deal.trader(side.other())
+  spec card_guess = Reading.of(side.other(), theirs.offers).card_guess(wariness)
+  claim Seat.at(deal, side).guess_worth(wariness)
+    == value_of(deal.trader(side).hand) + worth_supposing(theirs, card_guess)
+
+  reading.only_hidden_cards_are_guessed(side.other(), theirs, card_guess)
+}
+
+pub proof fn accepting_pays_as_expected_but_for_the_guess(
+  deal: Deal,
+  sold: Deal,
+  wariness: Wariness,
+) {
+  require sold.follows(deal, deal.turn(), :accept)
+
+  spec seat = Seat.at(deal, deal.turn())
+  spec luck = seat.side.benefit(seat.guess_worth(wariness) - deal.worth())
+  claim seat.price_heard() is some(price)
+    and sold.price() == price
+    and sold.gain(seat.side) == seat.gain_by_accepting(price, wariness) + luck
+}
+
+pub proof fn an_offer_pays_as_expected_but_for_the_guess(
+  deal: Deal,
+  offer: Offer,
+  offered: Deal,
+  sold: Deal,
+  wariness: Wariness,
+) {
+  require offered.follows(deal, deal.turn(), :offer(offer))
+  require sold.follows(offered, offered.turn(), :accept)
+
+  spec seat = Seat.at(deal, deal.turn())
+  spec luck = seat.side.benefit(seat.guess_worth(wariness) - deal.worth())
+  claim sold.gain(seat.side) == seat.gain_by_offering(offer.price, wariness) + luck
+}
