@@ -111,8 +111,6 @@ pub proof fn an_impression_is_the_listeners_next_guess(seat: Seat, offer: Offer)
   spec offers = seat.own.offers + [offer]
   claim impression(seat, offer.shown)
     == seat.side.benefit(Reading.of(seat.side, offers).hand_guess(10))
-
-  reading.one_more_offer_is_read(seat.side, seat.own.offers, offer, offers)
 }
 
 pub proof fn moves_are_legal(temper: Temper, deal: Deal) {
