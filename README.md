@@ -7,16 +7,28 @@ A haggling card game about a rug, its secrets, and what silence gives away. It's
     stet test           # runs the tests, a few of them in Chromium
     stet release        # writes the site to site/dist, to be served at the top of a site
 
+## Questions for the owner
+
+The spec doesn't settle these, so each is as it was built.
+
+1. **Should a side that never made an offer count as silent?** A buyer who takes the first price is still credited or charged for three face-down cards, by up to 240, and that can decide the ledger's "who profited from saying less". The rival's wariness moves too. The alternative is to count only sides that made an offer.
+2. **May a rival's offer improve after a silence?** Against a seller who shows nothing, 47% of Ilyas's later bids and 72% of Tobias's beat their last one, by up to 25, because the margin shrinks faster than the guess falls. Stalling still lost on average against all three rivals. The alternative is to hold the price after a silence.
+3. **Should leaving ask first when the eighth deal is over, but the ledger hasn't been opened?** It doesn't, so one press of "New game" there loses the ledger unseen.
+4. **Does cheating matter?** Anyone can read the rival's cards in the browser's storage, edit a price there, or play a shared market twice. That only affects their own game, and stopping it would need a server.
+5. **Should a second Enter on "Accept" go straight to the next rug?** It does, since "Next rug" takes the focus, and that deal's account can't be brought back. A double click doesn't.
+
 ## How to play
 
 Choose one of three rivals, and play eight deals, selling and buying by turns. A rug's worth is the sum of six cards, and you see three. On your turn, pick a card to show or keep quiet, and name a price. Or accept the rival's price, or walk away. The rug's picture changes as you learn about it. At the end, a ledger shows who won and what each side's silence earned.
 
-The game is saved in your browser. "Share these rugs" copies a link that deals a friend the same eight.
+"Share these rugs" copies a link that deals a friend the same eight.
+
+One game is saved in your browser, and every tab shows it. The page asks before it replaces a game in progress, whether by "New game" or by a shared link. If another tab has played on meanwhile, a move or a "Give up" does nothing but bring the page up to date.
 
 ## The rules
 
 - **Cards.** Each is 20, 60, 100, 140 or 180, with equal chances.
-- **Offers.** The seller opens. A price is a whole number from 50 to 1200, and a deal has eight offers at most.
+- **Offers.** The seller opens. A price is a whole number from 50 to 1200, and a deal has eight offers at most. The page won't send a counter that's no better for you than the price on the table.
 - **The bonus** starts at 160, and each counteroffer takes 20 off it. Walking away forfeits it, and both sides gain nothing.
 - **Gains.** Each side gets half the bonus. The seller also gains the price less the worth, and the buyer loses that. A gain can be negative.
 - **Silence.** A face-down card is first guessed at 100. A fully wary listener moves that guess halfway to the card that's worst for its holder at each silence, and takes a card that's shown as a ceiling on the rest. "Your guess" is fully wary. A rival's wariness, from 3 to 10, is how many tenths of that doubt they act on. After a deal it rises by one if your face-down cards fooled them, and falls by one if their guess erred against you.
@@ -39,9 +51,10 @@ These hold for every deal, in the rules under site/src/rules. The proofs stop th
   - Exactly how far later silences and shown cards move the guess at the rest, and the size of each rival's margin, are only tested.
 - **The game plays the move that those claims speak of,** chosen from the rival's own seat, with the wariness that they have in that deal. Between deals, that wariness changes as described above.
 - **The rival can't peek.** In the same frame of mind, they make the same move in the game whatever cards you're hiding.
-- **The rival plays sensibly.** Their moves are legal, they never offer or accept a price that they expect to lose by, and they never turn down a price only to offer a worse one for themselves. They take any price that they expect to give them the whole bonus, and walk away only from an eighth offer that they expect to lose by. They show a card just when one would move a fully wary guess their way more than silence would.
+- **The rival plays sensibly.** Their moves are legal, they never offer or accept a price that they expect to lose by, and a counter is always better for them than the price that it turns down. What they expect is what the deal would pay if their guess were right. They take any price that they expect to give them the whole bonus, and walk away only from an eighth offer that they expect to lose by. They show a card just when one would move a fully wary guess their way more than silence would.
 - **A market has the same eight rugs for everyone** who starts a game in it, whoever the rival is and whatever moves are made. That the link carries the market, and that the cards have equal chances, are only tested.
 - **Just the moves that the rules allow are taken.** The sides take turns, accepting keeps the price that was offered, a refused move changes nothing, and there's no ninth offer or ninth deal. You sell and buy by turns against one rival, and the ledger opens only after the eighth deal.
+- **Replacing a saved game loses only what you saw.** It's refused if the save has a deal, or an offer of yours, that your tab hadn't shown. That the page asks first is only tested.
 - The rug's worth is always within the range that's worked out for you.
 - The four parts into which a gain is split add up to that gain. What a side's silence earned is the error in the guess at its face-down cards alone, and the ledger credits it to that side.
 
@@ -57,7 +70,8 @@ The game isn't replayed, though. A save that's been edited by hand can hold othe
 - **Keeping the rival's cards out of sight.** Pages that differ only in those cards have the same words, labels, classes and shapes. Anyone who opens the browser's storage can still read the cards.
 - **The chances.** Over 40,000 rugs, the grades, pairs of grades, places in the hands and bluffs come up evenly.
 - **Old links and saves.** A game that the first release saved still loads, and its market still deals the same rugs.
-- A whole game, a shared link, each rival's terms, bad prices, double clicks, reloads, two tabs, full storage, forged saves and a phone's width.
+- **Keeping your game.** No one press loses a game in progress, and no control in a tab that's out of date changes the newer game.
+- A whole game, a shared link, each rival's terms, bad prices, double clicks, a held Enter, reloads, two tabs, full storage, forged saves and widths from 320 to 1600.
 
 Colors, faces and animations have only been looked at.
 
@@ -66,7 +80,7 @@ Colors, faces and animations have only been looked at.
 | Where | What |
 |-|-|
 | site/src/rules | The cards, a deal, reading silence, the rival, a game, the ledger and what's saved. There are no vars or views here |
-| site/src/session.stet | Keeping the game in the browser, and the rival's pause before answering |
+| site/src/session.stet | Keeping the game in the browser, asking before it's replaced, and the rival's pause before answering |
 | site/src/invitation.stet | Links to a shared set of rugs |
 | site/src/views | The screens and drawings, each with its styles |
 
