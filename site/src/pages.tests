@@ -1,6 +1,6 @@
 // Opens the page in the middle of a game whose cards are known.
 import json
-import test_tabs { BrowserTab, css, open_tab }
+import test_tabs { BrowserTab, css, open_tab, wait }
 import ./rules/cards { Side }
 import ./rules/deal { Move }
 import ./rules/round { Round }
@@ -24,6 +24,19 @@ pub fn open_saved(text: Str) -> BrowserTab {
 pub fn open_deal(player: Side, moves: [Move] = []) -> BrowserTab {
   earlier: List<Round> = if player == :seller { [] } else { [round_after(:seller, [:walk_away])] }
   open_saved(saved_game(earlier, round_after(player, moves)))
+}
+
+// Plays market 2 against Soraya, walking away from every deal before this one.
+pub fn open_market_two(deal_number: Int) -> BrowserTab {
+  tab = open_tab("/?market=2")
+  tab.click(css("#soraya"))
+  for _ in 1..deal_number {
+    tab.click("Walk away")
+    tab.click("Next rug")
+    wait(2s)
+  }
+
+  tab
 }
 
 // Finds every control that's enabled, so that a test also tries those that are added later.

@@ -1,6 +1,6 @@
 import json
 import test_tabs { BrowserTab, css, open_blank_tab, open_tab, wait }
-import ./pages { controls_in, saved_game, storage_key }
+import ./pages { controls_in, open_market_two, saved_game, storage_key }
 import ./rules/samples { eight_rounds, offer, round_after, sample_rounds }
 
 with test_tabs
@@ -105,4 +105,64 @@ test "a game can be started over a save that can't be read, or where there's no 
   tab.click("Give up")
   tab.click(css("#ilyas"))
   expect tab.texts(css(".count, .who h2")) == ["Deal 1 of 8", "Ilyas"]
+}
+
+const ledger_question = "Leave without opening the ledger?"
+const eighth_account = "Bought for 640. It was worth 400."
+
+fn play_long_game() -> BrowserTab {
+  tab = open_market_two(8)
+  tab.click(css("#accept", showing: "Accept 640"))
+  expect tab.is_visible(eighth_account)
+  tab
+}
+
+test "“New game” asks until the ledger has been opened, and not afterward" {
+  tab = play_long_game()
+  tab.click("New game")
+  expect tab.is_visible(ledger_question) and tab.is_focused("Stay")
+  tab.click("Stay")
+  tab.click("Open the ledger")
+  expect tab.is_visible("Soraya beat you by 480")
+  tab.click("New game")
+  expect tab.is_visible("Choose a rival for eight deals") and not tab.is_visible(ledger_question)
+}
+
+test "an invitation asks before it drops an unopened ledger, even after a reload" {
+  tab = play_long_game()
+  tab.reload()
+  tab.visit("/?market=5")
+  tab.click(css("#tobias"))
+  expect tab.is_visible(ledger_question) and tab.is_focused("Stay")
+  tab.press("escape")
+  tab.click("Or go back to your own game.")
+  expect tab.is_visible(eighth_account)
+
+  tab.visit("/?market=5")
+  tab.click(css("#tobias"))
+  tab.click("Leave")
+  expect tab.texts(css(".count, .who h2")) == ["Deal 1 of 8", "Tobias"]
+  expect stored_game(tab) == Game(5, :tobias)
+}
+
+test "“Leave” keeps a game that another tab has started since the question was asked" {
+  (tab, other) = (play_long_game(), open_tab("/"))
+  tab.click("New game")
+  expect tab.is_visible(ledger_question)
+  other.click("Open the ledger")
+  other.click("Play again")
+  other.click(css("#ilyas"))
+  tab.click("Leave")
+  for shown in [tab, other] {
+    expect shown.texts(css(".count, .who h2")) == ["Deal 1 of 8", "Ilyas"]
+  }
+}
+
+test "“Leave” still leaves if another tab has only opened the ledger" {
+  (tab, other) = (play_long_game(), open_tab("/"))
+  tab.click("New game")
+  expect tab.is_visible(ledger_question)
+  other.click("Open the ledger")
+  tab.click("Leave")
+  expect tab.is_visible("Choose a rival for eight deals") and stored_game(tab) is none
 }
