@@ -42,9 +42,11 @@ fn newer_game() -> Text {
   saved_game(sample_rounds(), round_after(:buyer, [offer(700)]))
 }
 
+// A game whose eighth deal is over, and whose ledger hasn't been opened.
+fn unread_game() -> Text { saved_game(eight_rounds()[..7], eight_rounds()[7]) }
+
 fn finished_game() -> Text {
-  saved_game(eight_rounds()[..7], eight_rounds()[7])
-    .replace(`{"game":`, `{"is_ledger_open":true,"game":`)
+  unread_game().replace(`{"game":`, `{"is_ledger_open":true,"game":`)
 }
 
 test "“Play again” in a tab that has slept doesn't erase a newer game" {
@@ -80,7 +82,7 @@ test "nothing that's pressed or agreed to in a tab changes a game that it hasn't
     none,
     saved_game([], round_after(:seller, [offer(900), offer(500)])),
     saved_game([], round_after(:seller, [:walk_away])),
-    saved_game(eight_rounds()[..7], eight_rounds()[7]),
+    unread_game(),
     finished_game(),
   ]
   seen = screens[each(0..5)]
@@ -165,4 +167,28 @@ test "“Leave” still leaves if another tab has only opened the ledger" {
   other.click("Open the ledger")
   tab.click("Leave")
   expect tab.is_visible("Choose a rival for eight deals") and stored_game(tab) is none
+}
+
+test "no one press loses an unopened ledger or marks it as read, whatever the tab last saw" {
+  set_time_limit(120s)
+  address = each("/", "/?market=4242")
+  screens: List<Text?> = [
+    unread_game(),
+    none,
+    saved_game(eight_rounds()[..7], round_after(:buyer, [offer(760)])),
+    // Another game's eighth account, and the ledger of an earlier game that went the same way.
+    saved_game(eight_rounds()[..7], round_after(:buyer, [:walk_away])),
+    finished_game(),
+  ]
+  seen = screens[each(0..5)]
+  for control in controls_at(address, seen) {
+    tab = open_at(address, seen)
+    is_asked_for = seen == unread_game() and tab.texts(control) == ["Open the ledger"]
+    tab.store(:local, storage_key, unread_game(), is_heard: false)
+    tab.press_in(control, "enter")
+    expected = if is_asked_for { finished_game() } else { unread_game() }
+    expect json.decode<Saved>(tab.stored(:local, storage_key) else "")
+      == json.decode<Saved>(expected)
+    tab.close()
+  }
 }
