@@ -13,9 +13,8 @@ The spec doesn't settle these, so each is as it was built.
 
 1. **Should a side that never made an offer count as silent?** A buyer who takes the first price is still credited or charged for three face-down cards, by up to 240, and that can decide the ledger's "who profited from saying less". The rival's wariness moves too. The alternative is to count only sides that made an offer.
 2. **May a rival's offer improve after a silence?** Against a seller who shows nothing, 47% of Ilyas's later bids and 72% of Tobias's beat their last one, by up to 25, because the margin shrinks faster than the guess falls. Stalling still lost on average against all three rivals. The alternative is to hold the price after a silence.
-3. **Should leaving ask first when the eighth deal is over, but the ledger hasn't been opened?** It doesn't, so one press of "New game" there loses the ledger unseen.
-4. **Does cheating matter?** Anyone can read the rival's cards in the browser's storage, edit a price there, or play a shared market twice. That only affects their own game, and stopping it would need a server.
-5. **Should a second Enter on "Accept" go straight to the next rug?** It does, since "Next rug" takes the focus, and that deal's account can't be brought back. A double click doesn't.
+3. **Does cheating matter?** Anyone can read the rival's cards in the browser's storage, edit a price there, or play a shared market twice. That only affects their own game, and stopping it would need a server.
+4. **Should a second Enter on "Accept" go straight to the next rug?** It does, since "Next rug" takes the focus, and that deal's account can't be brought back. A double click doesn't.
 
 ## How to play
 
@@ -23,7 +22,7 @@ Choose one of three rivals, and play eight deals, selling and buying by turns. A
 
 "Share these rugs" copies a link that deals a friend the same eight.
 
-One game is saved in your browser, and every tab shows it. The page asks before it replaces a game in progress, whether by "New game" or by a shared link. If another tab has played on meanwhile, a move or a "Give up" does nothing but bring the page up to date.
+One game is saved in your browser, and every tab shows it. Until its ledger has been opened, the page asks before it replaces that game, whether by "New game" or by a shared link. During play it asks whether to give up, and after the eighth deal, "Leave without opening the ledger?". If another tab has played on or started a newer game meanwhile, a move, "Open the ledger", "Give up" or "Leave" does nothing but bring the page up to date.
 
 ## The rules
 

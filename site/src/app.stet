@@ -1,10 +1,16 @@
 import widgets/dialog
 import ./invitation
+import ./rules/saved { Saved }
 import ./session
 import ./views/ledger_screen { LedgerScreen }
 import ./views/stall { Stall }
 import ./views/top_bar { TopBar }
 import ./views/welcome { Welcome }
+
+// Nothing on any screen replaces a game whose ledger is unopened, unless the player has said yes.
+claim before Saved.replace(_, seen, _) {
+  seen.game is none or seen.is_ledger_open or dialog.confirm returned true
+}
 
 view Page() {
   // An invitation covers the saved game, but only replaces it once a rival is chosen.

@@ -158,13 +158,14 @@ test "giving up asks first, and the rival doesn't answer a game that has gone" {
   expect tab.is_visible("Choose a rival for eight deals")
 }
 
-test "giving up asks between deals too, but not once the game is over" {
+test "giving up asks between deals too, but not once the ledger is open" {
   tab = open_deal(:seller, [:walk_away])
   tab.click("New game")
   tab.click("Keep playing")
   expect tab.is_visible("Deal 1 of 8")
 
   finished = open_saved(saved_game(eight_rounds()[..7], eight_rounds()[7]))
+  finished.click("Open the ledger")
   finished.click("New game")
   expect finished.is_visible("Choose a rival for eight deals")
 }

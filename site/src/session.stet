@@ -13,21 +13,25 @@ pub live current: Game? = @saved.value.game
 
 pub live is_ledger_open = @saved.value.is_ledger_open
 
-// Only one game is kept, so this asks before it drops one that's in progress. Returns false if the
-// game was kept.
+// Only one game is kept, so this asks before it drops one whose ledger hasn't been opened. Returns
+// false if the game was kept.
 fn replace_game(next: Game?) -> Bool {
-  seen = copy @current
-  is_finished = seen?.is_over() else true
-  if not is_finished
-      and not await dialog.confirm(
-        "Give up the game that you're playing?",
-        accept: "Give up",
-        decline: "Keep playing",
-      ) {
-    return false
-  }
+  seen = copy @saved.value
+  if seen.is_protected() and not await agrees_to_leave(seen.game) { return false }
 
   @saved.change(it => it.replace(seen, next))
+}
+
+fn agrees_to_leave(seen: Game?) -> Bool {
+  if seen is some(game) and game.is_over() {
+    await dialog.confirm("Leave without opening the ledger?", accept: "Leave", decline: "Stay")
+  } else {
+    await dialog.confirm(
+      "Give up the game that you're playing?",
+      accept: "Give up",
+      decline: "Keep playing",
+    )
+  }
 }
 
 pub action leave() {
@@ -55,8 +59,9 @@ pub fn play(move: Move) { advance(game => game.play(move)) }
 
 // Goes on from a deal that's over, to the next one or to the ledger.
 pub fn go_on() {
-  if @current is some(game) and game.is_over() {
-    @saved.change(it => it.open_ledger())
+  seen = copy @current
+  if seen is some(game) and game.is_over() {
+    @saved.change(it => it.open_ledger(seen))
   } else {
     advance(game => game.next_deal())
   }

@@ -90,7 +90,10 @@ test "nothing that's pressed or agreed to in a tab changes a game that it hasn't
     tab = open_at(address, seen)
     tab.store(:local, storage_key, newer_game(), is_heard: false)
     tab.press_in(control, "enter")
-    if tab.is_visible("Give up") { tab.click("Give up") }
+    for yes in ["Give up", "Leave"] {
+      if tab.is_visible(yes) { tab.click(yes) }
+    }
+
     expect stored_game(tab) == json.decode<Saved>(newer_game()).game
     tab.close()
   }

@@ -136,7 +136,7 @@ view PricePicker(scale: Scale, price: Text, amount: Int, on.price: Text, on.ente
       autocomplete="off"
       value={price}
       on.input={on.price(value)}
-      on.keydown.enter={if not event.repeat { on.enter() }}
+      on.keydown.enter.prevent={if not event.repeat { on.enter() }}
     />
     <button class="icon" aria-label="Raise" on.click={nudge(price_step)}>
       <Icon name={icons.plus}/>
