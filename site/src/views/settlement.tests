@@ -1,5 +1,5 @@
-import test_tabs { css, open_tab, wait }
-import ../pages { open_deal }
+import test_tabs { css, open_tab, role, wait }
+import ../pages { open_deal, open_market_two }
 import ../rules/deal { Move }
 import ../rules/game { Game, Market }
 import ../rules/rival { Rival }
@@ -86,4 +86,53 @@ test "a rival's reason for trusting more agrees with the figures beside it" (
     expect words.contains("too high") == (trusts_more and error > 0)
     expect words.contains("too low") == (trusts_more and error < 0)
   }
+}
+
+test "more presses of Enter or the space bar after Accept don't skip the account" {
+  tab = open_market_two(2)
+  tab.focus(css("#accept", showing: "Accept 595"))
+  for key in ["enter", "enter", "enter", "space"] { tab.press(key) }
+  expect tab.is_visible("Deal 2 of 8")
+  expect tab.is_focused(role(:heading, "Bought for 595. It was worth 440."))
+  expect tab.texts(css(".split span")) == ["You −75", "Soraya +235", "the bonus 160"]
+  expect tab.texts(css(".causes div", showing: "What you kept face down"))
+    == ["What you kept face down −40"]
+  tab.press("tab")
+  tab.press("enter")
+  expect tab.is_visible("Deal 3 of 8")
+}
+
+test "an Enter that was meant for the price doesn't skip the account, even after a reload" {
+  heading = role(:heading, "Sold for 300. It was worth 520.")
+  tab = open_market_two(1)
+  tab.type("Your price", "300")
+  tab.press("enter")
+  wait(2s)
+  tab.press("enter")
+  expect tab.is_visible("Deal 1 of 8") and tab.is_focused(heading)
+  expect tab.texts(css(".split span")) == ["You −140", "Soraya +300", "the bonus 160"]
+  tab.reload()
+  tab.press("enter")
+  expect tab.is_visible("Deal 1 of 8") and tab.is_focused(heading)
+  tab.click("Next rug")
+  expect tab.is_visible("Deal 2 of 8")
+}
+
+test "a second press of the space bar on “Walk away” doesn't skip the account" {
+  tab = open_market_two(1)
+  tab.focus("Walk away")
+  for _ in 0..2 { tab.press("space") }
+  expect tab.is_visible("Deal 1 of 8")
+  expect tab.is_focused(role(:heading, "You walked away. It was worth 520."))
+}
+
+test "a second Enter on the last Accept doesn't open the ledger" {
+  tab = open_market_two(8)
+  tab.focus(css("#accept"))
+  for _ in 0..2 { tab.press("enter") }
+  expect tab.is_visible("Bought for 640. It was worth 400.")
+  expect not tab.is_visible("Soraya beat you by 480")
+  tab.press("tab")
+  tab.press("enter")
+  expect tab.is_visible("Soraya beat you by 480")
 }
