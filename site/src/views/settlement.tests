@@ -1,9 +1,10 @@
-import test_tabs { css, open_tab, role, wait }
-import ../pages { open_deal, open_market_two }
+import test_tabs { BrowserTab, css, open_tab, role, wait }
+import ../pages { controls_in, open_deal, open_market_two, saved_game, storage_key }
+import ../rules/cards { Side }
 import ../rules/deal { Move }
 import ../rules/game { Game, Market }
 import ../rules/rival { Rival }
-import ../rules/samples { coarse_knots, fine_dye, moth_damage, offer, plain_wool }
+import ../rules/samples { coarse_knots, fine_dye, moth_damage, offer, plain_wool, round_after }
 
 with test_tabs
 
@@ -135,4 +136,102 @@ test "a second Enter on the last Accept doesn't open the ledger" {
   tab.press("tab")
   tab.press("enter")
   expect tab.is_visible("Soraya beat you by 480")
+}
+
+const account_heading = css(".settlement h3")
+
+// The keys for haggling leave the account as it is, and the way on is one Tab away.
+fn expect_account_to_stay(tab: BrowserTab) {
+  expect tab.is_focused(account_heading)
+  account = tab.screen()
+  for key in ["enter", "space", "enter"] { tab.press(key) }
+  expect tab.screen() == account
+  tab.press("tab")
+  expect tab.is_focused(css("#next"))
+}
+
+fn controls_after(player: Side, moves: [Move], selector: Str) -> List<Text> {
+  tab = open_deal(player, moves)
+  controls = controls_in(tab, selector)
+  tab.close()
+  controls
+}
+
+test "whichever control and key end a deal, the focus goes to the account's heading" {
+  set_time_limit(120s)
+  key = each("enter", "space")
+  moves = [offer(900), offer(300)]
+  var endings = 0
+  for control in controls_after(:seller, moves, "main") {
+    tab = open_deal(:seller, moves)
+    tab.type("Your price", "305")
+    tab.press_in(control, key)
+    wait(2s)
+    if tab.is_visible(account_heading) {
+      endings += 1
+      expect_account_to_stay(tab)
+    }
+
+    tab.close()
+  }
+
+  // They're Accept, Walk away, and an offer that she takes, which Enter in the price makes too.
+  expect endings == if key == "enter" { 4 } else { 3 }
+}
+
+test "wherever the focus is when the rival or another tab ends a deal, it goes to the heading" {
+  set_time_limit(120s)
+  (player, moves, ending) = each(
+    (Side.seller, List.filled(1, offer(50)), "she accepts"),
+    (Side.buyer, List.filled(8, offer(100)), "she walks away"),
+    (Side.seller, List.filled(2, offer(700)), "another tab accepts"),
+  )
+  controls = controls_after(player, moves, "body")
+  expect controls.size >= 2
+  for control in controls {
+    tab = open_deal(player, moves)
+    tab.focus(control)
+    if ending == "another tab accepts" {
+      tab.store(:local, storage_key, saved_game([], round_after(player, moves + [:accept])))
+    }
+
+    wait(2s)
+    expect_account_to_stay(tab)
+    tab.close()
+  }
+}
+
+test "if a deal ends behind a dialog, the heading gets the focus once that has closed" {
+  (opener, closer) = each(("How to play", "Got it"), ("New game", "Keep playing"))
+  tab = open_deal(:seller, [offer(50)])
+  tab.click(opener)
+  wait(2s)
+  tab.press_in(closer, each("enter", "escape"))
+  expect_account_to_stay(tab)
+}
+
+fn is_in_window(tab: BrowserTab, target: Str, height: Int) -> Bool {
+  box = tab.bounding_box(target)
+  box.y > -1.0 and box.y + box.height < F64(height) + 1.0
+}
+
+test "the whole account comes into view, whoever ends the deal and after a reload" {
+  set_time_limit(120s)
+  (width, height) = each((320, 568), (390, 844), (844, 390), (1280, 600))
+  tab = open_deal(:seller)
+  tab.resize(width, height)
+  tab.type("Your price", "50")
+  tab.press("enter")
+  wait(2s)
+  expect is_in_window(tab, css(".settlement"), height)
+  tab.reload()
+  expect is_in_window(tab, css(".settlement"), height)
+
+  for ending in [css("#accept"), "Walk away"] {
+    tab.click("Next rug")
+    wait(2s)
+    tab.click(ending)
+    expect is_in_window(tab, css(".settlement"), height)
+    wait(1s)
+  }
 }
