@@ -14,11 +14,12 @@ The spec doesn't settle these, so each is as it was built.
 1. **Should a side that never made an offer count as silent?** A buyer who takes the first price is still credited or charged for three face-down cards, by up to 240, and that can decide the ledger's "who profited from saying less". The rival's wariness moves too. The alternative is to count only sides that made an offer.
 2. **May a rival's offer improve after a silence?** Against a seller who shows nothing, 47% of Ilyas's later bids and 72% of Tobias's beat their last one, by up to 25, because the margin shrinks faster than the guess falls. Stalling still lost on average against all three rivals. The alternative is to hold the price after a silence.
 3. **Does cheating matter?** Anyone can read the rival's cards in the browser's storage, edit a price there, or play a shared market twice. That only affects their own game, and stopping it would need a server.
-4. **Should a second Enter on "Accept" go straight to the next rug?** It does, since "Next rug" takes the focus, and that deal's account can't be brought back. A double click doesn't.
 
 ## How to play
 
 Choose one of three rivals, and play eight deals, selling and buying by turns. A rug's worth is the sum of six cards, and you see three. On your turn, pick a card to show or keep quiet, and name a price. Or accept the rival's price, or walk away. The rug's picture changes as you learn about it. At the end, a ledger shows who won and what each side's silence earned.
+
+However a deal ends, its account comes into view and its heading takes the focus, where Enter and the space bar leave the game as it is. A reload does the same, and if a dialog is open, it happens once that has closed. One Tab reaches "Next rug" or "Open the ledger".
 
 "Share these rugs" copies a link that deals a friend the same eight.
 

@@ -1,5 +1,5 @@
-.settlement { display: grid; gap: 0.4rem; padding-top: 0.5rem; align-content: space-between; animation: arrive 0.6s; }
-h3 { margin: 0; font-size: 1.2rem; }
+.settlement { display: grid; gap: 0.4rem; padding-top: 0.5rem; align-content: space-between; scroll-margin: 1rem; animation: arrive 0.6s; }
+h3 { margin: 0; outline: none; font-size: 1.2rem; }
 p { margin: 0; }
 .secrets { color: var(--soft-ink); font-size: 0.85rem; }
 

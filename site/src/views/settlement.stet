@@ -36,12 +36,25 @@ fn lesson(round: Round) -> Text {
   }
 }
 
+const open_dialog = "dialog[open]"
+
 pub view Settlement(round: Round, is_last: Bool, on.next) {
   name = name_of(round.temper.rival)
 
-  <div class="settlement">
+  task bring_into_view {
+    // A deal can end behind a dialog, which keeps the focus and then hands it back to its opener.
+    while not Window.find(open_dialog, "open").is_empty() {
+      await Window.wait_for_match(open_dialog)
+      Window.focus("outcome")
+    }
+
+    Window.scroll_into_view("settlement")
+  }
+
+  <div id="settlement" class="settlement">
     <hgroup role="status">
-      <h3>{headline(round)}</h3>
+      // The heading takes the focus, so that a key that was meant for haggling presses nothing.
+      <h3 id="outcome" tabindex="-1" autofocus>{headline(round)}</h3>
       <p class="secrets">{secrets(round)}</p>
     </hgroup>
     if round.deal.stage == :sold {
@@ -57,7 +70,8 @@ pub view Settlement(round: Round, is_last: Bool, on.next) {
       <span>"the bonus " <b>"{round.deal.bonus()}"</b></span>
     </p>
     if not is_last { <p class="lesson">{lesson(round)}</p> }
-    <button id="next" class="primary" autofocus on.click={on.next()}>
+    // The second half of a double click on "Walk away" lands here, and mustn't take the focus.
+    <button id="next" class="primary" on.mousedown={event.prevent_default()} on.click={on.next()}>
       if is_last { "Open the ledger" } else { "Next rug" }
     </button>
   </div>

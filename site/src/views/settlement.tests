@@ -16,7 +16,7 @@ test "accepting turns the cards over and accounts for the gain" {
   expect tab.texts(css(".causes dd")) == ["+70", "+56", "−80", "+9"]
   expect tab.texts(css(".split span")) == ["You +55", "Soraya +85", "the bonus 140"]
   expect tab.is_visible("Soraya has seen what you hid, and will be warier of your silence.")
-  expect tab.is_focused("Next rug")
+  expect tab.is_focused(role(:heading, "Sold for 625. It was worth 640."))
 }
 
 test "a buyer's account runs the other way" {
@@ -234,4 +234,11 @@ test "the whole account comes into view, whoever ends the deal and after a reloa
     expect is_in_window(tab, css(".settlement"), height)
     wait(1s)
   }
+}
+
+test "a double click that ends a deal doesn't leave the focus on the button that appears" {
+  tab = open_market_two(1)
+  tab.double_click("Walk away")
+  tab.press("enter")
+  expect tab.is_visible("Deal 1 of 8") and tab.is_focused(account_heading)
 }
