@@ -75,6 +75,15 @@ test "a game is given up even if the rival answers while the question is open" {
   expect tab.is_visible("Choose a rival for eight deals")
 }
 
+test "a game is given up even if that answer ends the eighth deal" {
+  tab = open_at("/", saved_game(eight_rounds()[..7], round_after(:buyer, [offer(900), offer(890)])))
+  tab.click("New game")
+  wait(2s)
+  expect stored_game(tab) is some(game) and game.is_over()
+  tab.click("Give up")
+  expect tab.is_visible("Choose a rival for eight deals")
+}
+
 test "nothing that's pressed or agreed to in a tab changes a game that it hasn't seen" {
   set_time_limit(120s)
   address = each("/", "/?market=4242")
