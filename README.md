@@ -7,14 +7,6 @@ A haggling card game about a rug, its secrets, and what silence gives away. It's
     stet test           # runs the tests, a few of them in Chromium
     stet release        # writes the site to site/dist, to be served at the top of a site
 
-## Questions for the owner
-
-The spec doesn't settle these, so each is as it was built.
-
-1. **Should a side that never made an offer count as silent?** A buyer who takes the first price is still credited or charged for three face-down cards, by up to 240, and that can decide the ledger's "who profited from saying less". The rival's wariness moves too. The alternative is to count only sides that made an offer.
-2. **May a rival's offer improve after a silence?** Against a seller who shows nothing, 47% of Ilyas's later bids and 72% of Tobias's beat their last one, by up to 25, because the margin shrinks faster than the guess falls. Stalling still lost on average against all three rivals. The alternative is to hold the price after a silence.
-3. **Does cheating matter?** Anyone can read the rival's cards in the browser's storage, edit a price there, or play a shared market twice. That only affects their own game, and stopping it would need a server.
-
 ## How to play
 
 Choose one of three rivals, and play eight deals, selling and buying by turns. A rug's worth is the sum of six cards, and you see three. On your turn, pick a card to show or keep quiet, and name a price. Or accept the rival's price, or walk away. The rug's picture changes as you learn about it. At the end, a ledger shows who won and what each side's silence earned.
@@ -23,23 +15,22 @@ However a deal ends, its account comes into view and its heading takes the focus
 
 "Share these rugs" copies a link that deals a friend the same eight.
 
-One game is saved in your browser, and every tab shows it. Until its ledger has been opened, the page asks before it replaces that game, whether by "New game" or by a shared link. During play it asks whether to give up, and after the eighth deal, "Leave without opening the ledger?". If another tab has played on or started a newer game meanwhile, a move, "Open the ledger", "Give up" or "Leave" does nothing but bring the page up to date.
+One game is saved in your browser, and every tab shows it. Until its ledger has been opened, the page asks before it replaces that game, whether by "New game" or by a shared link. During play it asks whether to give up, and after the eighth deal, "Leave without opening the ledger?". "Give up" still counts if the rival ends the eighth deal while that question is open. If another tab has played on or started a newer game meanwhile, a move, "Open the ledger", "Give up" or "Leave" does nothing but bring the page up to date.
 
 ## The rules
 
 - **Cards.** Each is 20, 60, 100, 140 or 180, with equal chances.
 - **Offers.** The seller opens. A price is a whole number from 50 to 1200, and a deal has eight offers at most. The page won't send a counter that's no better for you than the price on the table.
-- **The bonus** starts at 160, and each counteroffer takes 20 off it. Walking away forfeits it, and both sides gain nothing.
+- **Showing a card.** You may show any card that you hold, since even a flaw helps once your silence suggests worse. The rival shows a card only when that does more for their price than silence.
+- **The bonus** starts at 160, and each counteroffer takes 20 off it. Walking away makes it 0, and both sides gain nothing.
 - **Gains.** Each side gets half the bonus. The seller also gains the price less the worth, and the buyer loses that. A gain can be negative.
 - **Silence.** A face-down card is first guessed at 100. A fully wary listener moves that guess halfway to the card that's worst for its holder at each silence, and takes a card that's shown as a ceiling on the rest. "Your guess" is fully wary. A rival's wariness, from 3 to 10, is how many tenths of that doubt they act on. After a deal it rises by one if your face-down cards fooled them, and falls by one if their guess erred against you.
-- **The rival** offers their guess at the worth plus a margin, part of which is a secret bluff. They read your cards and silences, but not your prices.
-- **What silence earned** is how far the other side's last guess at the face-down cards erred in their holder's favor, in a deal that ended in a sale. For the rival's cards that's the page's guess, since it can't know yours.
-
-The brief says that each side "may reveal only the ones that help their price". That's taken as a freedom and not as a ban: you may show any card that you hold, since even a flaw helps once your silence suggests worse. The rival shows a card only when that does more for their price than silence.
+- **The rival** offers their guess at the worth plus a margin, part of which is a secret bluff. They read your cards and silences, but not your prices. Their offer may improve after a silence, as the margin shrinks with the bonus, but it's no better than it would have been without that silence.
+- **What silence earned** is how far the other side's last guess at the face-down cards erred in their holder's favor, in a deal that ended in a sale. For the rival's cards that's the page's guess, since it can't know yours. A buyer who takes the first price has said least of all, so their face-down cards count in the ledger and move the rival's wariness.
 
 ## What's proved
 
-These hold for every deal, in the rules under site/src/rules. The proofs stop there: that the page passes on your moves and draws the results is only tested.
+These hold for every deal, in the rules under site/src/rules, and one claim in site/src/app.stet covers the page's handlers. The proofs stop there: that the page passes on your moves and draws the results is only tested.
 
 - **Revealed cards are true.** A card that a side shows is one that it was dealt, and it's shown only once. A rug has one card for each aspect.
 - **The worth never changes during a deal.** It's the sum of the six cards, and no move changes a card.
@@ -54,7 +45,8 @@ These hold for every deal, in the rules under site/src/rules. The proofs stop th
 - **The rival plays sensibly.** Their moves are legal, they never offer or accept a price that they expect to lose by, and a counter is always better for them than the price that it turns down. What they expect is what the deal would pay if their guess were right. They take any price that they expect to give them the whole bonus, and walk away only from an eighth offer that they expect to lose by. They show a card just when one would move a fully wary guess their way more than silence would.
 - **A market has the same eight rugs for everyone** who starts a game in it, whoever the rival is and whatever moves are made. That the link carries the market, and that the cards have equal chances, are only tested.
 - **Just the moves that the rules allow are taken.** The sides take turns, accepting keeps the price that was offered, a refused move changes nothing, and there's no ninth offer or ninth deal. You sell and buy by turns against one rival, and the ledger opens only after the eighth deal.
-- **Replacing a saved game loses only what you saw.** It's refused if the save has a deal, or an offer of yours, that your tab hadn't shown. That the page asks first is only tested.
+- **Replacing a saved game loses only what you saw.** It's refused if the save has a deal, or an offer of yours, that your tab hadn't shown, or if your tab took its ledger to be open and it isn't. A tab opens only the ledger of the game that it shows.
+- **Leaving a game whose ledger is unopened takes a yes.** On every screen and in every tab, it's replaced only after you've agreed to a question. Which question is asked, and that the page has no other way to clear the save, are only tested.
 - The rug's worth is always within the range that's worked out for you.
 - The four parts into which a gain is split add up to that gain. What a side's silence earned is the error in the guess at its face-down cards alone, and the ledger credits it to that side.
 
@@ -62,15 +54,16 @@ These hold for every deal, in the rules under site/src/rules. The proofs stop th
 
 A saved game is checked each time that it's loaded. The page starts afresh if it has a false card, a card shown twice, two cards for one aspect, offers out of turn, too many offers or deals, an earlier deal left open, roles that don't alternate, a change of rival, or a ledger that's open early.
 
-The game isn't replayed, though. A save that's been edited by hand can hold other grades, prices or wariness than play would have given, and then its rugs needn't be its market's.
+The game isn't replayed, though, since cheating at one's own game doesn't matter. Anyone can read the rival's cards in the browser's storage, or play a shared market twice. A save that's been edited by hand can hold other grades, prices or wariness than play would have given, and then its rugs needn't be its market's.
 
 ## What's only tested
 
 - **What the page draws.** The cards, the rug, both charts, the score and the ledger are read back and compared with figures worked out by hand.
-- **Keeping the rival's cards out of sight.** Pages that differ only in those cards have the same words, labels, classes and shapes. Anyone who opens the browser's storage can still read the cards.
+- **Keeping the rival's cards out of sight.** Pages that differ only in those cards have the same words, labels, classes and shapes.
 - **The chances.** Over 40,000 rugs, the grades, pairs of grades, places in the hands and bluffs come up evenly.
 - **Old links and saves.** A game that the first release saved still loads, and its market still deals the same rugs.
-- **Keeping your game.** No one press loses a game in progress, and no control in a tab that's out of date changes the newer game.
+- **Keeping your game.** No one press loses a game whose ledger is unopened, and no control in a tab that's out of date changes the newer game.
+- **Keeping a deal's account.** Whichever control, key, rival's move or other tab ends a deal, the heading has the focus, and Enter and the space bar change nothing. The whole account comes into view in four sizes of window.
 - A whole game, a shared link, each rival's terms, bad prices, double clicks, a held Enter, reloads, two tabs, full storage, forged saves and widths from 320 to 1600.
 
 Colors, faces and animations have only been looked at.
