@@ -17,6 +17,17 @@ However a deal ends, its account comes into view and its heading takes the focus
 
 One game is saved in your browser, and every tab shows it. Until its ledger has been opened, the page asks before it replaces that game, whether by "New game" or by a shared link. During play it asks whether to give up, and after the eighth deal, "Leave without opening the ledger?". "Give up" still counts if the rival ends the eighth deal while that question is open. If another tab has played on or started a newer game meanwhile, a move, "Open the ledger", "Give up" or "Leave" does nothing but bring the page up to date.
 
+## Playing a friend
+
+"Play a friend" is for two people who pass one phone or laptop between them. It asks for two names. Each is trimmed, must have 1 to 12 characters, and must differ from the other. An emoji or an accented letter is one character, however it's encoded, and "Ana" differs from "ana". The first named sells in deal 1, and gets the cards that a lone player would, in a shared link's market too. This is the one saved game, and the same questions protect it.
+
+- **The cover** comes before every turn, and both may see it. It says "Pass to Ben", and gives the deal's number, the score, who sells, the bonus and every offer so far. Its heading takes the focus, and one Tab reaches "I'm Ben". A double click or a repeated key never carries on through it.
+- **A turn** is the usual screen from that player's seat, and an offer brings the other's cover at once. It starts with no card picked, and with that player's own last price in this deal, or else the usual suggestion. A reload or a new tab starts covered, uncovering one tab uncovers no other, and a tab is covered again when another moves the game on.
+- **The rules** below apply to both players. The page never moves for anyone. Its guesses are fully wary for both, in every deal, and what silence earned is measured by them.
+- **The account and the ledger** have no cover, and use names and never "you". "Rematch" starts a game in a newly drawn market, never the one just played, with the names in the other order. Like "Play again", it never replaces a newer game from another tab.
+
+While a deal is open, nothing on the page depends on a player's face-down cards, except in a turn that was opened by pressing their name. The page can't tell who pressed it.
+
 ## The rules
 
 - **Cards.** Each is 20, 60, 100, 140 or 180, with equal chances.
