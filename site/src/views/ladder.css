@@ -25,7 +25,7 @@ polyline { fill: none; stroke: #b5a17c; stroke-width: 1.5; }
 .draft rect { fill: var(--paper); stroke: var(--you); stroke-dasharray: 3 2; }
 .draft .price { fill: var(--you); }
 
-.remark { fill: var(--side); stroke: #f1e3c2; stroke-width: 3; paint-order: stroke; font-style: italic; text-anchor: start; }
+.remark { fill: var(--side); stroke: #f1e3c2; stroke-width: 5; stroke-linejoin: round; paint-order: stroke; font-style: italic; text-anchor: start; }
 .flipped { text-anchor: end; }
 
 @media (max-width: 28rem) { text, .price { font-size: 14px; } }

@@ -1,4 +1,5 @@
 // A chart of the haggling. Prices run across it, and each offer is a rung further down.
+import ../rules/cards { Side }
 import ../rules/deal { Offer, Price, bonus_after, max_offers }
 import ../rules/round { Round, player_wariness }
 import ./scale { Scale }
@@ -13,6 +14,32 @@ const bottom = top + max_offers * rung_height
 fn x_of(scale: Scale, price: Int) -> F64 { (left + width * scale.fraction(price)).round() }
 
 fn y_of(rung: Int) -> Int { top + rung * rung_height + rung_height / 2 }
+
+const remark_offset = 26.0
+
+// No remark's letters are wider than this on average, even in a phone's larger type.
+const letter_width = 8.0
+
+fn remark(offer: Offer) -> Str { offer.shown?.title() else "silence" }
+
+// Remarks face outward, away from the line between offers, unless they'd run off the chart.
+fn is_flipped(x: F64, rung: Int) -> Bool {
+  if rung % 2 == 0 { x > left + width - 85.0 } else { x > left + 75.0 }
+}
+
+// A line down the chart at this price, with a gap wherever it would strike through a remark.
+fn line_at(price: Int, scale: Scale, history: [(Side, Offer)]) -> Text {
+  var path = "M0 {top - 4}"
+  for rung, (_, offer) in history {
+    x = x_of(scale, offer.price)
+    distance = (x_of(scale, price) - x) * (if is_flipped(x, rung) { -1.0 } else { 1.0 })
+    if 0.0 < distance < remark_offset + letter_width * F64(remark(offer).size) {
+      path.add("V{y_of(rung) - 10}M0 {y_of(rung) + 10}")
+    }
+  }
+
+  "{path}V{bottom}"
+}
 
 fn describe(round: Round) -> Text {
   offers = round.deal.history().map(((side, offer)) => {
@@ -50,9 +77,15 @@ pub view Ladder(round: Round, draft: Price?) {
       />
       <Rungs scale={scale} current={max(history.size - 1, 0)}/>
       if round.deal.is_over() {
-        <Marker class="worth" x={x_of(scale, round.deal.worth())} label="true worth"/>
+        <Marker
+          class="worth"
+          price={round.deal.worth()}
+          scale={scale}
+          history={history}
+          label="true worth"
+        />
       } else {
-        <Marker class="guess" x={x_of(scale, guess)} label="your guess"/>
+        <Marker class="guess" price={guess} scale={scale} history={history} label="your guess"/>
       }
       <polyline
         points={
@@ -89,9 +122,9 @@ view Rungs(scale: Scale, current: Int) {
   }
 }
 
-view Marker(x: F64, label: Str, ...g) {
-  <g style.translate="{x}px" ...>
-    <path d="M0 {top - 4}V{bottom}"/>
+view Marker(price: Int, scale: Scale, history: List<(Side, Offer)>, label: Str, ...g) {
+  <g style.translate="{x_of(scale, price)}px" ...>
+    <path d={line_at(price, scale, history)}/>
     <text y={top - 8}>{label}</text>
   </g>
 }
@@ -102,13 +135,17 @@ view Tag(price: Price) {
 }
 
 view OfferTag(offer: Offer, x: F64, rung: Int, is_own: Bool) {
-  // Remarks face outward, away from the line between offers, unless they'd run off the chart.
-  is_flipped = if rung % 2 == 0 { x > left + width - 85.0 } else { x > left + 75.0 }
+  is_on_left = is_flipped(x, rung)
 
   <g class="offer" class.own={is_own} transform="translate({x} {y_of(rung)})">
     <Tag price={offer.price}/>
-    <text class="remark" class.flipped={is_flipped} x={if is_flipped { -26 } else { 26 }} y="4">
-      {offer.shown?.title() else "silence"}
+    <text
+      class="remark"
+      class.flipped={is_on_left}
+      x={if is_on_left { -remark_offset } else { remark_offset }}
+      y="4"
+    >
+      {remark(offer)}
     </text>
   </g>
 }

@@ -1,7 +1,8 @@
-import test_tabs { css }
+import test_tabs { BoundingBox, BrowserTab, css, wait }
 import ../pages { open_deal }
+import ../rules/cards { Card }
 import ../rules/deal { Move }
-import ../rules/samples { coarse_knots, fine_dye, gold_tassels, offer, signed_piece }
+import ../rules/samples { coarse_knots, fine_dye, gold_tassels, moth_damage, offer, signed_piece }
 
 with test_tabs
 
@@ -62,4 +63,48 @@ test "the worth is only called certain once the rival's last card is shown" {
   expect open_deal(:seller, bids[..4])
     .is_visible("Your guess at its worth is 620. It must be from 480 to 640.")
   expect open_deal(:seller, bids).is_visible("You've seen every card, and it's worth 640.")
+}
+
+// The guess is 560, and a bid's remark reads back from its price toward the lower ones.
+test "the line of the guess breaks for a remark, and only for one that it would cross" {
+  crossed = open_deal(:seller, [offer(900), offer(700, shown: coarse_knots)])
+  expect crossed.attribute(css(".guess path"), "d") == "M0 20V54M0 74V240"
+  clear = open_deal(:seller, [offer(900), offer(500, shown: coarse_knots)])
+  expect clear.attribute(css(".guess path"), "d") == "M0 20V240"
+}
+
+// The stretches of the guess's or the worth's line, as the browser has placed them.
+fn strokes(tab: BrowserTab, marker: Str) -> List<BoundingBox> {
+  chart = tab.bounding_box(css(".ladder"))
+  zoom = chart.width / 420.0
+  label = tab.bounding_box(css("{marker} text"))
+  path = tab.attribute(css("{marker} path"), "d") else panic("a line has a path")
+  path.split_text("M0 ").list()[1..].map(stretch => {
+    ends = stretch.split('V').list().map(y => y.to_float() else panic("{y} isn't a number"))
+    BoundingBox {
+      x: label.x + label.width / 2.0 - 1.0,
+      y: chart.y + ends[0] * zoom,
+      width: 2.0,
+      height: (ends[1] - ends[0]) * zoom,
+    }
+  })
+}
+
+test "neither the guess's line nor the worth's touches a remark, on a phone or a laptop" {
+  set_time_limit(120s)
+  cards: List<Card?> = [moth_damage, coarse_knots, none, gold_tassels, fine_dye, signed_piece]
+  (ask, bid) = each((400, 650), (460, 720), (520, 800), (580, 860), (880, 300))
+  offers = List.filled_by(6, i => offer(if i % 2 == 0 { ask } else { bid }, shown: cards[i]))
+  tab = open_deal(:seller, offers[..each(4, 6)])
+  for (marker, step) in [(".guess", css("#accept")), (".worth", "Next rug")] {
+    for window in [320, 1280] {
+      tab.resize(window, 800)
+      wait(1s)
+      for stroke in strokes(tab, marker) {
+        expect not tab.bounding_boxes(css(".remark")).any(label => label.overlaps(stroke))
+      }
+    }
+
+    tab.click(step)
+  }
 }
