@@ -1,5 +1,7 @@
 import test_tabs { BrowserTab, css, open_tab, wait }
 import ./pages { open_deal, open_saved, saved_game, storage_key }
+import ./rules/rival { Temper }
+import ./rules/round { Round }
 import ./rules/samples { eight_rounds, fine_dye, first_release, offer, round_after, sample_rounds }
 
 with test_tabs
@@ -55,8 +57,7 @@ test "the rival who's chosen is the one who's played, at their first wariness" {
 }
 
 test "the page shows what the rival has learned, and their answer follows it" {
-  var round = round_after(:seller, [])
-  round.temper.wariness = 10
+  round = round_after(:seller, [], temper: Temper { ..samples.soraya, wariness: 10 })
   tab = open_saved(saved_game([], round))
   expect tab.is_visible("Wariness 10/10")
   expect tab.texts(css(".impression .worse")) == ["180"]
@@ -119,8 +120,7 @@ test "a saved game in which the roles don't alternate, or the rival changes, isn
   expect not is_loaded(saved_game([sale], sale))
   expect not is_loaded(saved_game([purchase], purchase))
 
-  var stranger = copy purchase
-  stranger.temper.rival = :tobias
+  stranger = Round { ..purchase, temper: Temper { ..samples.soraya, rival: :tobias } }
   expect not is_loaded(saved_game([sale], stranger))
 }
 

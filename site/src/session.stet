@@ -71,7 +71,9 @@ pub fn go_on() {
 
 const thinking_time = 1100ms
 
-live is_rivals_turn = @current is some(game) and game.current.is_turn_of(game.current.rival())
+live is_rivals_turn = @current is some(game)
+  and game.rival() is not none
+  and game.current.is_turn_of(game.current.rival())
 
 task answer {
   run while @is_rivals_turn

@@ -9,7 +9,7 @@ pub type Name = Text
   where it == unicode.trim(it) and 1 <= unicode.grapheme_count(it) <= longest_name
 
 // The first named sells in the first deal.
-pub data Friends is Json { first: Name, second: Name } where not look_alike(first, second)
+pub data Friends is Json { first: Name, second: Name } where first != second
 
 // An accented letter can be typed as one character or as two.
 fn look_alike(one: Str, another: Str) -> Bool { unicode.nfc(one) == unicode.nfc(another) }

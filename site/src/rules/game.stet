@@ -1,9 +1,11 @@
-// A game of eight deals against one rival, in which the player sells and buys by turns.
+// A game of eight deals against one rival or between two friends, in which the player sells and
+// buys by turns.
 import json { Json }
 import random
 import ./cards { Aspect, Card, Grade, Side }
 import ./deal { Deal, Move }
-import ./reading { Wariness }
+import ./friends { Friends }
+import ./reading { Wariness, most_wary }
 import ./rival { Rival, Temper, biggest_bluff }
 import ./round { Round }
 import ./seat { Seat }
@@ -18,17 +20,22 @@ pub type Game {
   pub readonly market: Market,
   pub readonly earlier: List<Round> = [],
   pub readonly current: Round,
+  pub readonly friends: Friends? = none,
 }
   claim @earlier.size < deals_in_game
   claim every round in @earlier { round.deal.is_over() }
   // The player sells first, then buys and sells by turns, and always faces the same rival.
   claim (@current.player == :seller) == (@earlier.size % 2 == 0)
   claim every index, round in @earlier {
-    (round.player == :seller) == (index % 2 == 0) and round.temper.rival == @current.temper.rival
+    (round.player == :seller) == (index % 2 == 0) and round.temper?.rival == @current.temper?.rival
   }
-  // However a game is played, its rugs stay those of its market.
+  // The other side is played by a rival or by a friend, and never by both.
+  claim (@current.temper is none) != (@friends is none)
+  // However a game is played, it keeps its names, and its rugs stay those of its market.
   claim every method {
-    @market == old @market and (if old @has_markets_rugs() { @has_markets_rugs() })
+    @market == old @market
+      and @friends == old @friends
+      and (if old @has_markets_rugs() { @has_markets_rugs() })
   }
 
 pub Game is Json
@@ -36,21 +43,30 @@ pub Game is Json
 pub fn Game.new(market: Market, rival: Rival) -> Game {
   claim result.market == market and result.has_markets_rugs()
   claim result.earlier.is_empty() and is_unplayed(result.current.deal)
-  claim result.rival() == rival and result.current.temper.wariness == rival.first_wariness
+  claim result.rival() == rival and result.current.temper?.wariness == rival.first_wariness
 
   Game { market, current: deal_round(market, 0, rival, rival.first_wariness) }
 }
 
-fn deal_round(market: Market, index: Int, rival: Rival, wariness: Wariness) -> Round {
+pub fn Game.between(market: Market, take friends: Friends) -> Game {
+  claim result.market == market and result.has_markets_rugs()
+  claim result.earlier.is_empty() and is_unplayed(result.current.deal)
+  claim result.friends == old friends
+
+  Game { market, current: deal_round(market, 0, none, most_wary), friends }
+}
+
+fn deal_round(market: Market, index: Int, rival: Rival?, wariness: Wariness) -> Round {
   claim never panics
 
   var rng = random.stream(market, index)
   var cards = Aspect.all.map(aspect => Card { aspect, grade: Grade.all[rng.below(Grade.all.size)] })
   rng.shuffle(edit cards)
+  bluff = rng.between(0, biggest_bluff)
   Round {
     deal: Deal([cards[0], cards[1], cards[2]], [cards[3], cards[4], cards[5]]),
     player: if index % 2 == 0 { :seller } else { :buyer },
-    temper: Temper { rival, wariness, bluff: rng.between(0, biggest_bluff) },
+    temper: rival.map(chosen => Temper { rival: chosen, wariness, bluff }),
   }
 }
 
@@ -78,7 +94,12 @@ pub proof fn friends_get_the_same_rugs(yours: Game, theirs: Game, index: Int) {
   claim one.seller.hand == another.seller.hand and one.buyer.hand == another.buyer.hand
 }
 
-pub fn Game.rival(self) -> Rival { @current.temper.rival }
+pub fn Game.rival(self) -> Rival? { @current.temper?.rival }
+
+// The side that a move on the page is made for. Between friends, it's whichever has the turn.
+pub fn Game.mover(self) -> Side {
+  if @friends is none { @current.player } else { @current.deal.turn() }
+}
 
 pub fn Game.deal_number(self) -> Int { @earlier.size + 1 }
 
@@ -93,17 +114,18 @@ pub fn Game.settled(self) -> List<Round> {
   if @current.deal.is_over() { @earlier + [@current] } else { @earlier }
 }
 
-// Makes the player's move. One that the rules refuse, such as a second click, changes nothing.
+// Makes a person's move. One that the rules refuse, such as a second click, changes nothing.
 pub fn Game.play(edit self, move: Move) {
   claim @earlier == old @earlier and @current.deal.worth() == old @current.deal.worth()
   claim @current.player == old @current.player and @current.temper == old @current.temper
-  claim if old @current.deal.refusal(@current.player, move) is none {
-    @current.deal.follows(old @current.deal, @current.player, move)
+  spec side = old (if @friends is none { @current.player } else { @current.deal.turn() })
+  claim if old @current.deal.refusal(side, move) is none {
+    @current.deal.follows(old @current.deal, side, move)
   } else {
     identical(self, old self)
   }
 
-  @current.deal.play(@current.player, move) catch _ {}
+  @current.deal.play(@mover(), move) catch _ {}
 }
 
 // Makes the rival's move, if it's their turn.
@@ -116,15 +138,19 @@ pub fn Game.let_rival_move(edit self) {
   // round's frame of mind, and from the rival's own seat.
   spec was = old @current
   spec seat = Seat.at(was.deal, was.player.other())
-  claim if was.deal.is_over() or was.deal.turn() == was.player {
-    identical(self, old self)
+  claim if was.temper is some(mind) and not was.deal.is_over() and was.deal.turn() != was.player {
+    @current.deal.follows(was.deal, seat.side, mind.choose(seat))
   } else {
-    @current.deal.follows(was.deal, seat.side, was.temper.choose(seat))
+    identical(self, old self)
   }
 
+  // The page never moves for a friend.
+  claim if @friends is not none { identical(self, old self) }
+
+  temper = @current.temper else return
   side = @current.rival()
   if not @current.is_turn_of(side) { return }
-  move = @current.temper.choose(Seat.at(@current.deal, side))
+  move = temper.choose(Seat.at(@current.deal, side))
   @current.deal.play(side, move) catch _ { panic("a rival's moves are proved to be legal") }
 }
 
@@ -153,7 +179,7 @@ pub fn Game.next_deal(edit self) {
   } else {
     @earlier == old @earlier + [old @current]
       and is_unplayed(@current.deal)
-      and @current.temper.wariness == wariness_after(old @current)
+      and (if @current.temper is some(temper) { temper.wariness == wariness_after(old @current) })
   }
 
   if @is_over() or not @current.deal.is_over() { return }
@@ -164,7 +190,7 @@ pub fn Game.next_deal(edit self) {
 
 // All the cards are turned over after a deal, so the rival learns whether to trust your silence.
 pub fn wariness_after(round: Round) -> Wariness {
-  spec was = round.temper.wariness
+  spec was = round.temper?.wariness else 10
   spec held = round.value_held_by(round.player)
   spec guess = Seat.at(round.deal, round.rival()).their_hand().hand_guess(was)
   spec was_fooled = if round.player == :seller { guess > held } else { guess < held }
@@ -173,5 +199,6 @@ pub fn wariness_after(round: Round) -> Wariness {
 
   misjudgment = round.misjudgment_of(round.player)
   change = if misjudgment > 0 { 1 } else if misjudgment < 0 { -1 } else { 0 }
-  Wariness.of(round.temper.wariness + change) else round.temper.wariness
+  wariness = round.wariness_toward(round.player)
+  Wariness.of(wariness + change) else wariness
 }

@@ -1,5 +1,5 @@
 import ./cards { Hand }
-import ./samples { fine_dye, first_release, offer, round_after }
+import ./samples { ana_and_ben, fine_dye, first_release, offer, round_after }
 import ./saved { Saved }
 
 test "every deal has one card for each aspect, and the player sells and buys by turns" (
@@ -89,7 +89,10 @@ test "one card's grade says nothing about another's" {
 
 test "every bluff is as likely as any other" {
   var bluffs = List.filled(81, 0)
-  for round in many_rounds() { bluffs[round.temper.bluff] += 1 }
+  for round in many_rounds() {
+    bluffs[round.temper?.bluff else panic("a rival has a temper")] += 1
+  }
+
   for count in bluffs { expect (count - 494).abs() <= 110 }
 }
 
@@ -120,7 +123,7 @@ test "what the rival learned is carried into the next deal" (market: Market) {
   game.play(:walk_away)
   held = game.current.value_held_by(:seller)
   game.next_deal()
-  expect game.current.temper.wariness == if held < 300 { 7 } else if held > 300 { 5 } else { 6 }
+  expect game.current.temper?.wariness == if held < 300 { 7 } else if held > 300 { 5 } else { 6 }
 }
 
 test "the true worth is always within the range that the player is told" (
@@ -139,8 +142,8 @@ test "the true worth is always within the range that the player is told" (
 }
 
 test "the rival haggles with the wariness that they've learned, and not their first" {
-  var game = Game { market: 0, current: round_after(:seller, [offer(900)]) }
-  game.current.temper.wariness = 10
+  wary = Temper { ..samples.soraya, wariness: 10 }
+  var game = Game { market: 0, current: round_after(:seller, [offer(900)], temper: wary) }
   game.let_rival_move()
 
   // She holds 380 and her margin is 70. She guesses 3 * 60, where at first she'd guess 3 * 76.
@@ -157,4 +160,46 @@ test "neither side can move for the other" {
   waiting = copy game
   for move in [offer(50), :accept, :walk_away] { game.play(move) }
   expect game == waiting and waiting.current.deal.price() == 1200
+}
+
+test "a game against a rival is saved just as it was before friends could play" {
+  expect json.encode(json.decode<Saved>(first_release))
+    == first_release.utf8_lossy().replace("\n", "")
+}
+
+test "friends get a lone player's rugs, make every move themselves, and can save at any point" (
+  market: Market,
+  moves: List<Move>,
+) {
+  var game = Game.between(market, ana_and_ben())
+  for move in moves + List.filled(deals_in_game, Move.walk_away) {
+    var expected = copy game.current.deal
+    expected.play(expected.turn(), move) catch _ {}
+    game.play(move)
+    game.let_rival_move()
+    expect game.current.deal == expected
+    expect json.decode<Game>(json.encode(game)) == game
+    game.next_deal()
+  }
+
+  expect game.settled().map(round => (round.deal.seller.hand, round.deal.buyer.hand))
+    == hands_in(market, :soraya, [])
+  for round in game.settled() {
+    expect round.wariness_toward(:seller) == 10 and round.wariness_toward(:buyer) == 10
+  }
+}
+
+test "a saved game isn't read if it has both friends and a rival, or neither, or a bad name" {
+  honest = json.encode(Game.between(2, ana_and_ben()))
+  names = `,"friends":{"first":"Ana","second":"Ben"}`
+  expect json.try_decode<Game>(honest) is not none and honest.contains(names)
+  for forged in [
+    honest.replace(names, ""),
+    json.encode(Game(2, :soraya)).replace(`"market":2`, `"market":2` + names),
+    honest.replace("Ben", "Ana"),
+    honest.replace("Ben", " "),
+    honest.replace("Ben", "Bartholomewww"),
+  ] {
+    expect json.try_decode<Game>(forged) is none
+  }
 }

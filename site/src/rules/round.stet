@@ -9,7 +9,8 @@ import ./seat { Seat }
 // The page advises the player as the wariest of listeners would.
 pub const player_wariness: Wariness = most_wary
 
-pub data Round is Json { deal: Deal, player: Side, temper: Temper }
+// Between friends there's no temper. The first named is the player, and the second is the rival.
+pub data Round is Json { deal: Deal, player: Side, temper: Temper? }
 
 pub fn Round.rival(self) -> Side { @player.other() }
 
@@ -35,9 +36,11 @@ pub fn Round.known_cards(self) -> List<Card> {
 
 pub fn Round.reading_of(self, side: Side) -> Reading { Reading.of(side, @deal.trader(side).offers) }
 
-// The wariness of whoever is listening to this side.
+// The wariness of whoever is listening to this side. For a person, it's that of the page's advice.
 pub fn Round.wariness_toward(self, side: Side) -> Wariness {
-  if side == @player { @temper.wariness } else { player_wariness }
+  claim if @temper is none { result == 10 }
+
+  if side == @player and @temper is some(temper) { temper.wariness } else { player_wariness }
 }
 
 pub fn Round.value_held_by(self, side: Side) -> Int { value_of(@deal.trader(side).hand) }
@@ -73,7 +76,12 @@ pub fn Account.total(self) -> Int { @half_bonus + @own_silence + @their_silence 
 // alone.
 spec fn earned_by_silence(round: Round, holder: Side) -> Int {
   trader = round.deal.trader(holder)
-  wariness = if holder == round.player { round.temper.wariness } else { 10 }
+  wariness = if holder == round.player and round.temper is some(temper) {
+    temper.wariness
+  } else {
+    10
+  }
+
   guess = Reading.of(holder, trader.offers).card_guess(wariness)
   overrated = worth_supposing(trader, guess) - value_of(trader.hand)
   if holder == :seller { overrated } else { -overrated }

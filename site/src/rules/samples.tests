@@ -1,6 +1,7 @@
 // Cards and deals that several files' tests share.
 import ./cards { Card, Side }
 import ./deal { Deal, Move, Offer, Price }
+import ./friends { Friends }
 import ./rival { Temper }
 import ./round { Round }
 
@@ -27,9 +28,13 @@ pub fn after(moves: [Move]) -> Deal {
   deal
 }
 
-pub fn round_after(player: Side, moves: [Move]) -> Round {
-  Round { deal: after(moves), player, temper: Temper { rival: :soraya, wariness: 6, bluff: 24 } }
+pub const soraya = Temper { rival: :soraya, wariness: 6, bluff: 24 }
+
+pub fn round_after(player: Side, moves: [Move], temper: Temper? = soraya) -> Round {
+  Round { deal: after(moves), player, temper }
 }
+
+pub fn ana_and_ben() -> Friends { Friends { first: "Ana", second: "Ben" } }
 
 // A sale, a purchase, and a deal that fell through.
 pub fn sample_rounds() -> List<Round> {

@@ -35,6 +35,9 @@ pub fn Saved.replace(edit self, seen: Saved, take next: Game?) -> Bool {
       and lost.current.seat().own == known.current.seat().own
   }
 
+  // Between friends, that goes for both of them.
+  claim if result and old @game is some(lost) and lost.friends is not none { seen.game == lost }
+
   // An unopened ledger isn't lost by a player who thought that they had read it.
   claim if result and old @game is not none and seen.is_ledger_open { old @is_ledger_open }
 

@@ -6,7 +6,7 @@ import ../rules/rival { price_step, round_price }
 import ../rules/round { Round, player_wariness }
 import ./gain { Gain }
 import ./scale { Scale }
-import ./words { name_of, signed }
+import ./words { signed }
 
 const opening_margin = 80
 
@@ -37,7 +37,14 @@ fn objection(round: Round, typed: Str) -> Text? {
   }
 }
 
-pub view Haggle(round: Round, picked: Card?, price: Text, on.price: Text, on.move: Move) {
+pub view Haggle(
+  round: Round,
+  name: Str,
+  picked: Card?,
+  price: Text,
+  on.price: Text,
+  on.move: Move,
+) {
   live is_waiting = not round.is_turn_of(round.player)
   live can_offer = round.seat().own.offers.size < max_offers / 2
   live problem = objection(round, price)
@@ -59,7 +66,7 @@ pub view Haggle(round: Round, picked: Card?, price: Text, on.price: Text, on.mov
     }
     <p class="prompt" role="status">
       if @is_waiting {
-        "{name_of(round.temper.rival)} is thinking…"
+        "{name} is thinking…"
       } else if not @can_offer {
         "That was the last offer. Take it or leave it."
       } else if @problem is some(words) {

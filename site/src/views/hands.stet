@@ -3,12 +3,11 @@ import icons { Icon }
 import ../rules/cards { Card, Side }
 import ../rules/round { Round }
 import ./card_face { Back, Front }
-import ./words { name_of }
 
-pub view RivalHand(round: Round) {
+pub view RivalHand(round: Round, name: Str) {
   trader = round.deal.trader(round.rival())
 
-  <ul class="hand theirs" aria-label="{name_of(round.temper.rival)}'s cards">
+  <ul class="hand theirs" aria-label="{name}'s cards">
     for i, card in trader.hand key i {
       <li style.--turn-delay="{if round.deal.is_over() { i * 200 } else { 0 }}ms">
         if trader.has_shown(card) or round.deal.is_over() {
@@ -60,10 +59,9 @@ view Caption(round: Round, holder: Side, card: Card) {
 }
 
 // Says what the rival makes of the player's hand, and what the next offer would do to that.
-pub view Impression(round: Round, picked: Card?) {
-  name = name_of(round.temper.rival)
+pub view Impression(round: Round, name: Str, picked: Card?) {
   now = round.guess_at(round.player)
-  next = round.seat().own_hand_after(picked).hand_guess(round.temper.wariness)
+  next = round.seat().own_hand_after(picked).hand_guess(round.wariness_toward(round.player))
   change = round.player.benefit(next - now)
 
   <div class="impression">

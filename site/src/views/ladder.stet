@@ -3,7 +3,7 @@ import ../rules/cards { Side }
 import ../rules/deal { Offer, Price, bonus_after, max_offers }
 import ../rules/round { Round, player_wariness }
 import ./scale { Scale }
-import ./words { name_of }
+import ./words { Names }
 
 const left = 68.0
 const width = 328.0
@@ -41,9 +41,9 @@ fn line_at(price: Int, scale: Scale, history: [(Side, Offer)]) -> Text {
   "{path}V{bottom}"
 }
 
-fn describe(round: Round) -> Text {
+fn describe(round: Round, names: Names) -> Text {
   offers = round.deal.history().map(((side, offer)) => {
-    who = if side == round.player { "You" } else { name_of(round.temper.rival) }
+    who = if side == round.player { "You" } else { names.rival }
     manner = if offer.shown is some(card) { "showing {card.title()}" } else { "in silence" }
     "{who} offered {offer.price}, {manner}."
   })
@@ -51,7 +51,7 @@ fn describe(round: Round) -> Text {
   if offers.is_empty() { "No offers yet." } else { offers.join(" ") }
 }
 
-pub view Ladder(round: Round, draft: Price?) {
+pub view Ladder(round: Round, names: Names, draft: Price?) {
   scale = Scale.of(round)
   history = round.deal.history()
   (least, most) = round.seat().possible_worth()
@@ -67,7 +67,12 @@ pub view Ladder(round: Round, draft: Price?) {
         "Your guess at its worth is " <b>"{guess}"</b> ". It must be from {least} to {most}."
       }
     </figcaption>
-    <svg class="ladder" viewBox="0 0 420 {bottom + 18}" role="img" aria-label={describe(round)}>
+    <svg
+      class="ladder"
+      viewBox="0 0 420 {bottom + 18}"
+      role="img"
+      aria-label={describe(round, names)}
+    >
       <rect
         class="possible"
         x={x_of(scale, least)}

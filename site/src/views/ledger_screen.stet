@@ -8,7 +8,7 @@ import ./ledger_table { LedgerTable }
 import ./gain { Gain }
 import ./portrait { Portrait }
 import ./silence_chart { SilenceChart }
-import ./words { name_of }
+import ./words { Names }
 
 fn outcome(own: Tally, theirs: Tally, name: Str) -> (Text, Mood) {
   match leader(own.gain, theirs.gain) {
@@ -37,13 +37,14 @@ fn verdict(own: Tally, theirs: Tally, name: Str) -> Text {
 
 pub view LedgerScreen(game: Game, on.again) {
   rounds = game.settled()
-  name = name_of(game.rival())
+  names = Names.of(game)
+  name = names.rival
   (own, theirs) = (Tally.of(rounds, :player), Tally.of(rounds, :rival))
   (headline, mood) = outcome(own, theirs, name)
 
   <main class="ledger paper light">
     <header>
-      <Portrait rival={game.rival()} mood={mood}/>
+      if game.rival() is some(rival) { <Portrait rival={rival} mood={mood}/> }
       <hgroup>
         <h1 tabindex="-1" autofocus>{headline}</h1>
         <p>
@@ -65,7 +66,7 @@ pub view LedgerScreen(game: Game, on.again) {
         <Silence class="yours" who="You" tally={own} deals={rounds.size}/>
         <Silence class="theirs" who={name} tally={theirs} deals={rounds.size}/>
       </div>
-      <SilenceChart market={game.market} rounds={rounds}/>
+      <SilenceChart market={game.market} rounds={rounds} names={names}/>
       <p class="note">
         "Each bar is how far the other side's last guess at the face-down cards erred in their"
         " holder's favor."

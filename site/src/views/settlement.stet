@@ -2,30 +2,28 @@
 import ../rules/game { wariness_after }
 import ../rules/round { Round }
 import ./gain { Gain }
-import ./words { name_of }
+import ./words { Names }
 
-fn headline(round: Round) -> Text {
+fn headline(round: Round, names: Names) -> Text {
   deal = round.deal
   if deal.stage == :sold and deal.price() is some(price) {
     verb = if round.player == :seller { "Sold" } else { "Bought" }
     return "{verb} for {price}. It was worth {deal.worth()}."
   }
 
-  leaver = if deal.turn() == round.player { "You" } else { name_of(round.temper.rival) }
+  leaver = if deal.turn() == round.player { "You" } else { names.rival }
   "{leaver} walked away. It was worth {deal.worth()}."
 }
 
-fn secrets(round: Round) -> Text {
-  name = name_of(round.temper.rival)
+fn secrets(round: Round, name: Str) -> Text {
   hidden = round.deal.trader(round.rival()).face_down()
   if hidden.is_empty() { return "{name} hid nothing." }
   listed = hidden.map(card => "{card.title().lower_ascii()} ({card.value()})").join(", ")
   "{name} hid: {listed}."
 }
 
-fn lesson(round: Round) -> Text {
-  name = name_of(round.temper.rival)
-  change = wariness_after(round) - round.temper.wariness
+fn lesson(round: Round, name: Str) -> Text {
+  change = wariness_after(round) - round.wariness_toward(round.player)
   if change > 0 {
     "{name} has seen what you hid, and will be warier of your silence."
   } else if change < 0 {
@@ -38,8 +36,8 @@ fn lesson(round: Round) -> Text {
 
 const open_dialog = "dialog[open]"
 
-pub view Settlement(round: Round, is_last: Bool, on.next) {
-  name = name_of(round.temper.rival)
+pub view Settlement(round: Round, names: Names, is_last: Bool, on.next) {
+  name = names.rival
 
   task bring_into_view {
     // A deal can end behind a dialog, which keeps the focus and then hands it back to its opener.
@@ -54,11 +52,11 @@ pub view Settlement(round: Round, is_last: Bool, on.next) {
   <div id="settlement" class="settlement">
     <hgroup role="status">
       // The heading takes the focus, so that a key that was meant for haggling presses nothing.
-      <h3 id="outcome" tabindex="-1" autofocus>{headline(round)}</h3>
-      <p class="secrets">{secrets(round)}</p>
+      <h3 id="outcome" tabindex="-1" autofocus>{headline(round, names)}</h3>
+      <p class="secrets">{secrets(round, name)}</p>
     </hgroup>
     if round.deal.stage == :sold {
-      <Causes round={round}/>
+      <Causes round={round} name={name}/>
     } else {
       <p>"With no sale, the bonus is lost to you both."</p>
     }
@@ -69,7 +67,7 @@ pub view Settlement(round: Round, is_last: Bool, on.next) {
       " make "
       <span>"the bonus " <b>"{round.deal.bonus()}"</b></span>
     </p>
-    if not is_last { <p class="lesson">{lesson(round)}</p> }
+    if not is_last { <p class="lesson">{lesson(round, name)}</p> }
     // The second half of a double click on "Walk away" lands here, and mustn't take the focus.
     <button id="next" class="primary" on.mousedown={event.prevent_default()} on.click={on.next()}>
       if is_last { "Open the ledger" } else { "Next rug" }
@@ -77,9 +75,8 @@ pub view Settlement(round: Round, is_last: Bool, on.next) {
   </div>
 }
 
-view Causes(round: Round) {
+view Causes(round: Round, name: Str) {
   account = round.account(round.player)
-  name = name_of(round.temper.rival)
 
   <dl class="causes">
     <Cause label="Your half of the bonus" amount={account.half_bonus}/>

@@ -80,8 +80,9 @@ test "a rival's reason for trusting more agrees with the figures beside it" (
   }
 
   for round in game.settled() {
-    words = lesson(round)
-    trusts_more = wariness_after(round) < round.temper.wariness
+    words = lesson(round, "Soraya")
+    trusts_more =
+      wariness_after(round) < (round.temper?.wariness else panic("a rival has a temper"))
     error = round.guess_at(round.player) - round.value_held_by(round.player)
     expect words.contains("trust your silence more") == trusts_more
     expect words.contains("too high") == (trusts_more and error > 0)

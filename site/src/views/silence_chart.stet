@@ -3,7 +3,7 @@ import ../rules/ledger { Party, Tally }
 import ../rules/round { Round }
 import ./rug { Rug }
 import ./weave { Design }
-import ./words { name_of, signed }
+import ./words { Names, signed }
 
 // The bars share this much height between them, and the margin leaves room for their figures.
 const span = 110
@@ -11,7 +11,7 @@ const margin = 18
 
 fn earned(round: Round, party: Party) -> Int { Tally.of([round], party).from_silence }
 
-pub view SilenceChart(market: Int, rounds: List<Round>) {
+pub view SilenceChart(market: Int, rounds: List<Round>, names: Names) {
   amounts = rounds.flat_map(round => [earned(round, :player), earned(round, :rival)])
   highest = max(amounts.max() else 0, 40)
   lowest = min(amounts.min() else 0, 0)
@@ -21,12 +21,11 @@ pub view SilenceChart(market: Int, rounds: List<Round>) {
     for i, round in rounds key i {
       yours = earned(round, :player)
       theirs = earned(round, :rival)
-      name = name_of(round.temper.rival)
       <li>
         <svg
           viewBox="0 0 100 {span + 2 * margin}"
           role="img"
-          aria-label="Silence earned you {yours}, and {name} {theirs}."
+          aria-label="Silence earned you {yours}, and {names.rival} {theirs}."
         >
           <path d="M0 {zero}H100"/>
           if round.deal.stage == :sold {

@@ -1,19 +1,20 @@
 // The rival across the table, and what they're saying.
 import ../rules/reading { most_wary }
+import ../rules/rival { Temper }
 import ../rules/round { Round }
 import ./banter { Cue, line, pitch }
 import ./portrait { Portrait }
 import ./words { name_of }
 
-pub view Speaker(round: Round) {
-  rival = round.temper.rival
+pub view Speaker(round: Round, temper: Temper) {
+  rival = temper.rival
   cue = Cue.of(round)
 
   <div class="speaker">
     <div class="who">
       <Portrait rival={rival} mood={cue.mood}/>
       <h2>{name_of(rival)}</h2>
-      <small>"Wariness {round.temper.wariness}/{most_wary}"</small>
+      <small>"Wariness {temper.wariness}/{most_wary}"</small>
     </div>
     <blockquote aria-live="polite">
       if round.is_turn_of(round.rival()) {

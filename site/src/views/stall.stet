@@ -10,12 +10,14 @@ import ./rug { Rug }
 import ./settlement { Settlement }
 import ./speaker { Speaker }
 import ./weave { Design }
+import ./words { Names }
 
 pub view Stall(game: Game) {
   var choice: Card? = none
   var typed_price: Text? = none
 
   live round = game.current
+  live names = Names.of(game)
   live design = Design.of(game.market, game.deal_number())
 
   // A choice lapses once that card has been shown, or there's no offer left to show it with.
@@ -23,13 +25,16 @@ pub view Stall(game: Game) {
   live price: Text = @typed_price else "{starting_price(@round)}"
 
   <main class="stall" tabindex="-1" autofocus>
-    <section class="across"><Speaker round={@round}/><RivalHand round={@round}/></section>
+    <section class="across">
+      if @round.temper is some(temper) { <Speaker round={@round} temper={temper}/> }
+      <RivalHand round={@round} name={@names.rival}/>
+    </section>
     <section class="floor">
       <Rug design={@design} known={@round.known_cards()}/>
       <Bonus amount={@round.deal.bonus()}/>
     </section>
     <section class="near">
-      <Impression round={@round} picked={@picked}/>
+      <Impression round={@round} name={@names.rival} picked={@picked}/>
       <OwnHand round={@round} picked={@picked} on.pick={@choice = value}/>
     </section>
     <section class="sheet paper light">
@@ -39,12 +44,18 @@ pub view Stall(game: Game) {
           " the {@design.title()}"
         </h2>
       </header>
-      <Ladder round={@round} draft={as_price(@price)}/>
+      <Ladder round={@round} names={@names} draft={as_price(@price)}/>
       if @round.deal.is_over() {
-        <Settlement round={@round} is_last={game.is_over()} on.next={session.go_on()}/>
+        <Settlement
+          round={@round}
+          names={@names}
+          is_last={game.is_over()}
+          on.next={session.go_on()}
+        />
       } else {
         <Haggle
           round={@round}
+          name={@names.rival}
           picked={@picked}
           price={@price}
           on.price={@typed_price = value}

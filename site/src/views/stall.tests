@@ -2,6 +2,7 @@ import test_tabs { BrowserTab, css }
 import ../pages { open_saved, saved_game }
 import ../rules/cards { Grade, Side }
 import ../rules/deal { Deal, Move }
+import ../rules/rival { Temper }
 import ../rules/round { Round }
 import ../rules/samples { coarse_knots, fine_dye, offer, round_after, sample_deal }
 
@@ -29,8 +30,7 @@ fn page_with(secret: Grade, player: Side, moves: [Move]) -> (Text, List<Text>) {
   var deal = Deal(hands[0], hands[1])
   for move in moves { deal.play(deal.turn(), move) }
 
-  var round = Round { ..round_after(player, []), deal }
-  round.temper.bluff = Int(secret) * 20
+  round = Round { deal, player, temper: Temper { ..samples.soraya, bluff: Int(secret) * 20 } }
   earlier: List<Round> = if player == :seller { [] } else { [round_after(:seller, [:walk_away])] }
   tab = open_saved(saved_game(earlier, round))
   expect tab.is_visible(css(".stall"))

@@ -4,7 +4,7 @@ import ../rules/game { Game, deals_in_game }
 import ../rules/ledger { total_gain }
 import ./help { Help }
 import ./gain { Gain }
-import ./words { name_of }
+import ./words { Names }
 
 pub view TopBar(game: Game?, on.leave) {
   var is_help_open = false
@@ -29,6 +29,7 @@ pub view TopBar(game: Game?, on.leave) {
 
 view Progress(game: Game) {
   settled = game.settled()
+  names = Names.of(game)
 
   <div class="progress">
     <span class="count">"Deal {game.deal_number()} of {deals_in_game}"</span>
@@ -39,7 +40,7 @@ view Progress(game: Game) {
     </span>
     <span class="score">"You " <Gain amount={total_gain(settled, :player)}/></span>
     <span class="score">
-      "{name_of(game.rival())} " <Gain amount={total_gain(settled, :rival)}/>
+      "{names.rival} " <Gain amount={total_gain(settled, :rival)}/>
     </span>
   </div>
 }

@@ -1,10 +1,22 @@
 // Wording that several views share.
+import ../rules/game { Game }
 import ../rules/rival { Rival }
 
 pub table name_of(rival: Rival) -> Str {
   :tobias => "Tobias"
   :soraya => "Soraya"
   :ilyas  => "Ilyas"
+}
+
+// What a screen calls the two parties. The player has no name on one that says "you" to them.
+pub data Names { player: Text? = none, rival: Text }
+
+pub fn Names.of(game: Game) -> Names {
+  if game.friends is some(friends) {
+    return Names { player: friends.first, rival: friends.second }
+  }
+
+  Names { rival: name_of(game.rival() else panic("a game without friends has a rival")) }
 }
 
 // Gains are written with their sign, and with a true minus.
