@@ -19,8 +19,10 @@
   --soft-ink: #6a5946;
 
   /* One color stands for each side wherever it appears. */
-  --you: #17696b;
-  --them: #a8401c;
+  --teal: #17696b;
+  --rust: #a8401c;
+  --you: var(--teal);
+  --them: var(--rust);
   --gain: #22693a;
   --loss: #ad2626;
 

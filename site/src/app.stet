@@ -1,10 +1,12 @@
 import widgets/dialog
 import ./invitation
+import ./rules/cover { Cover }
 import ./rules/saved { Saved }
 import ./session
 import ./views/ledger_screen { LedgerScreen }
 import ./views/stall { Stall }
 import ./views/top_bar { TopBar }
+import ./views/turn { Turn }
 import ./views/welcome { Welcome }
 
 // Nothing on any screen replaces a game whose ledger is unopened, unless the player has said yes.
@@ -20,6 +22,7 @@ view Page() {
   match @shown {
     none => <Welcome has_game={session.current is not none} on.choose={session.start(value)}/>
     some(game) if session.is_ledger_open => <LedgerScreen game={game} on.again={session.leave()}/>
+    some(game) if Cover.of(game) is some(cover) => <Turn game={game} cover={cover} key={game}/>
     some(game) => <Stall game={game} key="{game.market} {game.deal_number()}"/>
   }
   <dialog.ConfirmDialog/>

@@ -3,8 +3,9 @@ import json
 import test_tabs { BrowserTab, css, open_tab, wait }
 import ./rules/cards { Side }
 import ./rules/deal { Move }
+import ./rules/game { Game }
 import ./rules/round { Round }
-import ./rules/samples { round_after }
+import ./rules/samples { ana_and_ben, round_after }
 
 pub const storage_key = "show-me-the-flaw"
 
@@ -37,6 +38,19 @@ pub fn open_market_two(deal_number: Int) -> BrowserTab {
   }
 
   tab
+}
+
+// Ana and Ben in market 2, at the first cover.
+pub fn open_friends() -> BrowserTab {
+  open_saved(json.fill(`{"game": ?}`, Game.between(2, ana_and_ben())))
+}
+
+// Opens this player's turn, and offers a price, showing the card with this title if one is given.
+pub fn offer_as(tab: BrowserTab, name: Str, price: Int, showing: Str? = none) {
+  tab.click("I'm {name}")
+  if showing is some(title) { tab.click(css(".yours button", showing: title)) }
+  tab.type("Your price", "{price}")
+  tab.press("enter")
 }
 
 // Finds every control that's enabled, so that a test also tries those that are added later.

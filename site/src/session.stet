@@ -55,7 +55,8 @@ fn advance(step: pure fn(edit Game)) {
   @saved.change(it => it.advance(seen, step))
 }
 
-pub fn play(move: Move) { advance(game => game.play(move)) }
+// A move counts only in the game that it was chosen in, so a second press can't move for a friend.
+pub fn play(seen: Game, move: Move) { @saved.change(it => it.advance(seen, game => game.play(move))) }
 
 // Goes on from a deal that's over, to the next one or to the ledger.
 pub fn go_on() {

@@ -23,7 +23,7 @@ pub view Rug(design: Design, known: List<Card>) {
     class="rug"
     viewBox="-300 -156 600 312"
     role="img"
-    aria-label="The {design.title()}. Known: {@facts}"
+    aria-label="The {design.title()}. Known: {if known.is_empty() { "nothing yet" } else { @facts }}"
   >
     <Fringe grade={grade_of(:fringe, known)}/>
     <g class="dye-{grade_of(:dye, known).name}">

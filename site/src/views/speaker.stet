@@ -1,4 +1,5 @@
-// The rival across the table, and what they're saying.
+// Who's across the table: a rival and what they're saying, or a friend's name.
+import ../rules/cards { Side }
 import ../rules/reading { most_wary }
 import ../rules/rival { Temper }
 import ../rules/round { Round }
@@ -25,4 +26,13 @@ pub view Speaker(round: Round, temper: Temper) {
       }
     </blockquote>
   </div>
+}
+
+pub view Nameplate(name: Str, side: Side) {
+  <hgroup class="nameplate">
+    <h2>{name}</h2>
+    <small>
+      if side == :seller { "Seller" } else { "Buyer" }
+    </small>
+  </hgroup>
 }

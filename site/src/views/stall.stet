@@ -1,5 +1,7 @@
-// The screen for one deal: the rival across the rug, and the player's cards in front of it.
+// The screen for one deal: the rival or a friend across the rug, and the player's cards in front of
+// it.
 import ../rules/cards { Card }
+import ../rules/cover { round_on_view }
 import ../rules/game { Game }
 import ../session
 import ./bonus { Bonus }
@@ -8,7 +10,7 @@ import ./hands { Impression, OwnHand, RivalHand }
 import ./ladder { Ladder }
 import ./rug { Rug }
 import ./settlement { Settlement }
-import ./speaker { Speaker }
+import ./speaker { Nameplate, Speaker }
 import ./weave { Design }
 import ./words { Names }
 
@@ -16,17 +18,21 @@ pub view Stall(game: Game) {
   var choice: Card? = none
   var typed_price: Text? = none
 
-  live round = game.current
-  live names = Names.of(game)
+  live round = round_on_view(game)
+  live names = Names.in_stall(game)
   live design = Design.of(game.market, game.deal_number())
 
   // A choice lapses once that card has been shown, or there's no offer left to show it with.
   live picked = if @choice is some(card) and @round.can_show(card) { @choice } else { none }
   live price: Text = @typed_price else "{starting_price(@round)}"
 
-  <main class="stall" tabindex="-1" autofocus>
+  <main class="stall" class.turned={@round.player != game.current.player} tabindex="-1" autofocus>
     <section class="across">
-      if @round.temper is some(temper) { <Speaker round={@round} temper={temper}/> }
+      if @round.temper is some(temper) {
+        <Speaker round={@round} temper={temper}/>
+      } else {
+        <Nameplate name={@names.rival} side={@round.rival()}/>
+      }
       <RivalHand round={@round} name={@names.rival}/>
     </section>
     <section class="floor">
@@ -59,7 +65,7 @@ pub view Stall(game: Game) {
           picked={@picked}
           price={@price}
           on.price={@typed_price = value}
-          on.move={session.play(value)}
+          on.move={session.play(game, value)}
         />
       }
     </section>

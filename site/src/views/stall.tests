@@ -1,10 +1,11 @@
+import json
 import test_tabs { BrowserTab, css }
 import ../pages { open_saved, saved_game }
 import ../rules/cards { Grade, Side }
 import ../rules/deal { Deal, Move }
 import ../rules/rival { Temper }
 import ../rules/round { Round }
-import ../rules/samples { coarse_knots, fine_dye, offer, round_after, sample_deal }
+import ../rules/samples { ana_and_ben, coarse_knots, fine_dye, offer, round_after, sample_deal }
 
 with test_tabs
 
@@ -56,4 +57,39 @@ test "once the deal is over, both the words and the markup do depend on them" {
   (bad, good) =
     (page_with(:ruined, :seller, [:walk_away]), page_with(:superb, :seller, [:walk_away]))
   expect bad.0 != good.0 and bad.1 != good.1
+}
+
+// The same for Ana, who's selling, and Ben, when the last two cards of these sides are ruined. With
+// `pressed`, that player has opened their turn.
+fn friends_page(unlucky: [Side], moves: [Move], pressed: Str? = none) -> (Text, List<Text>) {
+  var hands = [sample_deal().seller.hand, sample_deal().buyer.hand]
+  for side in unlucky {
+    for place in [1, 2] { hands[Int(side)][place].grade = :ruined }
+  }
+
+  var deal = Deal(hands[0], hands[1])
+  for move in moves { deal.play(deal.turn(), move) }
+  round = Round { deal, player: :seller, temper: none }
+  tab = open_saved(
+    json.fill(`{"game": {"market": 0, "current": ?, "friends": ?}}`, round, ana_and_ben())
+  )
+  if pressed is some(name) { tab.click("I'm {name}") }
+  expect tab.is_visible(css(if pressed is none { ".cover" } else { ".stall" }))
+  page = (tab.screen(), markup(tab, "header.top-bar") + markup(tab, "main"))
+  tab.close()
+  page
+}
+
+test "nothing on a covered page depends on either friend's face-down cards" {
+  set_time_limit(120s)
+  moves = offers[..each(0..4)]
+  expect friends_page([], moves) == friends_page([:seller, :buyer], moves)
+}
+
+test "a friend's turn depends on their own face-down cards, and not on the other's" {
+  set_time_limit(120s)
+  (name, side, made) = each(("Ana", Side.seller, 2), ("Ben", Side.buyer, 1))
+  usual = friends_page([], offers[..made], pressed: name)
+  expect usual == friends_page([side.other()], offers[..made], pressed: name)
+  expect usual != friends_page([side], offers[..made], pressed: name)
 }

@@ -1,4 +1,5 @@
 // Wording that several views share.
+import ../rules/cover { Cover }
 import ../rules/game { Game }
 import ../rules/rival { Rival }
 
@@ -17,6 +18,12 @@ pub fn Names.of(game: Game) -> Names {
   }
 
   Names { rival: name_of(game.rival() else panic("a game without friends has a rival")) }
+}
+
+// In a friend's turn, the stall speaks to them about the other.
+pub fn Names.in_stall(game: Game) -> Names {
+  cover = Cover.of(game) else return Names.of(game)
+  Names { rival: cover.name_of(cover.turn.other()) }
 }
 
 // Gains are written with their sign, and with a true minus.

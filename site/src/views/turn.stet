@@ -1,0 +1,69 @@
+// One turn between friends, which stays covered until its player presses their name.
+import ../rules/cards { Side }
+import ../rules/cover { Cover }
+import ../rules/deal { Offer }
+import ../rules/game { Game }
+import ./bonus { Bonus }
+import ./rug { Rug }
+import ./stall { Stall }
+import ./weave { Design }
+
+// Draw this with the game as its key, so that any change to the game covers it again. Whether it's
+// open isn't saved, so no other tab or reload finds it open.
+pub view Turn(game: Game, cover: Cover) {
+  var is_open = false
+
+  if @is_open {
+    <Stall game={game}/>
+  } else {
+    <CoverScreen
+      cover={cover}
+      design={Design.of(game.market, game.deal_number())}
+      first_named={game.current.player}
+      on.open={@is_open = true}
+    />
+  }
+}
+
+view CoverScreen(cover: Cover, design: Design, first_named: Side, on.open) {
+  name = cover.name_of(cover.turn)
+
+  <main class="cover">
+    <section class="sheet paper light">
+      <header class.first={cover.turn == first_named}>
+        <h1 tabindex="-1" autofocus>"Pass to {name}"</h1>
+        <button id="uncover" class="primary" on.click={on.open()}>"I'm {name}"</button>
+      </header>
+      <h2>"{cover.seller} is selling the {design.title()} to {cover.buyer}"</h2>
+      if cover.offers.is_empty() {
+        <p>"No offers yet."</p>
+      } else {
+        <ol aria-label="Offers so far">
+          for i, (side, offer) in cover.offers key i {
+            <li class.first={side == first_named}>
+              <OfferLine name={cover.name_of(side)} side={side} offer={offer}/>
+            </li>
+          }
+        </ol>
+      }
+    </section>
+    <section class="floor">
+      <Rug design={design} known={cover.shown_cards()}/>
+      <Bonus amount={cover.bonus}/>
+    </section>
+  </main>
+}
+
+view OfferLine(name: Str, side: Side, offer: Offer) {
+  <bdi>{name}</bdi>
+  if side == :seller { " asked " } else { " bid " }
+  <b>"{offer.price}"</b>
+  " "
+  <em>
+    if offer.shown is some(card) {
+      "and showed {card.title()} ({card.value()})"
+    } else {
+      "in silence"
+    }
+  </em>
+}

@@ -1,0 +1,93 @@
+import test_tabs { BrowserTab, css, open_tab, role, wait }
+import ../pages { offer_as, open_friends }
+
+with test_tabs
+
+fn is_covered_for(tab: BrowserTab, name: Str) -> Bool {
+  tab.texts(css("h1")) == ["Pass to {name}"] and tab.count(css(".stall, .face")) == 0
+}
+
+test "a cover comes before each turn, and each friend sees only their own cards" {
+  tab = open_friends()
+  expect is_covered_for(tab, "Ana") and tab.is_visible("No offers yet.")
+  expect tab.is_visible("Ana is selling the Copper Kazak to Ben")
+  expect tab.texts(css(".count, .score")) == ["Deal 1 of 8", "Ana 0", "Ben 0"]
+  expect tab.attribute(css(".rug"), "aria-label") == "The Copper Kazak. Known: nothing yet"
+
+  tab.click("I'm Ana")
+  expect tab.texts(css(".value")) == ["20", "140", "60"]
+  expect tab.is_visible("Your guess at its worth is 520. It must be from 280 to 760.")
+  expect tab.texts(css(".nameplate h2")) == ["Ben"] and tab.count(css(".portrait, blockquote")) == 0
+  expect tab.is_visible("Ben takes them for 300. Say nothing, and that becomes 180.")
+  tab.click(css("#offer", showing: "Ask 600 in silence"))
+
+  expect is_covered_for(tab, "Ben") and tab.texts(css(".bonus b")) == ["160"]
+  expect tab.texts(css(".cover li")) == ["Ana asked 600 in silence"]
+  cover = tab.screen()
+  wait(10s)
+  expect tab.screen() == cover
+
+  tab.click("I'm Ben")
+  expect tab.texts(css(".title")) == ["Matted wool", "Tight knots", "Thick pile"]
+  expect tab.is_visible("Your guess at its worth is 480. It must be from 360 to 840.")
+  expect tab.value("Your price") == "400" and tab.is_visible("You're buying the Copper Kazak")
+  expect tab.texts(css(".nameplate h2")) == ["Ana"]
+}
+
+test "a turn starts with no card picked, at that player's own last price" {
+  tab = open_friends()
+  offer_as(tab, "Ana", 610)
+  offer_as(tab, "Ben", 430, showing: "Matted wool")
+  expect tab.texts(css(".cover li"))
+    == ["Ana asked 610 in silence", "Ben bid 430 and showed Matted wool (20)"]
+  expect tab.attribute(css(".rug"), "aria-label") == "The Copper Kazak. Known: Matted wool"
+
+  tab.click("I'm Ana")
+  expect tab.is_visible("Ask 610 in silence") and tab.count(css(`[aria-pressed="true"]`)) == 0
+  expect tab.texts(css(".sheet figcaption b")) == ["440"]
+  tab.type("Your price", "430")
+  tab.press("enter")
+  expect tab.is_visible("You can already have 430, which is at least as good for you.")
+  tab.click("Show Braided ends, worth 140")
+  tab.type("Your price", "540")
+  tab.press("enter")
+
+  tab.click("I'm Ben")
+  expect tab.is_visible("Bid 430 in silence") and tab.texts(css(".sheet figcaption b")) == ["560"]
+  tab.type("Your price", "540")
+  expect tab.is_visible("You can already have 540, which is at least as good for you.")
+}
+
+test "the cover lists all eight offers, and the eighth can only be taken or left" {
+  tab = open_friends()
+  for i, price in [900, 100, 800, 200, 700, 300, 600, 400] {
+    offer_as(tab, if i % 2 == 0 { "Ana" } else { "Ben" }, price)
+  }
+
+  expect tab.texts(css(".cover li b")) == ["900", "100", "800", "200", "700", "300", "600", "400"]
+  tab.click("I'm Ana")
+  expect tab.texts(css(".sheet figcaption b")) == ["745"]
+  expect tab.texts(css(".haggle strong, .leave")) == ["Accept 400", "Walk away"]
+  tab.click(css("#accept"))
+  expect tab.texts(css(".score")) == ["Ana −110", "Ben +130"]
+  expect tab.texts(css(".bonus b")) == ["20"]
+}
+
+test "each tab has its own cover, which comes back when another moves the game on" {
+  first = open_friends()
+  first.click("I'm Ana")
+  second = open_tab("/")
+  expect is_covered_for(second, "Ana") and first.is_visible("Your cards add up to 220")
+  offer_as(second, "Ana", 600)
+  expect is_covered_for(first, "Ben") and is_covered_for(second, "Ben")
+
+  second.click("I'm Ben")
+  expect is_covered_for(first, "Ben")
+  second.type("Your price", "430")
+  second.press("enter")
+  expect is_covered_for(first, "Ana") and is_covered_for(second, "Ana")
+
+  first.click("I'm Ana")
+  first.reload()
+  expect is_covered_for(first, "Ana")
+}
