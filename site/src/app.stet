@@ -15,12 +15,12 @@ claim before Saved.replace(_, seen, _) {
 }
 
 view Page() {
-  // An invitation covers the saved game, but only replaces it once a rival is chosen.
+  // An invitation covers the saved game, but only replaces it once a rival or a friend is chosen.
   live shown = if invitation.market is none { session.current } else { none }
 
   <TopBar game={@shown} on.leave={session.leave()}/>
   match @shown {
-    none => <Welcome has_game={session.current is not none} on.choose={session.start(value)}/>
+    none => <Welcome has_game={session.current is not none} on.choose={session.start(value)} on.friends={session.start_between(value)}/>
     some(game) if session.is_ledger_open => <LedgerScreen game={game} on.again={session.leave()}/>
     some(game) if Cover.of(game) is some(cover) => <Turn game={game} cover={cover} key={game}/>
     some(game) => <Stall game={game} key="{game.market} {game.deal_number()}"/>

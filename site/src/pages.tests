@@ -3,9 +3,8 @@ import json
 import test_tabs { BrowserTab, css, open_tab, wait }
 import ./rules/cards { Side }
 import ./rules/deal { Move }
-import ./rules/game { Game }
 import ./rules/round { Round }
-import ./rules/samples { ana_and_ben, round_after }
+import ./rules/samples { round_after }
 
 pub const storage_key = "show-me-the-flaw"
 
@@ -40,9 +39,18 @@ pub fn open_market_two(deal_number: Int) -> BrowserTab {
   tab
 }
 
-// Ana and Ben in market 2, at the first cover.
-pub fn open_friends() -> BrowserTab {
-  open_saved(json.fill(`{"game": ?}`, Game.between(2, ana_and_ben())))
+pub fn give_names(tab: BrowserTab, first: Str, second: Str) {
+  tab.click("Play a friend")
+  tab.type(css("#first-name"), first)
+  tab.type(css("#second-name"), second)
+  tab.press("enter")
+}
+
+// Two friends in market 2, at the first cover.
+pub fn open_friends(first: Str = "Ana", second: Str = "Ben") -> BrowserTab {
+  tab = open_tab("/?market=2")
+  give_names(tab, first, second)
+  tab
 }
 
 // Opens this player's turn, and offers a price, showing the card with this title if one is given.

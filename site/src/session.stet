@@ -3,7 +3,8 @@ import storage
 import widgets/dialog
 import ./invitation
 import ./rules/deal { Move }
-import ./rules/game { Game, market_count }
+import ./rules/friends { Friends }
+import ./rules/game { Game, Market, market_count }
 import ./rules/rival { Rival }
 import ./rules/saved { Saved }
 
@@ -40,15 +41,20 @@ pub action leave() {
   _ = await replace_game(none)
 }
 
-pub action start(rival: Rival) {
+action begin(game: Game) {
   skip if running
 
-  market = invitation.market else Random.below(market_count)
-  if await replace_game(Game(market, rival)) {
+  if await replace_game(game) {
     invitation.dismiss()
     Window.scroll("html", 0, 0)
   }
 }
+
+fn choose_market() -> Market { invitation.market else Random.below(market_count) }
+
+pub fn start(rival: Rival) { begin(Game(choose_market(), rival)) }
+
+pub fn start_between(friends: Friends) { begin(Game.between(choose_market(), friends)) }
 
 fn advance(step: pure fn(edit Game)) {
   seen = copy @current

@@ -1,8 +1,10 @@
-// The first screen, which shows what the game is and offers three rivals.
+// The first screen, which shows what the game is and offers three rivals or a friend.
 import ../invitation
 import ../rules/cards { Card }
+import ../rules/friends { Friends }
 import ../rules/rival { Rival }
 import ./card_face { Back, Front }
+import ./friends_form { PlayAFriend }
 import ./portrait { Portrait }
 import ./rug { Rug }
 import ./weave { Design }
@@ -17,7 +19,7 @@ table introduction(rival: Rival) -> (Str, Str) {
   :ilyas  => ("Hard", "An old appraiser who assumes the worst, and is in no hurry.")
 }
 
-pub view Welcome(has_game: Bool, on.choose: Rival) {
+pub view Welcome(has_game: Bool, on.choose: Rival, on.friends: Friends) {
   <main class="welcome">
     <div class="pitch">
       <h1>"Show Me " <em>"the Flaw"</em></h1>
@@ -48,6 +50,7 @@ pub view Welcome(has_game: Bool, on.choose: Rival) {
           </button>
         }
       </div>
+      <PlayAFriend on.start={on.friends(value)}/>
     </section>
   </main>
 }
