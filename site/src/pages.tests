@@ -61,6 +61,20 @@ pub fn offer_as(tab: BrowserTab, name: Str, price: Int, showing: Str? = none) {
   tab.press("enter")
 }
 
+// Plays the first deal to a sale for 540, in which each friend shows a card.
+pub fn sell_first_rug(tab: BrowserTab, first: Str = "Ana", second: Str = "Ben") {
+  offer_as(tab, first, 600)
+  offer_as(tab, second, 430, showing: "Matted wool")
+  offer_as(tab, first, 540, showing: "Braided ends")
+  tab.click("I'm {second}")
+  tab.click(css("#accept"))
+}
+
+// Whether any word that's shown or read out is "you" or begins with it.
+pub fn says_you(tab: BrowserTab) -> Bool {
+  tab.screen().lower_ascii().contains("you") or tab.count(css(`[aria-label*="You"], [aria-label*="you"]`)) > 0
+}
+
 // Finds every control that's enabled, so that a test also tries those that are added later.
 pub fn controls_in(tab: BrowserTab, selector: Str = "body") -> List<Text> {
   control = `:is(a, button, input):not(:disabled, [aria-disabled="true"])`

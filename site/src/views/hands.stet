@@ -3,11 +3,18 @@ import icons { Icon }
 import ../rules/cards { Card, Side }
 import ../rules/round { Round }
 import ./card_face { Back, Front }
+import ./speaker { Nameplate }
+import ./words { Names }
 
-pub view RivalHand(round: Round, name: Str) {
-  trader = round.deal.trader(round.rival())
+// A hand that's only looked at: the one across the table, or either one in two friends' account.
+pub view LaidHand(round: Round, holder: Side, names: Names) {
+  trader = round.deal.trader(holder)
 
-  <ul class="hand theirs" aria-label="{name}'s cards">
+  <ul
+    class="hand"
+    class.theirs={holder != round.player}
+    aria-label="{names.at(round, holder)}'s cards"
+  >
     for i, card in trader.hand key i {
       <li style.--turn-delay="{if round.deal.is_over() { i * 200 } else { 0 }}ms">
         if trader.has_shown(card) or round.deal.is_over() {
@@ -15,7 +22,12 @@ pub view RivalHand(round: Round, name: Str) {
         } else {
           <Back aspect={card.aspect}/>
         }
-        <Caption round={round} holder={round.rival()} card={card}/>
+        <Caption
+          round={round}
+          holder={holder}
+          card={card}
+          label={if names.are_shared() { "Guessed" } else { "Your guess" }}
+        />
       </li>
     }
   </ul>
@@ -40,21 +52,20 @@ pub view OwnHand(round: Round, picked: Card?, on.pick: Card?) {
         if is_picked {
           <small class="caption picked">"To be shown"</small>
         } else {
-          <Caption round={round} holder={round.player} card={card}/>
+          <Caption round={round} holder={round.player} card={card} label="Their guess"/>
         }
       </li>
     }
   </ul>
 }
 
-view Caption(round: Round, holder: Side, card: Card) {
+view Caption(round: Round, holder: Side, card: Card, label: Str) {
   guess = round.reading_of(holder).card_guess(round.wariness_toward(holder))
-  guesser = if holder == round.player { "Their" } else { "Your" }
 
   if round.deal.trader(holder).has_shown(card) {
     <small class="caption face-up"><Icon name={icons.eye}/>"Shown"</small>
   } else {
-    <small class="caption">"{guesser} guess: " <b key={guess}>"{guess}"</b></small>
+    <small class="caption">"{label}: " <b key={guess}>"{guess}"</b></small>
   }
 }
 
@@ -84,5 +95,16 @@ pub view Impression(round: Round, name: Str, picked: Card?) {
         " cards help your price."
       </p>
     }
+  </div>
+}
+
+// Says what a friend's hand came to, and what the other took it for.
+pub view Reckoning(round: Round, holder: Side, names: Names) {
+  <div class="impression">
+    <Nameplate name={names.at(round, holder)} side={holder} is_player={holder == round.player}/>
+    <p>
+      "These add up to {round.value_held_by(holder)}. "
+      "{names.at(round, holder.other())} took them for {round.guess_at(holder)}."
+    </p>
   </div>
 }

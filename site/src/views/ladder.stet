@@ -2,6 +2,7 @@
 import ../rules/cards { Side }
 import ../rules/deal { Offer, Price, bonus_after, max_offers }
 import ../rules/round { Round, player_wariness }
+import ../rules/seat { Seat }
 import ./scale { Scale }
 import ./words { Names }
 
@@ -43,9 +44,8 @@ fn line_at(price: Int, scale: Scale, history: [(Side, Offer)]) -> Text {
 
 fn describe(round: Round, names: Names) -> Text {
   offers = round.deal.history().map(((side, offer)) => {
-    who = if side == round.player { "You" } else { names.rival }
     manner = if offer.shown is some(card) { "showing {card.title()}" } else { "in silence" }
-    "{who} offered {offer.price}, {manner}."
+    "{names.at(round, side)} offered {offer.price}, {manner}."
   })
 
   if offers.is_empty() { "No offers yet." } else { offers.join(" ") }
@@ -59,7 +59,11 @@ pub view Ladder(round: Round, names: Names, draft: Price?) {
 
   <figure>
     <figcaption>
-      if round.deal.is_over() {
+      if names.are_shared() {
+        "{names.subject()}'s last guess at its worth was " <b>"{guess}"</b>
+        ", and {names.rival}'s was "
+        <b>"{Seat.at(round.deal, round.rival()).guess_worth(player_wariness)}"</b> "."
+      } else if round.deal.is_over() {
         "Your last guess at its worth was " <b>"{guess}"</b> "."
       } else if least == most {
         "You've seen every card, and it's worth " <b>"{guess}"</b> "."
@@ -73,13 +77,16 @@ pub view Ladder(round: Round, names: Names, draft: Price?) {
       role="img"
       aria-label={describe(round, names)}
     >
-      <rect
-        class="possible"
-        x={x_of(scale, least)}
-        y={top}
-        width={x_of(scale, most) - x_of(scale, least)}
-        height={bottom - top}
-      />
+      // The range is one player's, so two friends' account leaves it out.
+      if not names.are_shared() {
+        <rect
+          class="possible"
+          x={x_of(scale, least)}
+          y={top}
+          width={x_of(scale, most) - x_of(scale, least)}
+          height={bottom - top}
+        />
+      }
       <Rungs scale={scale} current={max(history.size - 1, 0)}/>
       if round.deal.is_over() {
         <Marker

@@ -1,22 +1,31 @@
 // How a deal came out, once all six cards have been turned over.
+import ../rules/cards { Side }
 import ../rules/game { wariness_after }
 import ../rules/round { Round }
+import ./causes_table { CausesTable }
 import ./gain { Gain }
 import ./words { Names }
 
 fn headline(round: Round, names: Names) -> Text {
   deal = round.deal
   if deal.stage == :sold and deal.price() is some(price) {
-    verb = if round.player == :seller { "Sold" } else { "Bought" }
-    return "{verb} for {price}. It was worth {deal.worth()}."
+    sale: Text = if names.are_shared() {
+      "{names.at(round, :seller)} sold to {names.at(round, :buyer)}"
+    } else if round.player == :seller {
+      "Sold"
+    } else {
+      "Bought"
+    }
+
+    return "{sale} for {price}. It was worth {deal.worth()}."
   }
 
-  leaver = if deal.turn() == round.player { "You" } else { names.rival }
-  "{leaver} walked away. It was worth {deal.worth()}."
+  "{names.at(round, deal.turn())} walked away. It was worth {deal.worth()}."
 }
 
-fn secrets(round: Round, name: Str) -> Text {
-  hidden = round.deal.trader(round.rival()).face_down()
+fn secrets(round: Round, holder: Side, names: Names) -> Text {
+  name = names.at(round, holder)
+  hidden = round.deal.trader(holder).face_down()
   if hidden.is_empty() { return "{name} hid nothing." }
   listed = hidden.map(card => "{card.title().lower_ascii()} ({card.value()})").join(", ")
   "{name} hid: {listed}."
@@ -53,21 +62,28 @@ pub view Settlement(round: Round, names: Names, is_last: Bool, on.next) {
     <hgroup role="status">
       // The heading takes the focus, so that a key that was meant for haggling presses nothing.
       <h3 id="outcome" tabindex="-1" autofocus>{headline(round, names)}</h3>
-      <p class="secrets">{secrets(round, name)}</p>
+      if names.are_shared() {
+        <p class="secrets">{secrets(round, round.player, names)}</p>
+      }
+      <p class="secrets">{secrets(round, round.rival(), names)}</p>
     </hgroup>
-    if round.deal.stage == :sold {
-      <Causes round={round} name={name}/>
+    if round.deal.stage != :sold {
+      <p>
+        "With no sale, the bonus is lost to {if names.are_shared() { "both" } else { "you both" }}."
+      </p>
+    } else if names.are_shared() {
+      <CausesTable round={round} names={names}/>
     } else {
-      <p>"With no sale, the bonus is lost to you both."</p>
+      <Causes round={round} name={name}/>
     }
     <p class="split">
-      <span>"You " <Gain amount={round.deal.gain(round.player)}/></span>
+      <span>"{names.subject()} " <Gain amount={round.deal.gain(round.player)}/></span>
       " and "
       <span>"{name} " <Gain amount={round.deal.gain(round.rival())}/></span>
       " make "
       <span>"the bonus " <b>"{round.deal.bonus()}"</b></span>
     </p>
-    if not is_last { <p class="lesson">{lesson(round, name)}</p> }
+    if not is_last and round.temper is not none { <p class="lesson">{lesson(round, name)}</p> }
     // The second half of a double click on "Walk away" lands here, and mustn't take the focus.
     <button id="next" class="primary" on.mousedown={event.prevent_default()} on.click={on.next()}>
       if is_last { "Open the ledger" } else { "Next rug" }

@@ -1,5 +1,8 @@
 import test_tabs { BrowserTab, css, open_tab, role, wait }
-import ../pages { controls_in, open_deal, open_market_two, saved_game, storage_key }
+import ../pages {
+  controls_in, offer_as, open_deal, open_friends, says_you, sell_first_rug, open_market_two,
+  saved_game, storage_key,
+}
 import ../rules/cards { Side }
 import ../rules/deal { Move }
 import ../rules/game { Game, Market }
@@ -242,4 +245,47 @@ test "a double click that ends a deal doesn't leave the focus on the button that
   tab.double_click("Walk away")
   tab.press("enter")
   expect tab.is_visible("Deal 1 of 8") and tab.is_focused(account_heading)
+}
+
+test "two friends' account has no cover, and gives the four parts of each one's gain by name" {
+  tab = open_friends()
+  sell_first_rug(tab)
+  expect tab.texts(account_heading) == ["Ana sold to Ben for 540. It was worth 520."]
+  expect tab.texts(css(".value")) == ["20", "140", "140", "20", "140", "60"]
+  expect tab.texts(css(".parts tr")) == [
+    "Gained from Ana Ben",
+    "Half the bonus +60 +60",
+    "Own face-down cards +40 +80",
+    "The other's face-down cards −80 −40",
+    "Haggling +60 −60",
+  ]
+  expect tab.texts(css(".split span")) == ["Ana +80", "Ben +40", "the bonus 120"]
+  expect tab.texts(css(".secrets")) == [
+    "Ana hid: bleeding dye (20), factory copy (60).",
+    "Ben hid: tight knots (140), thick pile (140).",
+  ]
+  expect tab.texts(css(".impression")) == [
+    "Ben Buyer These add up to 300. Ana took them for 220.",
+    "Ana Seller These add up to 220. Ben took them for 260.",
+  ]
+  expect tab.is_visible("Ana's last guess at its worth was 440, and Ben's was 560.")
+  expect not says_you(tab) and tab.count(css(".lesson")) == 0
+  expect_account_to_stay(tab)
+  tab.reload()
+  expect_account_to_stay(tab)
+}
+
+test "the second named sells the second rug, and the account names whoever walked away" {
+  tab = open_friends()
+  tab.click("I'm Ana")
+  expect says_you(tab)
+  tab.click("Walk away")
+  expect tab.is_visible("Ana walked away. It was worth 520.")
+  tab.click("Next rug")
+  offer_as(tab, "Ben", 560, showing: "Fringe")
+  tab.click("I'm Ana")
+  tab.click("Walk away")
+  expect tab.is_visible("Ana walked away. It was worth 440.") and not says_you(tab)
+  expect tab.texts(css(".split span")) == ["Ana 0", "Ben 0", "the bonus 0"]
+  expect_account_to_stay(tab)
 }

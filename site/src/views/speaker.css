@@ -35,5 +35,6 @@ strong { color: var(--them); }
 @keyframes ponder { 30% { translate: 0 -4px; opacity: 0.5; } }
 
 .nameplate { align-self: center; justify-self: start; min-width: 9rem; margin: 0; padding: 0.6rem 1.25rem; border: 2px solid var(--brass); border-radius: 12px; background: var(--them); text-align: center; }
+.own { background: var(--you); }
 .nameplate h2 { margin: 0; font-size: 1.6rem; }
 .nameplate small { color: var(--cream); letter-spacing: 0.08em; text-transform: uppercase; }

@@ -28,8 +28,8 @@ pub view Speaker(round: Round, temper: Temper) {
   </div>
 }
 
-pub view Nameplate(name: Str, side: Side) {
-  <hgroup class="nameplate">
+pub view Nameplate(name: Str, side: Side, is_player: Bool = false) {
+  <hgroup class="nameplate" class.own={is_player}>
     <h2>{name}</h2>
     <small>
       if side == :seller { "Seller" } else { "Buyer" }

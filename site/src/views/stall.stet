@@ -6,7 +6,7 @@ import ../rules/game { Game }
 import ../session
 import ./bonus { Bonus }
 import ./haggle { Haggle, as_price, starting_price }
-import ./hands { Impression, OwnHand, RivalHand }
+import ./hands { Impression, LaidHand, OwnHand, Reckoning }
 import ./ladder { Ladder }
 import ./rug { Rug }
 import ./settlement { Settlement }
@@ -30,24 +30,35 @@ pub view Stall(game: Game) {
     <section class="across">
       if @round.temper is some(temper) {
         <Speaker round={@round} temper={temper}/>
+      } else if @names.are_shared() {
+        <Reckoning round={@round} holder={@round.rival()} names={@names}/>
       } else {
         <Nameplate name={@names.rival} side={@round.rival()}/>
       }
-      <RivalHand round={@round} name={@names.rival}/>
+      <LaidHand round={@round} holder={@round.rival()} names={@names}/>
     </section>
     <section class="floor">
       <Rug design={@design} known={@round.known_cards()}/>
       <Bonus amount={@round.deal.bonus()}/>
     </section>
     <section class="near">
-      <Impression round={@round} name={@names.rival} picked={@picked}/>
-      <OwnHand round={@round} picked={@picked} on.pick={@choice = value}/>
+      if @names.are_shared() {
+        <Reckoning round={@round} holder={@round.player} names={@names}/>
+        <LaidHand round={@round} holder={@round.player} names={@names}/>
+      } else {
+        <Impression round={@round} name={@names.rival} picked={@picked}/>
+        <OwnHand round={@round} picked={@picked} on.pick={@choice = value}/>
+      }
     </section>
     <section class="sheet paper light">
       <header>
         <h2>
-          if @round.player == :seller { "You're selling" } else { "You're buying" }
-          " the {@design.title()}"
+          if @names.are_shared() {
+            "{@names.at(@round, :seller)}'s {@design.title()}"
+          } else {
+            if @round.player == :seller { "You're selling" } else { "You're buying" }
+            " the {@design.title()}"
+          }
         </h2>
       </header>
       <Ladder round={@round} names={@names} draft={as_price(@price)}/>

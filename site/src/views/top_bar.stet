@@ -38,7 +38,7 @@ view Progress(game: Game) {
         <i class.done={index < settled.size} class.now={index + 1 == game.deal_number()}></i>
       }
     </span>
-    <span class="score">"{names.player else "You"} " <Gain amount={total_gain(settled, :player)}/></span>
+    <span class="score">"{names.subject()} " <Gain amount={total_gain(settled, :player)}/></span>
     <span class="score">
       "{names.rival} " <Gain amount={total_gain(settled, :rival)}/>
     </span>

@@ -1,7 +1,9 @@
 // Wording that several views share.
+import ../rules/cards { Side }
 import ../rules/cover { Cover }
 import ../rules/game { Game }
 import ../rules/rival { Rival }
+import ../rules/round { Round }
 
 pub table name_of(rival: Rival) -> Str {
   :tobias => "Tobias"
@@ -18,6 +20,16 @@ pub fn Names.of(game: Game) -> Names {
   }
 
   Names { rival: name_of(game.rival() else panic("a game without friends has a rival")) }
+}
+
+// Whether the screen is for two friends to read together.
+pub fn Names.are_shared(self) -> Bool { @player is not none }
+
+// The player, as the subject that begins a sentence.
+pub fn Names.subject(self) -> Text { @player else "You" }
+
+pub fn Names.at(self, round: Round, side: Side) -> Text {
+  if side == round.player { @subject() } else { @rival }
 }
 
 // In a friend's turn, the stall speaks to them about the other.
