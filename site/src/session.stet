@@ -56,6 +56,10 @@ pub fn start(rival: Rival) { begin(Game(choose_market(), rival)) }
 
 pub fn start_between(friends: Friends) { begin(Game.between(choose_market(), friends)) }
 
+pub fn rematch(finished: Game) {
+  if finished.rematch(Random.below(market_count - 1)) is some(next) { begin(next) }
+}
+
 fn advance(step: pure fn(edit Game)) {
   seen = copy @current
   @saved.change(it => it.advance(seen, step))

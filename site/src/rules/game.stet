@@ -56,6 +56,23 @@ pub fn Game.between(market: Market, take friends: Friends) -> Game {
   Game { market, current: deal_round(market, 0, none, most_wary), friends }
 }
 
+// The same two friends in the other order. `drawn` picks one of the other markets, since they've
+// seen every card in this one.
+pub fn Game.rematch(self, drawn: Int) -> Game? {
+  require 0 <= drawn < market_count - 1
+  claim (result is none) == (@friends is none)
+  claim if result is some(next) and @friends is some(friends) {
+    next.market != @market
+      and next.friends?.first == friends.second
+      and next.friends?.second == friends.first
+      and next.has_markets_rugs()
+      and next.earlier.is_empty()
+      and is_unplayed(next.current.deal)
+  }
+
+  Game.between(if drawn < @market { drawn } else { drawn + 1 }, (try @friends).swapped())
+}
+
 fn deal_round(market: Market, index: Int, rival: Rival?, wariness: Wariness) -> Round {
   claim never panics
 

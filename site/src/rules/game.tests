@@ -203,3 +203,9 @@ test "a saved game isn't read if it has both friends and a rival, or neither, or
     expect json.try_decode<Game>(forged) is none
   }
 }
+
+test "a rematch can be in any market but the last one" {
+  game = Game.between(2, ana_and_ben())
+  markets = [0, 1, 2, 99_998].filter_map(drawn => game.rematch(drawn)?.market)
+  expect markets == [0, 1, 3, 99_999]
+}

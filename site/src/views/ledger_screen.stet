@@ -10,37 +10,42 @@ import ./portrait { Portrait }
 import ./silence_chart { SilenceChart }
 import ./words { Names }
 
-fn outcome(own: Tally, theirs: Tally, name: Str) -> (Text, Mood) {
+fn outcome(own: Tally, theirs: Tally, names: Names) -> (Text, Mood) {
   match leader(own.gain, theirs.gain) {
-    some(:player) => ("You beat {name} by {own.gain - theirs.gain}", :sour)
-    some(:rival) => ("{name} beat you by {theirs.gain - own.gain}", :pleased)
-    none => ("You and {name} are level", :calm)
+    some(:player) => ("{names.subject()} beat {names.rival} by {own.gain - theirs.gain}", :sour)
+    some(:rival) => ("{names.rival} beat {names.object()} by {theirs.gain - own.gain}", :pleased)
+    none => ("{names.subject()} and {names.rival} are level", :calm)
   }
 }
 
-fn verdict(own: Tally, theirs: Tally, name: Str) -> Text {
+fn verdict(own: Tally, theirs: Tally, names: Names) -> Text {
+  (each_of_them, neither, both): (Text, Text, Text) = if names.player is some(name) {
+    ("{name} and {names.rival}", "neither {name} nor {names.rival}", "{name} and {names.rival}")
+  } else {
+    ("You each", "neither of you", "you both")
+  }
+
   quieter = match leader(own.face_down, theirs.face_down) {
-    some(:player) => "You kept more cards face down."
-    some(:rival) => "{name} kept more cards face down."
-    none => "You each kept as many cards face down."
+    some(:player) => "{names.subject()} kept more cards face down."
+    some(:rival) => "{names.rival} kept more cards face down."
+    none => "{each_of_them} kept as many cards face down."
   }
 
   richer = match leader(own.from_silence, theirs.from_silence) {
-    _ if max(own.from_silence, theirs.from_silence) <= 0 => "Silence paid neither of you."
-    some(:player) => "Your silence paid better."
-    some(:rival) => "{name}'s silence paid better."
-    none => "Silence paid you both the same."
+    _ if max(own.from_silence, theirs.from_silence) <= 0 => "Silence paid {neither}."
+    some(:player) => "{names.owner()} silence paid better."
+    some(:rival) => "{names.rival}'s silence paid better."
+    none => "Silence paid {both} the same."
   }
 
   "{quieter} {richer}"
 }
 
-pub view LedgerScreen(game: Game, on.again) {
+pub view LedgerScreen(game: Game, on.again, on.rematch) {
   rounds = game.settled()
   names = Names.of(game)
-  name = names.rival
   (own, theirs) = (Tally.of(rounds, :player), Tally.of(rounds, :rival))
-  (headline, mood) = outcome(own, theirs, name)
+  (headline, mood) = outcome(own, theirs, names)
 
   <main class="ledger paper light">
     <header>
@@ -48,23 +53,29 @@ pub view LedgerScreen(game: Game, on.again) {
       <hgroup>
         <h1 tabindex="-1" autofocus>{headline}</h1>
         <p>
-          "Your " <Gain amount={own.gain}/> " and {name}'s " <Gain amount={theirs.gain}/>
-          " make up the {total_bonus(rounds)} of bonus that you saved."
+          "{names.owner()} "
+          <Gain amount={own.gain}/>
+          " and {names.rival}'s "
+          <Gain amount={theirs.gain}/>
+          " make up the {total_bonus(rounds)} of bonus that {if names.are_shared() { "they" } else { "you" }} saved."
         </p>
       </hgroup>
       <div class="row">
         <Challenge market={game.market}/>
-        <button class="primary" on.click={on.again()}>"Play again"</button>
+        <button class.primary={game.friends is none} on.click={on.again()}>"Play again"</button>
+        if game.friends is not none {
+          <button class="primary" on.click={on.rematch()}>"Rematch"</button>
+        }
       </div>
     </header>
     <section>
       <div class="question">
         <hgroup>
           <h2>"Who profited from saying less?"</h2>
-          <p class="verdict">{verdict(own, theirs, name)}</p>
+          <p class="verdict">{verdict(own, theirs, names)}</p>
         </hgroup>
-        <Silence class="yours" who="You" tally={own} deals={rounds.size}/>
-        <Silence class="theirs" who={name} tally={theirs} deals={rounds.size}/>
+        <Silence class="yours" who={names.subject()} tally={own} deals={rounds.size}/>
+        <Silence class="theirs" who={names.rival} tally={theirs} deals={rounds.size}/>
       </div>
       <SilenceChart market={game.market} rounds={rounds} names={names}/>
       <p class="note">
@@ -72,7 +83,7 @@ pub view LedgerScreen(game: Game, on.again) {
         " holder's favor."
       </p>
     </section>
-    <LedgerTable market={game.market} rounds={rounds} name={name}/>
+    <LedgerTable market={game.market} rounds={rounds} names={names}/>
   </main>
 }
 

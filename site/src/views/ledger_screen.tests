@@ -1,8 +1,14 @@
+import json
 import test_tabs { BrowserTab, css }
-import ../pages { open_saved, saved_game }
+import ../pages {
+  offer_as, open_friends, open_saved, saved_game, says_you, sell_first_rug, storage_key,
+}
+import ../rules/saved { Saved }
 import ../rules/samples { eight_rounds, offer, round_after }
 
 with test_tabs
+
+const ilyas = Names { rival: "Ilyas" }
 
 fn open_ledger() -> BrowserTab {
   rounds = eight_rounds()
@@ -50,8 +56,8 @@ test "sharing copies a link to this market" {
 test "the verdict allows for ties, and for silence that only cost" {
   costly = Tally { gain: 10, face_down: 9, from_silence: -30 }
   costlier = Tally { gain: 10, face_down: 12, from_silence: -50 }
-  expect outcome(costly, costlier, "Ilyas").0 == "You and Ilyas are level"
-  expect verdict(costly, costlier, "Ilyas")
+  expect outcome(costly, costlier, ilyas).0 == "You and Ilyas are level"
+  expect verdict(costly, costlier, ilyas)
     == "Ilyas kept more cards face down. Silence paid neither of you."
 }
 
@@ -69,11 +75,11 @@ test "silence that cost the player hangs below the line, even in a game that the
 test "the verdict names whoever's silence paid better, even if they hid fewer cards" {
   quiet = Tally { gain: 0, face_down: 12, from_silence: 10 }
   shrewd = Tally { gain: 0, face_down: 9, from_silence: 11 }
-  expect verdict(quiet, shrewd, "Ilyas")
+  expect verdict(quiet, shrewd, ilyas)
     == "You kept more cards face down. Ilyas's silence paid better."
-  expect verdict(shrewd, quiet, "Ilyas")
+  expect verdict(shrewd, quiet, ilyas)
     == "Ilyas kept more cards face down. Your silence paid better."
-  expect verdict(quiet, quiet, "Ilyas")
+  expect verdict(quiet, quiet, ilyas)
     == "You each kept as many cards face down. Silence paid you both the same."
 }
 
@@ -82,4 +88,75 @@ test "a price that was turned down isn't listed as a sale" {
   tab.click("Open the ledger")
   expect tab.texts(css("tbody tr:last-child td"))[2..].join(" | ")
     == "640 | no sale | 3 | 3 | 0 | 0 | 0"
+}
+
+// Ana and Ben's game in market 2, at the account of its eighth deal.
+fn play_friends_game() -> BrowserTab {
+  tab = open_friends()
+  sell_first_rug(tab)
+  tab.click("Next rug")
+  offer_as(tab, "Ben", 560, showing: "Fringe")
+  for leaver in ["Ana", "Ana", "Ben", "Ana", "Ben", "Ana"] {
+    tab.click("I'm {leaver}")
+    tab.click("Walk away")
+    tab.click("Next rug")
+  }
+
+  offer_as(tab, "Ben", 640)
+  tab.click("I'm Ana")
+  tab.click(css("#accept"))
+  tab
+}
+
+test "two friends' ledger uses their names, and a rematch turns them round" {
+  tab = play_friends_game()
+  tab.click("New game")
+  expect tab.is_visible("Leave without opening the ledger?")
+  tab.click("Stay")
+  tab.click("Open the ledger")
+  expect tab.is_visible("Ben beat Ana by 440") and not says_you(tab)
+  expect tab.is_visible("Ana's −80 and Ben's +360 make up the 280 of bonus that they saved.")
+  expect tab.is_visible("Ana kept more cards face down. Ben's silence paid better.")
+  expect tab.texts(css(".question .yours > *")) == ["Ana hid 23 of 24 cards, for", "−80"]
+  expect tab.texts(css(".question .theirs > *")) == ["Ben hid 22 of 24 cards, for", "+40"]
+  expect tab.name_of(css(".silences li:first-child > svg:first-child"))
+    == "Silence earned Ana 40, and Ben 80."
+  expect tab.texts(css("thead th"))[4..8] == ["Ana hid", "Ben hid", "Ana's gain", "Ben's gain"]
+  expect tab.texts(css("tbody tr:nth-child(-n+2) td")).chunks(9).map(row => row.join(" | ")) == [
+    "1 | Ana selling the Copper Kazak | 520 | 540 | 2 | 2 | +80 | +40 | 120",
+    "2 | Ben selling the Crimson Shiraz | 440 | no sale | 3 | 2 | 0 | 0 | 0",
+  ]
+  expect tab.texts(css(".row button")) == ["Share these rugs", "Play again", "Rematch"]
+
+  tab.click("Rematch")
+  expect tab.is_visible("Pass to Ben") and tab.has_text(css(".cover h2"), "Ben is selling")
+  expect tab.texts(css(".count, .score")) == ["Deal 1 of 8", "Ben 0", "Ana 0"]
+  expect json.decode<Saved>(tab.stored(:local, storage_key) else "").game?.market != 2
+}
+
+test "“Rematch” in a tab that has slept doesn't replace a newer game, or an unread replay" {
+  tab = play_friends_game()
+  unread = tab.stored(:local, storage_key) else panic("the game is saved")
+  tab.click("Open the ledger")
+  newer = [unread, saved_game([], round_after(:seller, []))][each(0, 1)]
+  tab.store(:local, storage_key, newer, is_heard: false)
+  tab.click("Rematch")
+  expect json.decode<Saved>(tab.stored(:local, storage_key) else "") == json.decode<Saved>(newer)
+  expect tab.is_visible(css(".stall"))
+}
+
+test "a game against a rival has no rematch" {
+  expect open_ledger().texts(css(".row button")) == ["Share these rugs", "Play again"]
+}
+
+test "friends who tie, or whose silence only cost, are named too" {
+  names = Names { player: "Ana", rival: "Ben" }
+  even = Tally { gain: 10, face_down: 9, from_silence: 5 }
+  costly = Tally { gain: 0, face_down: 10, from_silence: -5 }
+  expect outcome(even, even, names).0 == "Ana and Ben are level"
+  expect outcome(even, costly, names).0 == "Ana beat Ben by 10"
+  expect verdict(even, even, names)
+    == "Ana and Ben kept as many cards face down. Silence paid Ana and Ben the same."
+  expect verdict(even, costly, names) == "Ben kept more cards face down. Ana's silence paid better."
+  expect verdict(costly, costly, names).ends_with("Silence paid neither Ana nor Ben.")
 }

@@ -5,6 +5,7 @@ import ../rules/ledger { Tally }
 import ../rules/round { Round }
 import ./gain { Gain }
 import ./weave { Design }
+import ./words { Names }
 
 data Line {
   number: Int,
@@ -20,9 +21,16 @@ data Line {
 
 pub Line is fields.Fields
 
-fn Line.of(market: Int, number: Int, round: Round) -> Line {
+fn Line.of(market: Int, number: Int, round: Round, names: Names) -> Line {
   (own, theirs) = (Tally.of([round], :player), Tally.of([round], :rival))
-  role = if round.player == :seller { "Selling" } else { "Buying" }
+  role: Text = if names.are_shared() {
+    "{names.at(round, :seller)} selling"
+  } else if round.player == :seller {
+    "Selling"
+  } else {
+    "Buying"
+  }
+
   Line {
     number,
     rug: "{role} the {Design.of(market, number).title()}",
@@ -36,17 +44,17 @@ fn Line.of(market: Int, number: Int, round: Round) -> Line {
   }
 }
 
-pub view LedgerTable(market: Int, rounds: List<Round>, name: Str) {
-  live lines = List.filled_by(rounds.size, i => Line.of(market, i + 1, rounds[i]))
+pub view LedgerTable(market: Int, rounds: List<Round>, names: Names) {
+  live lines = List.filled_by(rounds.size, i => Line.of(market, i + 1, rounds[i], names))
   live columns = [
     column("number", "Deal"),
     column("rug", "Rug"),
     column("worth", "Worth", numeric: true),
     column("price", "Price", numeric: true),
-    column("own_hidden", "You hid", numeric: true),
-    column("their_hidden", "{name} hid", numeric: true),
-    column("own_gain", "Your gain", numeric: true),
-    column("their_gain", "{name}'s gain", numeric: true),
+    column("own_hidden", "{names.subject()} hid", numeric: true),
+    column("their_hidden", "{names.rival} hid", numeric: true),
+    column("own_gain", "{names.owner()} gain", numeric: true),
+    column("their_gain", "{names.rival}'s gain", numeric: true),
     column("bonus", "Bonus", numeric: true),
   ]
   live table = data_table.table(@lines, line => "{line.number}", @columns)

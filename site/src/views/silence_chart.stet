@@ -25,7 +25,7 @@ pub view SilenceChart(market: Int, rounds: List<Round>, names: Names) {
         <svg
           viewBox="0 0 100 {span + 2 * margin}"
           role="img"
-          aria-label="Silence earned you {yours}, and {names.rival} {theirs}."
+          aria-label="Silence earned {names.object()} {yours}, and {names.rival} {theirs}."
         >
           <path d="M0 {zero}H100"/>
           if round.deal.stage == :sold {

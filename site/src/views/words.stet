@@ -25,8 +25,10 @@ pub fn Names.of(game: Game) -> Names {
 // Whether the screen is for two friends to read together.
 pub fn Names.are_shared(self) -> Bool { @player is not none }
 
-// The player, as the subject that begins a sentence.
+// The player, as a sentence's subject, as its object, and as an owner at its start.
 pub fn Names.subject(self) -> Text { @player else "You" }
+pub fn Names.object(self) -> Text { @player else "you" }
+pub fn Names.owner(self) -> Text { if @player is some(name) { "{name}'s" } else { "Your" } }
 
 pub fn Names.at(self, round: Round, side: Side) -> Text {
   if side == round.player { @subject() } else { @rival }
