@@ -60,6 +60,9 @@ pub fn rematch(finished: Game) {
   if finished.rematch(Random.below(market_count - 1)) is some(next) { begin(next) }
 }
 
+// A tab that has slept may have missed another's moves.
+pub fn catch_up() { @saved.read_again() }
+
 fn advance(step: pure fn(edit Game)) {
   seen = copy @current
   @saved.change(it => it.advance(seen, step))

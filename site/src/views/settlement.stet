@@ -3,6 +3,7 @@ import ../rules/cards { Side }
 import ../rules/game { wariness_after }
 import ../rules/round { Round }
 import ./causes_table { CausesTable }
+import ./focus { focus_after_dialogs }
 import ./gain { Gain }
 import ./words { Names }
 
@@ -43,18 +44,11 @@ fn lesson(round: Round, name: Str) -> Text {
   }
 }
 
-const open_dialog = "dialog[open]"
-
 pub view Settlement(round: Round, names: Names, is_last: Bool, on.next) {
   name = names.rival
 
   task bring_into_view {
-    // A deal can end behind a dialog, which keeps the focus and then hands it back to its opener.
-    while not Window.find(open_dialog, "open").is_empty() {
-      await Window.wait_for_match(open_dialog)
-      Window.focus("outcome")
-    }
-
+    await focus_after_dialogs("outcome")
     Window.scroll_into_view("settlement")
   }
 

@@ -1,11 +1,10 @@
 .cover {
   display: grid;
-  grid-template: "floor sheet" / minmax(0, 1fr) 29rem;
+  grid-template: "floor sheet" minmax(min(100dvh - 6rem, 44rem), auto) / minmax(0, 46rem) 29rem;
+  place-content: start center;
   align-items: center;
   gap: 1.25rem 2rem;
-  max-width: 80rem;
-  min-height: min(100dvh - 5rem, 46rem);
-  margin: 0 auto;
+  min-height: calc(100dvh - 6.5rem);
   padding: 0.25rem 1.5rem 1rem;
 }
 
@@ -31,6 +30,6 @@ em { color: var(--soft-ink); }
 
 /* The sheet comes first, so that its button needs no scrolling. */
 @media (max-width: 60rem) {
-  .cover { grid-template: "sheet" "floor" / minmax(0, 1fr); align-content: start; max-width: 36rem; padding-inline: 0.75rem; }
+  .cover { grid-template: "sheet" "floor" / minmax(0, 34rem); padding-inline: 0.75rem; }
   .floor { gap: 0.4rem; }
 }

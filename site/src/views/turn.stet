@@ -3,7 +3,9 @@ import ../rules/cards { Side }
 import ../rules/cover { Cover }
 import ../rules/deal { Offer }
 import ../rules/game { Game }
+import ../session
 import ./bonus { Bonus }
+import ./focus { focus_after_dialogs }
 import ./rug { Rug }
 import ./stall { Stall }
 import ./weave { Design }
@@ -13,6 +15,12 @@ import ./weave { Design }
 pub view Turn(game: Game, cover: Cover) {
   var is_open = false
 
+  fn uncover() {
+    session.catch_up()
+    @is_open = true
+    Window.scroll("html", 0, 0)
+  }
+
   if @is_open {
     <Stall game={game}/>
   } else {
@@ -20,7 +28,7 @@ pub view Turn(game: Game, cover: Cover) {
       cover={cover}
       design={Design.of(game.market, game.deal_number())}
       first_named={game.current.player}
-      on.open={@is_open = true}
+      on.open={uncover()}
     />
   }
 }
@@ -28,11 +36,20 @@ pub view Turn(game: Game, cover: Cover) {
 view CoverScreen(cover: Cover, design: Design, first_named: Side, on.open) {
   name = cover.name_of(cover.turn)
 
-  <main class="cover">
+  task bring_into_view {
+    await focus_after_dialogs("pass")
+    Window.scroll("html", 0, 0)
+  }
+
+  // The rest of a double click that brought the cover lands here, and mustn't press or focus
+  // anything.
+  <main class="cover" on.mousedown={if event.click_count > 1 { event.prevent_default() }}>
     <section class="sheet paper light">
       <header class.first={cover.turn == first_named}>
-        <h1 tabindex="-1" autofocus>"Pass to {name}"</h1>
-        <button id="uncover" class="primary" on.click={on.open()}>"I'm {name}"</button>
+        <h1 id="pass" tabindex="-1" autofocus>"Pass to {name}"</h1>
+        <button id="uncover" class="primary" on.click={if event.click_count <= 1 { on.open() }}>
+          "I'm {name}"
+        </button>
       </header>
       <h2>"{cover.seller} is selling the {design.title()} to {cover.buyer}"</h2>
       if cover.offers.is_empty() {

@@ -1,5 +1,5 @@
-import test_tabs { BrowserTab, css, open_tab, role, wait }
-import ../pages { offer_as, open_friends }
+import test_tabs { BoundingBox, BrowserTab, css, open_tab, role, wait }
+import ../pages { offer_as, open_friends, storage_key }
 
 with test_tabs
 
@@ -90,4 +90,114 @@ test "each tab has its own cover, which comes back when another moves the game o
   first.click("I'm Ana")
   first.reload()
   expect is_covered_for(first, "Ana")
+}
+
+// The keys for haggling leave the cover as it is, and the way on is one Tab away.
+fn expect_cover_to_stay(tab: BrowserTab, name: Str) {
+  expect tab.is_focused(role(:heading, "Pass to {name}"))
+  cover = tab.screen()
+  for key in ["enter", "enter", "space"] { tab.press(key) }
+  expect tab.screen() == cover and is_covered_for(tab, name)
+  tab.press("tab")
+  expect tab.is_focused("I'm {name}")
+}
+
+test "more presses of Enter or the space bar open no hand, and then make no move" {
+  tab = open_friends()
+  expect_cover_to_stay(tab, "Ana")
+  tab.press("enter")
+  match each("price", "enter", "space") {
+    "price" => {
+      tab.type("Your price", "600")
+      tab.press("enter")
+    }
+    key => tab.press_in(css("#offer"), key)
+  }
+
+  expect_cover_to_stay(tab, "Ben")
+  expect tab.texts(css(".cover li")) == ["Ana asked 600 in silence"]
+  saved = tab.stored(:local, storage_key)
+  for key in ["enter", "enter", "space", "space"] { tab.press(key) }
+  expect tab.is_visible("Your cards add up to 300") and tab.stored(:local, storage_key) == saved
+  tab.reload()
+  expect_cover_to_stay(tab, "Ben")
+}
+
+test "a held Enter stops at the cover, whether it made an offer or dealt the next rug" {
+  tab = open_friends()
+  tab.click("I'm Ana")
+  control = each("Your price", "Next rug")
+  if control == "Next rug" { tab.click("Walk away") }
+  tab.focus(control)
+  tab.key_down("enter")
+  for _ in 0..4 {
+    wait(400ms)
+    tab.key_repeat("enter")
+  }
+
+  tab.key_up("enter")
+  expect_cover_to_stay(tab, "Ben")
+}
+
+test "if the cover comes behind a dialog, its heading gets the focus once that has closed" {
+  (opener, closer) = each(("How to play", "Got it"), ("New game", "Keep playing"))
+  tab = open_friends()
+  tab.click("I'm Ana")
+  tab.click(opener)
+  offer_as(open_tab("/"), "Ana", 600)
+  tab.press_in(closer, "enter")
+  expect_cover_to_stay(tab, "Ben")
+}
+
+test "a double click on an offer stops at the cover, even with its button under the pointer" {
+  set_time_limit(120s)
+  (width, height, is_on_button) = each((1280, 800, false), (390, 844, false), (390, 250, true))
+  tab = open_friends()
+  tab.resize(width, height)
+  tab.click("I'm Ana")
+  wait(1s)
+  tab.scroll_by(css(".stall"), 0.0, 2000.0)
+  wait(1s)
+  offer = tab.bounding_box(css("#offer"))
+  pointer = BoundingBox {
+    x: offer.x + offer.width / 2.0,
+    y: offer.y + offer.height / 2.0,
+    width: 1.0,
+    height: 1.0,
+  }
+
+  tab.double_click(css("#offer"))
+  expect tab.bounding_box("I'm Ben").overlaps(pointer) == is_on_button
+  expect_cover_to_stay(tab, "Ben")
+
+  wait(1s)
+  saved = tab.stored(:local, storage_key)
+  tab.double_click("I'm Ben")
+  tab.press("enter")
+  expect tab.is_visible("Bid 400 in silence") and tab.stored(:local, storage_key) == saved
+}
+
+test "nothing that's pressed in a tab that has slept moves for a friend or opens a hand" {
+  set_time_limit(120s)
+  tab = open_friends()
+  before = tab.stored(:local, storage_key)
+  offer_as(tab, "Ana", 600)
+  after = tab.stored(:local, storage_key)
+  control = each("I'm Ana", "Your price", css("#offer"), "Walk away")
+
+  tab.store(:local, storage_key, before)
+  if control != "I'm Ana" { tab.click("I'm Ana") }
+  tab.store(:local, storage_key, after, is_heard: false)
+  tab.press_in(control, "enter")
+  expect tab.stored(:local, storage_key) == after
+  expect_cover_to_stay(tab, "Ben")
+}
+
+test "an open turn is covered when another tab gives the same cards to someone else" {
+  tab = open_friends()
+  tab.click("I'm Ana")
+  open_friends("Ben", "Ana").click("Give up")
+  expect is_covered_for(tab, "Ben")
+  open_friends("Ana", "Ben").click("Give up")
+  expect is_covered_for(tab, "Ana")
 }
