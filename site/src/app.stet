@@ -20,8 +20,16 @@ view Page() {
 
   <TopBar game={@shown} on.leave={session.leave()}/>
   match @shown {
-    none => <Welcome has_game={session.current is not none} on.choose={session.start(value)} on.friends={session.start_between(value)}/>
-    some(game) if session.is_ledger_open => <LedgerScreen game={game} on.again={session.leave()} on.rematch={session.rematch(game)}/>
+    none => <Welcome
+      has_game={session.current is not none}
+      on.choose={session.start(value)}
+      on.friends={session.start_between(value)}
+    />
+    some(game) if session.is_ledger_open => <LedgerScreen
+      game={game}
+      on.again={session.leave()}
+      on.rematch={session.rematch(game)}
+    />
     some(game) if Cover.of(game) is some(cover) => <Turn game={game} cover={cover} key={game}/>
     some(game) => <Stall game={game} key="{game.market} {game.deal_number()}"/>
   }

@@ -1,5 +1,9 @@
+import json
 import test_tabs { BrowserTab, css, open_tab, wait }
-import ./pages { open_deal, open_saved, saved_game, storage_key }
+import ./pages {
+  is_in_window, offer_as, open_deal, open_friends, open_saved, saved_game, storage_key,
+}
+import ./rules/friends { Friends }
 import ./rules/rival { Temper }
 import ./rules/round { Round }
 import ./rules/samples { eight_rounds, fine_dye, first_release, offer, round_after, sample_rounds }
@@ -173,7 +177,7 @@ test "giving up asks between deals too, but not once the ledger is open" {
 test "the rules open and close" {
   tab = open_tab("/")
   tab.click("How to play")
-  expect tab.is_visible("Silence is heard.")
+  expect tab.is_visible("Silence is heard.") and tab.is_visible("Playing a friend.")
   tab.click("Got it")
   expect not tab.is_visible("Silence is heard.")
 }
@@ -251,4 +255,60 @@ test "the game goes on when the browser can't save it" {
   wait(2s)
   tab.click(css("#accept"))
   expect tab.is_visible("Sold for 540. It was worth 640.")
+}
+
+const widest_name = "WWWWWWWWWWWW"
+
+// The eighth deal between two friends, in which the first named is to answer the seventh offer.
+fn open_long_names(second: Str) -> BrowserTab {
+  rounds = eight_rounds().map(round => Round { ..round, temper: none })
+  moves = [offer(1200, shown: fine_dye)] + List.filled(6, offer(1100))
+  open_saved(
+    json.fill(
+      `{"game": {"market": 0, "earlier": ?, "current": ?, "friends": ?}}`,
+      rounds[..7],
+      round_after(:buyer, moves, temper: none),
+      Friends.named(widest_name, second),
+    )
+  )
+}
+
+test "at any width, the longest names keep to their boxes on every screen" {
+  set_time_limit(120s)
+  tab = open_long_names(each("<b>Zoë</b>", "🧶".repeat(12)))
+  boxes: List<Text> = [
+    "html", ".top-bar", ".sheet", ".nameplate", ".impression", "#uncover", ".parts > *", ".ledger",
+  ]
+  for step in [css("#uncover"), css("#accept"), "Open the ledger", "Rematch"] {
+    for width in widths {
+      tab.resize(width, 900)
+      spilled =
+        boxes.filter(box => tab.count(css(box)) > 0 and tab.overflows_horizontally(css(box)))
+      expect (width, spilled) == (width, [])
+    }
+
+    wait(1s)
+    tab.click(step)
+  }
+}
+
+test "on a phone, neither the cover's button nor the account needs scrolling, whatever the names" {
+  set_time_limit(120s)
+  (width, height) = each((320, 568), (390, 844), (844, 390))
+  tab = open_long_names("MMMMMMMMMMMM")
+  tab.resize(width, height)
+  offer_as(tab, widest_name, 50)
+  expect tab.count(css(".cover li")) == 8
+  expect is_in_window(tab, css(".top-bar"), height) and is_in_window(tab, css("#uncover"), height)
+  wait(1s)
+  tab.click(css("#uncover"))
+  expect is_in_window(tab, css(".nameplate"), height)
+  wait(1s)
+  tab.click(css("#accept"))
+  expect is_in_window(tab, css(".settlement"), height)
+}
+
+test "clicking at random never breaks a game between friends" {
+  set_time_limit(120s)
+  open_friends().run_random_steps(60)
 }

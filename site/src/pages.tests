@@ -72,7 +72,13 @@ pub fn sell_first_rug(tab: BrowserTab, first: Str = "Ana", second: Str = "Ben") 
 
 // Whether any word that's shown or read out is "you" or begins with it.
 pub fn says_you(tab: BrowserTab) -> Bool {
-  tab.screen().lower_ascii().contains("you") or tab.count(css(`[aria-label*="You"], [aria-label*="you"]`)) > 0
+  tab.screen().lower_ascii().contains("you")
+    or tab.count(css(`[aria-label*="You"], [aria-label*="you"]`)) > 0
+}
+
+pub fn is_in_window(tab: BrowserTab, target: Str, height: Int) -> Bool {
+  box = tab.bounding_box(target)
+  box.y > -1.0 and box.y + box.height < F64(height) + 1.0
 }
 
 // Finds every control that's enabled, so that a test also tries those that are added later.

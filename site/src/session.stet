@@ -44,7 +44,7 @@ pub action leave() {
 action begin(game: Game) {
   skip if running
 
-  if await replace_game(game) {
+  if await replace_game(copy game) {
     invitation.dismiss()
     Window.scroll("html", 0, 0)
   }
@@ -69,7 +69,9 @@ fn advance(step: pure fn(edit Game)) {
 }
 
 // A move counts only in the game that it was chosen in, so a second press can't move for a friend.
-pub fn play(seen: Game, move: Move) { @saved.change(it => it.advance(seen, game => game.play(move))) }
+pub fn play(seen: Game, move: Move) {
+  @saved.change(it => it.advance(copy seen, game => game.play(move)))
+}
 
 // Goes on from a deal that's over, to the next one or to the ledger.
 pub fn go_on() {

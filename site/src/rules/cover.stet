@@ -33,14 +33,17 @@ pub fn Cover.of(game: Game) -> Cover? {
   }
 }
 
-pub fn Cover.name_of(self, side: Side) -> Str { if side == :seller { @seller } else { @buyer } }
+pub fn Cover.name_of(self, side: Side) -> Str {
+  if side == :seller { @seller } else { @buyer }
+}
 
 pub fn Cover.shown_cards(self) -> List<Card> { @offers.filter_map(((_, offer)) => offer.shown) }
 
 // The round as the stall draws it. Under a cover, that's from the seat of whoever it names.
 pub fn round_on_view(game: Game) -> Round {
   claim result.deal == game.current.deal and result.temper == game.current.temper
-  claim result.player == if Cover.of(game) is some(cover) { cover.turn } else { game.current.player }
+  claim result.player
+    == if Cover.of(game) is some(cover) { cover.turn } else { game.current.player }
 
   // The page's moves are made for the side whose cards are on view.
   claim if not game.current.deal.is_over() { result.player == game.mover() }

@@ -6,3 +6,5 @@
 .parts :global(table td) { overflow-wrap: normal; }
 .parts :global(table th:nth-child(2)) { color: var(--you); font-weight: 700; }
 .parts :global(table th:nth-child(3)) { color: var(--them); font-weight: 700; }
+
+@media (max-width: 24rem) { .parts :global(table :is(th, td)) { font-size: 0.78rem; line-height: 1.25; } }

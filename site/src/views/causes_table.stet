@@ -14,7 +14,11 @@ fn parts_of(round: Round) -> List<Part> {
   [
     Part { cause: "Half the bonus", first: first.half_bonus, second: second.half_bonus },
     Part { cause: "Own face-down cards", first: first.own_silence, second: second.own_silence },
-    Part { cause: "The other's face-down cards", first: first.their_silence, second: second.their_silence },
+    Part {
+      cause: "The other's face-down cards",
+      first: first.their_silence,
+      second: second.their_silence,
+    },
     Part { cause: "Haggling", first: first.haggling, second: second.haggling },
   ]
 }

@@ -37,6 +37,13 @@ pub view Help(on.close) {
       "Your guess counts only cards and silences, so watch your rival's prices too. A buyer who"
       " bids high knows something good."
     </p>
+    <p class="friends">
+      <b>"Playing a friend. "</b>
+      "Pass one screen between you. A cover comes before each turn, and both of you may read it."
+      " Press your own name to see your cards, while your friend looks away. Your offer covers"
+      " them again, and you read each deal's account together. The page never moves for anyone,"
+      " and its guesses are fully wary for both."
+    </p>
     <button class="primary" on.click={on.close()}>"Got it"</button>
   </dialog.Dialog>
 }

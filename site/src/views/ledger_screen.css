@@ -22,4 +22,10 @@ section { display: grid; gap: 0.5rem; }
 .theirs { border-color: var(--them); }
 .question :global(b) { justify-self: start; font: 700 1.6rem/1.1 var(--font-heading); }
 .ledger :global(table :is(tr, th, td)) { --row-background: transparent; background: none; }
+
+/* Only the cells that hold a name may break. */
+.named :global(table :is(th, td)) { white-space: nowrap; }
+.named :global(table :is(td:nth-child(2), th:nth-child(n+5):nth-child(-n+8) *)) { height: auto; white-space: pre-wrap; }
+.named :global(table td::before) { white-space: pre-wrap; }
+
 .note { font-size: 0.85rem; text-align: center; }

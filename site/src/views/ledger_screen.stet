@@ -47,7 +47,7 @@ pub view LedgerScreen(game: Game, on.again, on.rematch) {
   (own, theirs) = (Tally.of(rounds, :player), Tally.of(rounds, :rival))
   (headline, mood) = outcome(own, theirs, names)
 
-  <main class="ledger paper light">
+  <main class="ledger paper light" class.named={game.friends is not none}>
     <header>
       if game.rival() is some(rival) { <Portrait rival={rival} mood={mood}/> }
       <hgroup>

@@ -7,8 +7,9 @@ p { margin: 0; }
 .causes div { display: flex; justify-content: space-between; border-bottom: 1px dotted var(--rule); }
 dt, dd { margin: 0; color: var(--ink); font-weight: 400; }
 
-.split { display: flex; justify-content: space-evenly; align-items: end; color: var(--soft-ink); font-size: 0.85rem; }
+.split { display: flex; justify-content: space-evenly; align-items: end; color: var(--soft-ink); font-size: 0.85rem; column-gap: 0.4rem; overflow-wrap: normal; }
 .split span { display: grid; color: var(--ink); text-align: center; }
+.split span:not(:last-child) { overflow-wrap: anywhere; }
 .split :global(b) { font: 700 1.7rem/1 var(--font-heading); }
 
 .lesson { color: var(--soft-ink); font-size: 0.85rem; font-style: italic; text-align: center; }

@@ -1,7 +1,7 @@
 import test_tabs { BrowserTab, css, open_tab, role, wait }
 import ../pages {
-  controls_in, offer_as, open_deal, open_friends, says_you, sell_first_rug, open_market_two,
-  saved_game, storage_key,
+  controls_in, is_in_window, offer_as, open_deal, open_friends, says_you, sell_first_rug,
+  open_market_two, saved_game, storage_key,
 }
 import ../rules/cards { Side }
 import ../rules/deal { Move }
@@ -212,11 +212,6 @@ test "if a deal ends behind a dialog, the heading gets the focus once that has c
   wait(2s)
   tab.press_in(closer, each("enter", "escape"))
   expect_account_to_stay(tab)
-}
-
-fn is_in_window(tab: BrowserTab, target: Str, height: Int) -> Bool {
-  box = tab.bounding_box(target)
-  box.y > -1.0 and box.y + box.height < F64(height) + 1.0
 }
 
 test "the whole account comes into view, whoever ends the deal and after a reload" {

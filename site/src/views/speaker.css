@@ -36,5 +36,5 @@ strong { color: var(--them); }
 
 .nameplate { align-self: center; justify-self: start; min-width: 9rem; margin: 0; padding: 0.6rem 1.25rem; border: 2px solid var(--brass); border-radius: 12px; background: var(--them); text-align: center; }
 .own { background: var(--you); }
-.nameplate h2 { margin: 0; font-size: 1.6rem; }
+.nameplate h2 { margin: 0; font-size: clamp(1.2rem, 6vw, 1.6rem); }
 .nameplate small { color: var(--cream); letter-spacing: 0.08em; text-transform: uppercase; }

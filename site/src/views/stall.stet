@@ -26,7 +26,13 @@ pub view Stall(game: Game) {
   live picked = if @choice is some(card) and @round.can_show(card) { @choice } else { none }
   live price: Text = @typed_price else "{starting_price(@round)}"
 
-  <main class="stall" class.turned={@round.player != game.current.player} tabindex="-1" autofocus>
+  <main
+    class="stall"
+    class.named={game.friends is not none}
+    class.turned={@round.player != game.current.player}
+    tabindex="-1"
+    autofocus
+  >
     <section class="across">
       if @round.temper is some(temper) {
         <Speaker round={@round} temper={temper}/>

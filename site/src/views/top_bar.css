@@ -19,6 +19,8 @@ nav button { color: var(--faint); }
 nav button:hover { color: var(--cream); background: rgb(255 255 255 / 10%); }
 
 .progress { display: flex; align-items: center; justify-content: space-between; gap: 1.1rem; white-space: nowrap; }
+.progress.named { flex-wrap: wrap; justify-content: end; row-gap: 0; white-space: pre-wrap; }
+.named .pips { margin-right: auto; }
 .count { color: var(--faint); }
 .pips { display: flex; gap: 0.5rem; }
 .pips i { width: 0.55rem; height: 0.55rem; border: 1px solid #8a7660; rotate: 45deg; }
@@ -34,4 +36,7 @@ nav button:hover { color: var(--cream); background: rgb(255 255 255 / 10%); }
 }
 
 /* The pips only repeat the count, so they make way for long scores. */
-@media (max-width: 24rem) { .pips { display: none; } }
+@media (max-width: 24rem) {
+  .pips { display: none; }
+  .named .count { margin-right: auto; }
+}

@@ -31,7 +31,7 @@ view Progress(game: Game) {
   settled = game.settled()
   names = Names.of(game)
 
-  <div class="progress">
+  <div class="progress" class.named={game.friends is not none}>
     <span class="count">"Deal {game.deal_number()} of {deals_in_game}"</span>
     <span class="pips" aria-hidden="true">
       for index in 0..deals_in_game {

@@ -43,7 +43,7 @@ view CoverScreen(cover: Cover, design: Design, first_named: Side, on.open) {
 
   // The rest of a double click that brought the cover lands here, and mustn't press or focus
   // anything.
-  <main class="cover" on.mousedown={if event.click_count > 1 { event.prevent_default() }}>
+  <main class="cover named" on.mousedown={if event.click_count > 1 { event.prevent_default() }}>
     <section class="sheet paper light">
       <header class.first={cover.turn == first_named}>
         <h1 id="pass" tabindex="-1" autofocus>"Pass to {name}"</h1>

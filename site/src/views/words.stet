@@ -28,7 +28,10 @@ pub fn Names.are_shared(self) -> Bool { @player is not none }
 // The player, as a sentence's subject, as its object, and as an owner at its start.
 pub fn Names.subject(self) -> Text { @player else "You" }
 pub fn Names.object(self) -> Text { @player else "you" }
-pub fn Names.owner(self) -> Text { if @player is some(name) { "{name}'s" } else { "Your" } }
+
+pub fn Names.owner(self) -> Text {
+  if @player is some(name) { "{name}'s" } else { "Your" }
+}
 
 pub fn Names.at(self, round: Round, side: Side) -> Text {
   if side == round.player { @subject() } else { @rival }
