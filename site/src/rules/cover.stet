@@ -3,6 +3,7 @@ import ./cards { Card, Side }
 import ./deal { Deal, Offer }
 import ./friends { Friends, Name }
 import ./game { Game }
+import ./ledger { Party, total_gain }
 import ./round { Round }
 
 // A cover holds no hand, so nothing that's drawn from it can depend on a face-down card.
@@ -19,6 +20,10 @@ pub fn Cover.of(game: Game) -> Cover? {
     } else {
       cover.seller == friends.second and cover.buyer == friends.first
     }
+  }
+
+  claim if result is some(cover) {
+    cover.turn == game.current.deal.turn() and cover.bonus == game.current.deal.bonus()
   }
 
   friends = try game.friends
@@ -50,4 +55,29 @@ pub fn round_on_view(game: Game) -> Round {
 
   if game.current.deal.is_over() { return game.current }
   Round { ..game.current, player: game.mover() }
+}
+
+// Whether two games are in an open deal, and the same but for the cards that are face down in it.
+spec fn differ_only_in_secrets(one: Game, another: Game) -> Bool {
+  (deal, other) = (one.current.deal, another.current.deal)
+  one.friends == another.friends
+    and identical(one.earlier, another.earlier)
+    and deal.stage == :haggling
+    and other.stage == :haggling
+    and identical(deal.seller.offers, other.seller.offers)
+    and identical(deal.buyer.offers, other.buyer.offers)
+}
+
+pub proof fn a_cover_gives_nothing_away(one: Game, another: Game, party: Party) {
+  require differ_only_in_secrets(one, another)
+  claim Cover.of(one) == Cover.of(another)
+  claim total_gain(one.settled(), party) == total_gain(another.settled(), party)
+}
+
+// The seat that a turn opens is the same whatever the other friend is hiding.
+pub proof fn a_turn_keeps_the_others_secrets(one: Game, another: Game, cover: Cover) {
+  require differ_only_in_secrets(one, another) and Cover.of(one) == cover
+  require one.current.deal.trader(cover.turn).hand == another.current.deal.trader(cover.turn).hand
+  claim round_on_view(one).seat() == round_on_view(another).seat()
+  claim round_on_view(one).known_cards() == round_on_view(another).known_cards()
 }
