@@ -201,3 +201,20 @@ test "an open turn is covered when another tab gives the same cards to someone e
   open_friends("Ana", "Ben").click("Give up")
   expect is_covered_for(tab, "Ana")
 }
+
+test "a tab that slept through a move is covered as it wakes" {
+  tab = open_friends()
+  before = tab.stored(:local, storage_key)
+  offer_as(tab, "Ana", 600)
+  after = tab.stored(:local, storage_key)
+
+  tab.store(:local, storage_key, before)
+  tab.click("I'm Ana")
+  tab.hide()
+  tab.show()
+  expect tab.is_visible("Your cards add up to 220")
+  tab.hide()
+  tab.store(:local, storage_key, after, is_heard: false)
+  tab.show()
+  expect is_covered_for(tab, "Ben")
+}
