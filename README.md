@@ -9,7 +9,7 @@ A haggling card game about a rug, its secrets, and what silence gives away. It's
 
 ## How to play
 
-Choose one of three rivals, and play eight deals, selling and buying by turns. A rug's worth is the sum of six cards, and you see three. On your turn, pick a card to show or keep quiet, and name a price. Or accept the rival's price, or walk away. The rug's picture changes as you learn about it. At the end, a ledger shows who won and what each side's silence earned.
+Choose one of three rivals, or [a friend](#playing-a-friend), and play eight deals, selling and buying by turns. A rug's worth is the sum of six cards, and you see three. On your turn, pick a card to show or keep quiet, and name a price. Or accept the rival's price, or walk away. The rug's picture changes as you learn about it. At the end, a ledger shows who won and what each side's silence earned.
 
 However a deal ends, its account comes into view and its heading takes the focus, where Enter and the space bar leave the game as it is. A reload does the same, and if a dialog is open, it happens once that has closed. One Tab reaches "Next rug" or "Open the ledger".
 
@@ -26,7 +26,7 @@ One game is saved in your browser, and every tab shows it. Until its ledger has 
 - **The rules** below apply to both players. The page never moves for anyone. Its guesses are fully wary for both, in every deal, and what silence earned is measured by them.
 - **The account and the ledger** have no cover, and use names and never "you". "Rematch" starts a game in a newly drawn market, never the one just played, with the names in the other order. Like "Play again", it never replaces a newer game from another tab.
 
-While a deal is open, nothing on the page depends on a player's face-down cards, except in a turn that was opened by pressing their name. The page can't tell who pressed it.
+While a deal is open, nothing on the page depends on a player's face-down cards, except in a turn that was opened by pressing their name. The page can't tell who pressed it, and a curious friend could read the cards in the browser's storage.
 
 ## The rules
 
@@ -41,7 +41,7 @@ While a deal is open, nothing on the page depends on a player's face-down cards,
 
 ## What's proved
 
-These hold for every deal, in the rules under site/src/rules, and one claim in site/src/app.stet covers the page's handlers. The proofs stop there: that the page passes on your moves and draws the results is only tested.
+These hold for every deal, between friends too unless they speak of the rival. They're in the rules under site/src/rules, and one claim in site/src/app.stet covers the page's handlers. The proofs stop there: that the page passes on your moves and draws the results is only tested.
 
 - **Revealed cards are true.** A card that a side shows is one that it was dealt, and it's shown only once. A rug has one card for each aspect.
 - **The worth never changes during a deal.** It's the sum of the six cards, and no move changes a card.
@@ -54,16 +54,18 @@ These hold for every deal, in the rules under site/src/rules, and one claim in s
 - **The game plays the move that those claims speak of,** chosen from the rival's own seat, with the wariness that they have in that deal. Between deals, that wariness changes as described above.
 - **The rival can't peek.** In the same frame of mind, they make the same move in the game whatever cards you're hiding.
 - **The rival plays sensibly.** Their moves are legal, they never offer or accept a price that they expect to lose by, and a counter is always better for them than the price that it turns down. What they expect is what the deal would pay if their guess were right. They take any price that they expect to give them the whole bonus, and walk away only from an eighth offer that they expect to lose by. They show a card just when one would move a fully wary guess their way more than silence would.
-- **A market has the same eight rugs for everyone** who starts a game in it, whoever the rival is and whatever moves are made. That the link carries the market, and that the cards have equal chances, are only tested.
-- **Just the moves that the rules allow are taken.** The sides take turns, accepting keeps the price that was offered, a refused move changes nothing, and there's no ninth offer or ninth deal. You sell and buy by turns against one rival, and the ledger opens only after the eighth deal.
-- **Replacing a saved game loses only what you saw.** It's refused if the save has a deal, or an offer of yours, that your tab hadn't shown, or if your tab took its ledger to be open and it isn't. A tab opens only the ledger of the game that it shows.
+- **Two friends keep their secrets.** A game has a cover just while friends are haggling. What the cover is drawn from, and the score, are the same whatever cards are face down. A turn's seat is that of the side whose turn it is, and it's the same whatever the other is hiding. That the page draws nothing else, and opens a turn only when its name is pressed, are only tested.
+- **Friends play by one set of rules.** The first named sells in the odd deals, a move is made for the side whose turn it is, and the rival's code never moves for either. Both are listened to with full wariness, and what silence earned is measured by that. A rematch has the names in the other order, and another market.
+- **A market has the same eight rugs for everyone** who starts a game in it, whoever the rival or friend is and whatever moves are made. That the link carries the market, and that the cards have equal chances, are only tested.
+- **Just the moves that the rules allow are taken.** The sides take turns, accepting keeps the price that was offered, a refused move changes nothing, and there's no ninth offer or ninth deal. You sell and buy by turns against one rival or friend, and the ledger opens only after the eighth deal.
+- **Replacing a saved game loses only what you saw.** It's refused if the save has a deal, or an offer of yours or of a friend's, that your tab hadn't shown, or if your tab took its ledger to be open and it isn't. A tab opens only the ledger of the game that it shows.
 - **Leaving a game whose ledger is unopened takes a yes.** On every screen and in every tab, it's replaced only after you've agreed to a question. Which question is asked, and that the page has no other way to clear the save, are only tested.
 - The rug's worth is always within the range that's worked out for you.
 - The four parts into which a gain is split add up to that gain. What a side's silence earned is the error in the guess at its face-down cards alone, and the ledger credits it to that side.
 
 ## What's checked as the page runs
 
-A saved game is checked each time that it's loaded. The page starts afresh if it has a false card, a card shown twice, two cards for one aspect, offers out of turn, too many offers or deals, an earlier deal left open, roles that don't alternate, a change of rival, or a ledger that's open early.
+A saved game is checked each time that it's loaded. The page starts afresh if it has a false card, a card shown twice, two cards for one aspect, offers out of turn, too many offers or deals, an earlier deal left open, roles that don't alternate, a change of rival, both a rival and friends or neither, a name of the wrong length, one name twice, or a ledger that's open early.
 
 The game isn't replayed, though, since cheating at one's own game doesn't matter. Anyone can read the rival's cards in the browser's storage, or play a shared market twice. A save that's been edited by hand can hold other grades, prices or wariness than play would have given, and then its rugs needn't be its market's.
 
@@ -71,8 +73,11 @@ The game isn't replayed, though, since cheating at one's own game doesn't matter
 
 - **What the page draws.** The cards, the rug, both charts, the score and the ledger are read back and compared with figures worked out by hand.
 - **Keeping the rival's cards out of sight.** Pages that differ only in those cards have the same words, labels, classes and shapes.
+- **The cover.** Covered pages that differ only in face-down cards are the same in that way too, and so are turns that differ only in the other friend's. Double clicks, repeated and held keys, reloads, dialogs, second tabs and tabs that have slept all stop at it.
+- **Names.** Which are refused, that the account and the ledger never say "you", and that the longest fit at widths from 320 to 1600. With those, the cover's button needs no scrolling in three sizes of phone.
+- **The chart's labels.** The line of the guess or the worth breaks around them, by an estimate of their width that's been measured in Chromium.
 - **The chances.** Over 40,000 rugs, the grades, pairs of grades, places in the hands and bluffs come up evenly.
-- **Old links and saves.** A game that the first release saved still loads, and its market still deals the same rugs.
+- **Old links and saves.** A game that the first release saved still loads, its market still deals the same rugs, and it's saved again as the same text.
 - **Keeping your game.** No one press loses a game whose ledger is unopened, and no control in a tab that's out of date changes the newer game.
 - **Keeping a deal's account.** Whichever control, key, rival's move or other tab ends a deal, the heading has the focus, and Enter and the space bar change nothing. The whole account comes into view in four sizes of window.
 - A whole game, a shared link, each rival's terms, bad prices, double clicks, a held Enter, reloads, two tabs, full storage, forged saves and widths from 320 to 1600.
@@ -83,9 +88,9 @@ Colors, faces and animations have only been looked at.
 
 | Where | What |
 |-|-|
-| site/src/rules | The cards, a deal, reading silence, the rival, a game, the ledger and what's saved. There are no vars or views here |
+| site/src/rules | The cards, a deal, reading silence, the rival, friends' names, a game, the cover, the ledger and what's saved. There are no vars or views here |
 | site/src/session.stet | Keeping the game in the browser, asking before it's replaced, and the rival's pause before answering |
 | site/src/invitation.stet | Links to a shared set of rugs |
 | site/src/views | The screens and drawings, each with its styles |
 
-It uses Stet's look, icons, dialog and data table. It leaves out widgets/tooltips, since every hint is in plain view, where a finger can use it too, and widgets/shortcuts, since a turn has only a few controls, and Tab and Enter reach them.
+It uses Stet's look, icons, dialog and data table. It leaves out widgets/tooltips, since every hint is in plain view, where a finger can use it too, and widgets/shortcuts, since a turn has only a few controls, and Tab and Enter reach them. It leaves out avatar too, since a friend's whole name stands in place of a face, in that side's color.
