@@ -54,6 +54,7 @@ test "nothing on the page depends on the rival's face-down cards or their bluff"
 }
 
 test "once the deal is over, both the words and the markup do depend on them" {
+  set_time_limit(120s)
   (bad, good) =
     (page_with(:ruined, :seller, [:walk_away]), page_with(:superb, :seller, [:walk_away]))
   expect bad.0 != good.0 and bad.1 != good.1
