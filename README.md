@@ -28,6 +28,15 @@ One game is saved in your browser, and every tab shows it. Until its ledger has 
 
 While a deal is open, nothing on the page depends on a player's face-down cards, except in a turn that was opened by pressing their name. The page can't tell who pressed it, and a curious friend could read the cards in the browser's storage.
 
+## Deals so far
+
+"Deals so far" is in the top bar on every screen of a game but the ledger. It opens a dialog with the ledger's table, from deal 1 to the deal that the top bar counts, and the ledger's sentence, which adds up the last three columns. It always opens in the order of the deals, and sorts by any column.
+
+- **A deal that's still open** has a line that gives nothing away, since its worth would tell you what the other side holds. It has the rug, and how many cards each side has face down so far. Its worth is "hidden", its price is "not yet", and its gains and bonus are dashes. Those sort last either way, and add nothing to the sentence, whose two gains are always the score in the top bar.
+- **Looking never changes the game,** and doesn't count as opening the ledger. "Close", Escape or a click outside puts you back where you were, with your card and your price, and the focus goes where it would after "How to play". A reload closes it too.
+- **It keeps up** with the rival and with other tabs. It goes when another tab opens the ledger or gives the game up, even for a new one in the same market, and it doesn't come back by itself.
+- **On a phone** each line is a card, and the button makes the top bar no taller.
+
 ## The rules
 
 - **Cards.** Each is 20, 60, 100, 140 or 180, with equal chances.
