@@ -2,9 +2,9 @@
 import ../invitation
 import ../rules/cards { hand_size }
 import ../rules/game { Game, Market }
-import ../rules/ledger { Tally, leader, total_bonus }
+import ../rules/ledger { Tally, leader }
 import ./banter { Mood }
-import ./ledger_table { LedgerTable }
+import ./ledger_table { LedgerTable, Totals }
 import ./gain { Gain }
 import ./portrait { Portrait }
 import ./silence_chart { SilenceChart }
@@ -52,13 +52,7 @@ pub view LedgerScreen(game: Game, on.again, on.rematch) {
       if game.rival() is some(rival) { <Portrait rival={rival} mood={mood}/> }
       <hgroup>
         <h1 tabindex="-1" autofocus>{headline}</h1>
-        <p>
-          "{names.owner()} "
-          <Gain amount={own.gain}/>
-          " and {names.rival}'s "
-          <Gain amount={theirs.gain}/>
-          " make up the {total_bonus(rounds)} of bonus that {if names.are_shared() { "they" } else { "you" }} saved."
-        </p>
+        <p><Totals settled={rounds} names={names}/></p>
       </hgroup>
       <div class="row">
         <Challenge market={game.market}/>
@@ -83,7 +77,7 @@ pub view LedgerScreen(game: Game, on.again, on.rematch) {
         " holder's favor."
       </p>
     </section>
-    <LedgerTable market={game.market} rounds={rounds} names={names}/>
+    <LedgerTable label="The eight deals" market={game.market} rounds={rounds} names={names}/>
   </main>
 }
 

@@ -1,7 +1,7 @@
-// The ledger's lines, one for each deal.
+// The ledger's lines, one for each deal, and the sentence that adds them up.
 import fields
 import extra/data_table { column }
-import ../rules/ledger { Tally }
+import ../rules/ledger { Tally, total_bonus, total_gain }
 import ../rules/round { Round }
 import ./gain { Gain }
 import ./weave { Design }
@@ -44,7 +44,7 @@ fn Line.of(market: Int, number: Int, round: Round, names: Names) -> Line {
   }
 }
 
-pub view LedgerTable(market: Int, rounds: List<Round>, names: Names) {
+pub view LedgerTable(label: Str, market: Int, rounds: List<Round>, names: Names) {
   live lines = List.filled_by(rounds.size, i => Line.of(market, i + 1, rounds[i], names))
   live columns = [
     column("number", "Deal"),
@@ -59,14 +59,26 @@ pub view LedgerTable(market: Int, rounds: List<Round>, names: Names) {
   ]
   live table = data_table.table(@lines, line => "{line.number}", @columns)
 
-  <data_table.Table table={@table} label="The eight deals">
-    view cell(line, field) {
-      match field {
-        "own_gain" => <Gain amount={line.own_gain}/>
-        "their_gain" => <Gain amount={line.their_gain}/>
-        "price" if line.price is none => "no sale"
-        else => "{@table.cell_text(line, field)}"
+  <div class="lines" class.named={names.are_shared()}>
+    <data_table.Table table={@table} label={label}>
+      view cell(line, field) {
+        match field {
+          "own_gain" => <Gain amount={line.own_gain}/>
+          "their_gain" => <Gain amount={line.their_gain}/>
+          "price" if line.price is none => "no sale"
+          else => "{@table.cell_text(line, field)}"
+        }
       }
-    }
-  </data_table.Table>
+    </data_table.Table>
+  </div>
+}
+
+pub view Totals(settled: List<Round>, names: Names) {
+  savers = if names.are_shared() { "they" } else { "you" }
+
+  "{names.owner()} "
+  <Gain amount={total_gain(settled, :player)}/>
+  " and {names.rival}'s "
+  <Gain amount={total_gain(settled, :rival)}/>
+  " make up the {total_bonus(settled)} of bonus that {savers} saved."
 }

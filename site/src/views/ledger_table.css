@@ -1,0 +1,11 @@
+.lines { display: contents; }
+.lines :global(table :is(tr, th, td)) { --row-background: transparent; background: none; }
+
+/* Only the cells that hold a name may break. */
+.named :global(table :is(th, td)) { white-space: nowrap; }
+.named :global(table td:nth-child(2)), .named :global(table td::before) { white-space: pre-wrap; }
+.named :global(table th:nth-child(n+5):nth-child(-n+8) *) { min-width: 0; max-width: 6.5rem; height: auto; white-space: pre-wrap; overflow-wrap: break-word; text-align: end; }
+@media (min-width: 45rem) and (max-width: 64rem) {
+  .named :global(table :is(th, td)) { padding-inline: 0.4rem; }
+  .named :global(table td:nth-child(2)) { min-width: 7rem; }
+}
