@@ -1,4 +1,5 @@
 // The ledger, which adds up what each side gained and what keeping quiet was worth to them.
+import fields
 import ./cards { Side }
 import ./game { Game }
 import ./round { Round }
@@ -45,6 +46,40 @@ pub proof fn every_games_ledger_balances(game: Game) {
 
   the_ledger_balances(game.settled())
 }
+
+// The figures in one deal's line, with the player's first.
+pub data Entry {
+  worth: Int? = none,
+  price: Int? = none,
+  own_hidden: Int,
+  their_hidden: Int,
+  own_gain: Int? = none,
+  their_gain: Int? = none,
+  bonus: Int? = none,
+}
+
+pub Entry is fields.Fields
+
+// An open deal's entry holds no worth, so not even sorting by it can tell what's face down.
+pub fn Entry.of(round: Round) -> Entry {
+  deal = round.deal
+  so_far = Entry {
+    own_hidden: deal.trader(round.player).face_down().size,
+    their_hidden: deal.trader(round.rival()).face_down().size,
+  }
+
+  if not deal.is_over() { return so_far }
+  Entry {
+    ..so_far,
+    worth: deal.worth(),
+    price: if deal.stage == :sold { deal.price() } else { none },
+    own_gain: deal.gain(round.player),
+    their_gain: deal.gain(round.rival()),
+    bonus: deal.bonus(),
+  }
+}
+
+pub fn Entry.is_open(self) -> Bool { @worth is none }
 
 // Whoever has the larger figure, or none for a tie.
 pub fn leader(player: Int, rival: Int) -> Party? {

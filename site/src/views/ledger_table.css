@@ -1,5 +1,6 @@
 .lines { display: contents; }
 .lines :global(table :is(tr, th, td)) { --row-background: transparent; background: none; }
+i { color: var(--soft-ink); }
 
 /* Only the cells that hold a name may break. */
 .named :global(table :is(th, td)) { white-space: nowrap; }

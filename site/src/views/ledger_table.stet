@@ -1,28 +1,17 @@
 // The ledger's lines, one for each deal, and the sentence that adds them up.
 import fields
 import extra/data_table { column }
-import ../rules/ledger { Tally, total_bonus, total_gain }
+import ../rules/ledger { Entry, total_bonus, total_gain }
 import ../rules/round { Round }
 import ./gain { Gain }
 import ./weave { Design }
 import ./words { Names }
 
-data Line {
-  number: Int,
-  rug: Text,
-  worth: Int,
-  price: Int?,
-  own_hidden: Int,
-  their_hidden: Int,
-  own_gain: Int,
-  their_gain: Int,
-  bonus: Int,
-}
+data Line { number: Int, rug: Text, entry: Entry }
 
 pub Line is fields.Fields
 
 fn Line.of(market: Int, number: Int, round: Round, names: Names) -> Line {
-  (own, theirs) = (Tally.of([round], :player), Tally.of([round], :rival))
   role: Text = if names.are_shared() {
     "{names.at(round, :seller)} selling"
   } else if round.player == :seller {
@@ -31,17 +20,7 @@ fn Line.of(market: Int, number: Int, round: Round, names: Names) -> Line {
     "Buying"
   }
 
-  Line {
-    number,
-    rug: "{role} the {Design.of(market, number).title()}",
-    worth: round.deal.worth(),
-    price: if round.deal.stage == :sold { round.deal.price() } else { none },
-    own_hidden: own.face_down,
-    their_hidden: theirs.face_down,
-    own_gain: own.gain,
-    their_gain: theirs.gain,
-    bonus: round.deal.bonus(),
-  }
+  Line { number, rug: "{role} the {Design.of(market, number).title()}", entry: Entry.of(round) }
 }
 
 pub view LedgerTable(label: Str, market: Int, rounds: List<Round>, names: Names) {
@@ -49,23 +28,27 @@ pub view LedgerTable(label: Str, market: Int, rounds: List<Round>, names: Names)
   live columns = [
     column("number", "Deal"),
     column("rug", "Rug"),
-    column("worth", "Worth", numeric: true),
-    column("price", "Price", numeric: true),
-    column("own_hidden", "{names.subject()} hid", numeric: true),
-    column("their_hidden", "{names.rival} hid", numeric: true),
-    column("own_gain", "{names.owner()} gain", numeric: true),
-    column("their_gain", "{names.rival}'s gain", numeric: true),
-    column("bonus", "Bonus", numeric: true),
+    column("entry.worth", "Worth", numeric: true),
+    column("entry.price", "Price", numeric: true),
+    column("entry.own_hidden", "{names.subject()} hid", numeric: true),
+    column("entry.their_hidden", "{names.rival} hid", numeric: true),
+    column("entry.own_gain", "{names.owner()} gain", numeric: true),
+    column("entry.their_gain", "{names.rival}'s gain", numeric: true),
+    column("entry.bonus", "Bonus", numeric: true),
   ]
   live table = data_table.table(@lines, line => "{line.number}", @columns)
 
   <div class="lines" class.named={names.are_shared()}>
     <data_table.Table table={@table} label={label}>
       view cell(line, field) {
+        entry = line.entry
         match field {
-          "own_gain" => <Gain amount={line.own_gain}/>
-          "their_gain" => <Gain amount={line.their_gain}/>
-          "price" if line.price is none => "no sale"
+          "entry.own_gain" if entry.own_gain is some(gain) => <Gain amount={gain}/>
+          "entry.their_gain" if entry.their_gain is some(gain) => <Gain amount={gain}/>
+          "entry.worth" if entry.is_open() => <i>"hidden"</i>
+          "entry.price" if entry.is_open() => <i>"not yet"</i>
+          "entry.price" if entry.price is none => "no sale"
+          "entry.own_gain" | "entry.their_gain" | "entry.bonus" if entry.is_open() => <i>"—"</i>
           else => "{@table.cell_text(line, field)}"
         }
       }
