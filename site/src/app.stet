@@ -18,7 +18,7 @@ view Page() {
   // An invitation covers the saved game, but only replaces it once a rival or a friend is chosen.
   live shown = if invitation.market is none { session.current } else { none }
 
-  <TopBar game={@shown} on.leave={session.leave()}/>
+  <TopBar game={@shown} is_ledger_open={session.is_ledger_open} on.leave={session.leave()}/>
   match @shown {
     none => <Welcome
       has_game={session.current is not none}

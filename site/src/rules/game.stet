@@ -126,6 +126,9 @@ pub fn Game.is_over(self) -> Bool {
   @deal_number() == deals_in_game and @current.deal.is_over()
 }
 
+// The rounds that have been dealt, in order. The last may still be open.
+pub fn Game.rounds(self) -> List<Round> { @earlier + [@current] }
+
 // The rounds that have ended, in order.
 pub fn Game.settled(self) -> List<Round> {
   if @current.deal.is_over() { @earlier + [@current] } else { @earlier }

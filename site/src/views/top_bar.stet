@@ -2,12 +2,22 @@
 import icons { Icon }
 import ../rules/game { Game, deals_in_game }
 import ../rules/ledger { total_gain }
+import ./deals_so_far { DealsSoFar }
 import ./help { Help }
 import ./gain { Gain }
 import ./words { Names }
 
-pub view TopBar(game: Game?, on.leave) {
+pub view TopBar(game: Game?, is_ledger_open: Bool, on.leave) {
   var is_help_open = false
+  var are_deals_open = false
+
+  live offers_deals = game is not none and not is_ledger_open
+
+  task close_deals {
+    run while not @offers_deals
+
+    @are_deals_open = false
+  }
 
   <header class="top-bar">
     if game is some(playing) {
@@ -15,6 +25,9 @@ pub view TopBar(game: Game?, on.leave) {
       <Progress game={playing}/>
     }
     <nav>
+      if @offers_deals {
+        <button class="ghost small" on.click={@are_deals_open = true}>"Deals so far"</button>
+      }
       <button class="ghost small" on.click={@is_help_open = true}>
         <Icon name={icons.book_open}/>
         "How to play"
@@ -25,6 +38,9 @@ pub view TopBar(game: Game?, on.leave) {
     </nav>
   </header>
   if @is_help_open { <Help on.close={@is_help_open = false}/> }
+  if @are_deals_open and game is some(playing) {
+    <DealsSoFar game={playing} on.close={@are_deals_open = false}/>
+  }
 }
 
 view Progress(game: Game) {

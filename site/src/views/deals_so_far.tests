@@ -1,0 +1,150 @@
+import test_tabs { BrowserTab, css, open_tab, role, wait }
+import ../pages { offer_as, open_friends, open_market_two, says_you, sell_first_rug }
+
+with test_tabs
+
+const opener = role(:button, "Deals so far")
+
+fn is_open(tab: BrowserTab) -> Bool { tab.is_visible(role(:dialog, "Deals so far")) }
+
+fn lines(tab: BrowserTab) -> List<Text> {
+  tab.texts(css(".lines tbody td")).chunks(9).map(row => row.join(" | "))
+}
+
+fn order(tab: BrowserTab) -> Text { tab.texts(css(".lines tbody td:first-child")).join(" ") }
+
+fn sentence(tab: BrowserTab) -> Text { tab.texts(css(".totals")).join("") }
+
+// Ana and Ben's game in market 2, at the account of one of its first three deals.
+fn open_account(deal_number: Int) -> BrowserTab {
+  tab = open_friends()
+  sell_first_rug(tab)
+  if deal_number >= 2 {
+    tab.click("Next rug")
+    offer_as(tab, "Ben", 560, showing: "Fringe")
+    tab.click("I'm Ana")
+    tab.click("Walk away")
+  }
+
+  if deal_number >= 3 {
+    tab.click("Next rug")
+    offer_as(tab, "Ana", 560, showing: "Origin")
+    tab.click("I'm Ben")
+    tab.click(css("#accept"))
+  }
+
+  tab
+}
+
+test "the first screen has no button, even over a saved game" {
+  expect not open_tab("/").is_visible(opener)
+  expect open_friends().is_visible(opener)
+  expect not open_tab("/?market=3").is_visible(opener)
+}
+
+test "a sale has its line, in the ledger's columns, and “Close” leaves the account" {
+  tab = open_account(1)
+  account = tab.screen()
+  tab.click(opener)
+  expect tab.texts(css(".deals th")).join(" | ")
+    == "Deal | Rug | Worth | Price | Ana hid | Ben hid | Ana's gain | Ben's gain | Bonus"
+  expect lines(tab) == ["1 | Ana selling the Copper Kazak | 520 | 540 | 2 | 2 | +80 | +40 | 120"]
+  expect sentence(tab) == "Ana's +80 and Ben's +40 make up the 120 of bonus that they saved."
+  expect is_open(tab) and not says_you(tab)
+  tab.click("Close")
+  expect tab.screen() == account
+}
+
+test "a deal that fell through adds nothing, and Escape closes the dialog" {
+  tab = open_account(2)
+  tab.click(opener)
+  expect lines(tab)[1..]
+    == ["2 | Ben selling the Crimson Shiraz | 440 | no sale | 3 | 2 | 0 | 0 | 0"]
+  expect sentence(tab) == "Ana's +80 and Ben's +40 make up the 120 of bonus that they saved."
+  tab.press("escape")
+  expect not is_open(tab) and tab.is_visible("Deal 2 of 8")
+}
+
+test "the lines sort, open again in the order of the deals, and go with a reload" {
+  tab = open_account(3)
+  account = tab.screen()
+  tab.click(opener)
+  expect lines(tab)[2..] == ["3 | Ana selling the Jade Heriz | 480 | 560 | 2 | 3 | +160 | 0 | 160"]
+  expect sentence(tab) == "Ana's +240 and Ben's +40 make up the 280 of bonus that they saved."
+  tab.click("Worth")
+  expect order(tab) == "2 3 1"
+  tab.click("Close")
+  tab.click(opener)
+  expect order(tab) == "1 2 3"
+  tab.reload()
+  expect not is_open(tab) and tab.screen() == account
+}
+
+test "the last account has the ledger's eight lines, and looking doesn't open the ledger" {
+  tab = open_account(3)
+  for seller in ["Ben", "Ana", "Ben", "Ana", "Ben"] {
+    tab.click("Next rug")
+    tab.click("I'm {seller}")
+    tab.click("Walk away")
+  }
+
+  tab.click(opener)
+  expect tab.texts(css(".lines td:nth-child(3)")).join(" ") == "520 440 480 400 560 520 840 400"
+  seen = lines(tab)
+  tab.click("Close")
+  tab.click("New game")
+  expect tab.is_visible("Leave without opening the ledger?")
+  tab.click("Stay")
+  tab.click("Open the ledger")
+  expect tab.is_visible("Ana beat Ben by 200") and lines(tab) == seen
+  expect not tab.is_visible(opener)
+  tab.click("Worth")
+  expect order(tab) == "4 8 2 3 1 6 5 7"
+}
+
+test "against a rival, the dialog speaks to the player" {
+  tab = open_market_two(1)
+  tab.type("Your price", "700")
+  tab.press("enter")
+  wait(2s)
+  tab.click(css("#accept"))
+  tab.click(opener)
+  expect tab.texts(css(".deals th"))[4..8]
+    == ["You hid", "Soraya hid", "Your gain", "Soraya's gain"]
+  expect lines(tab) == ["1 | Selling the Copper Kazak | 520 | 455 | 3 | 2 | +5 | +135 | 140"]
+  expect sentence(tab) == "Your +5 and Soraya's +135 make up the 140 of bonus that you saved."
+}
+
+test "an open deal has a line with no worth, which is the same on the cover and in either turn" {
+  tab = open_account(1)
+  tab.click("Next rug")
+  offer_as(tab, "Ben", 560, showing: "Fringe")
+  name = each("Ana", "Ben")
+  if name == "Ben" { offer_as(tab, "Ana", 300) }
+  if each(false, true) { tab.click("I'm {name}") }
+  tab.click(opener)
+  expect lines(tab) == [
+    "1 | Ana selling the Copper Kazak | 520 | 540 | 2 | 2 | +80 | +40 | 120",
+    "2 | Ben selling the Crimson Shiraz | hidden | not yet | 3 | 2 | — | — | —",
+  ]
+  expect sentence(tab) == "Ana's +80 and Ben's +40 make up the 120 of bonus that they saved."
+  expect tab.texts(css(".score")) == ["Ana +80", "Ben +40"]
+}
+
+test "an open deal sorts last either way, though its rug is worth the least" {
+  tab = open_account(3)
+  tab.click("Next rug")
+  tab.click(opener)
+  for (heading, rising, falling) in [
+    ("Worth", "2 3 1 4", "1 3 2 4"),
+    ("Price", "1 3 2 4", "3 1 2 4"),
+    ("Ana's gain", "2 1 3 4", "3 1 2 4"),
+    ("Ben's gain", "2 3 1 4", "1 2 3 4"),
+    ("Bonus", "2 1 3 4", "3 1 2 4"),
+  ] {
+    tab.click(heading)
+    expect order(tab) == rising
+    tab.click(heading)
+    expect order(tab) == falling
+  }
+}
