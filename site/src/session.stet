@@ -63,6 +63,14 @@ pub fn rematch(finished: Game) {
 // A tab that has slept may have missed another's moves.
 pub fn catch_up() { @saved.read_again() }
 
+// A phone freezes a tab that's out of sight, so it may not have heard the game move on.
+pub fn catch_up_on_waking() {
+  loop {
+    await Window.wait_for(["visibilitychange", "pageshow"])
+    catch_up()
+  }
+}
+
 fn advance(step: pure fn(edit Game)) {
   seen = copy @current
   @saved.change(it => it.advance(seen, step))

@@ -191,6 +191,15 @@ pub spec fn Deal.follows(self, earlier: Deal, side: Side, move: Move) -> Bool {
     }
 }
 
+// Whether this deal is an earlier one, with any number of moves made in it since.
+pub fn Deal.continues(self, earlier: Deal) -> Bool {
+  if earlier.is_over() { return self == earlier }
+  @seller.offers.starts_with(earlier.seller.offers)
+    and @buyer.offers.starts_with(earlier.buyer.offers)
+    and @seller.hand == earlier.seller.hand
+    and @buyer.hand == earlier.buyer.hand
+}
+
 pub fn Deal.play(edit self, side: Side, move: Move) {
   // No move changes a card, so the rug's worth never changes either.
   claim @seller.hand == old @seller.hand and @buyer.hand == old @buyer.hand

@@ -134,6 +134,15 @@ pub fn Game.settled(self) -> List<Round> {
   if @current.deal.is_over() { @earlier + [@current] } else { @earlier }
 }
 
+// Whether this is the game that was seen, perhaps played on, and not another in its place.
+pub fn Game.continues(self, seen: Game) -> Bool {
+  @market == seen.market
+    and @friends == seen.friends
+    and @rival() == seen.rival()
+    and @earlier.starts_with(seen.earlier)
+    and (@earlier.get(seen.earlier.size) else @current).deal.continues(seen.current.deal)
+}
+
 // Makes a person's move. One that the rules refuse, such as a second click, changes nothing.
 pub fn Game.play(edit self, move: Move) {
   claim @earlier == old @earlier and @current.deal.worth() == old @current.deal.worth()

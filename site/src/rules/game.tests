@@ -209,3 +209,32 @@ test "a rematch can be in any market but the last one" {
   markets = [0, 1, 2, 99_998].filter_map(drawn => game.rematch(drawn)?.market)
   expect markets == [0, 1, 3, 99_999]
 }
+
+test "a game continues each of its earlier states, and none of its later ones" {
+  var game = Game.between(2, ana_and_ben())
+  var states: List<Game> = [game]
+  for move in [offer(600), offer(400), :accept, :walk_away] {
+    game.play(move)
+    states.push(game)
+    if game.current.deal.is_over() {
+      game.next_deal()
+      states.push(game)
+    }
+  }
+
+  for i, one in states {
+    for j, another in states { expect one.continues(another) == (i >= j) }
+  }
+}
+
+test "another market, rival, pair of names or offer makes another game" {
+  friends = Game.between(2, ana_and_ben())
+  expect not Game(3, :soraya).continues(Game(2, :soraya))
+  expect not Game(2, :ilyas).continues(Game(2, :soraya))
+  expect not Game.between(2, ana_and_ben().swapped()).continues(friends)
+
+  var one = copy friends, another = copy friends
+  one.play(offer(600))
+  another.play(offer(605))
+  expect not one.continues(another)
+}

@@ -1,11 +1,14 @@
 // The ledger's lines for the game up to now, in a dialog.
 import widgets/dialog
 import ../rules/game { Game }
+import ../session
 import ./ledger_table { LedgerTable, Totals }
 import ./words { Names }
 
 pub view DealsSoFar(game: Game, on.close) {
   names = Names.of(game)
+
+  task keep_up { await session.catch_up_on_waking() }
 
   <dialog.Dialog class="deals paper light" aria-label="Deals so far" on.close={on.close()}>
     <header>

@@ -1,5 +1,9 @@
 import test_tabs { BrowserTab, css, open_tab, role, wait }
-import ../pages { offer_as, open_friends, open_market_two, says_you, sell_first_rug }
+import ../pages {
+  controls_in, offer_as, open_deal, open_friends, open_market_two, open_saved, saved_game, says_you,
+  sell_first_rug, storage_key,
+}
+import ../rules/samples { eight_rounds, offer }
 
 with test_tabs
 
@@ -147,4 +151,96 @@ test "an open deal sorts last either way, though its rug is worth the least" {
     tab.click(heading)
     expect order(tab) == falling
   }
+}
+
+test "no control in the dialog changes the game, the card that's picked or the price" {
+  is_friendly = each(false, true)
+  tab = if is_friendly { open_friends() } else { open_market_two(1) }
+  if is_friendly { tab.click("I'm Ana") }
+  tab.click("Show Braided ends, worth 140")
+  tab.type("Your price", "615")
+  (turn, saved) = (tab.screen(), tab.stored(:local, storage_key))
+  tab.click(opener)
+  headings = controls_in(tab, ".deals thead")
+  expect headings.size == 9
+  for heading in headings { tab.press_in(heading, "enter") }
+  tab.press_in("Close", each("enter", "escape"))
+  expect tab.screen() == turn and tab.stored(:local, storage_key) == saved
+  expect tab.is_visible("Ask 615 and show Fringe") and tab.is_focused(opener)
+}
+
+test "when the rival ends the deal, its line fills in, and closing brings its account" {
+  tab = open_deal(:seller, [offer(300)])
+  tab.click(opener)
+  expect lines(tab) == ["1 | Selling the Jade Kazak | hidden | not yet | 3 | 3 | — | — | —"]
+  expect sentence(tab) == "Your 0 and Soraya's 0 make up the 0 of bonus that you saved."
+  wait(2s)
+  expect lines(tab) == ["1 | Selling the Jade Kazak | 640 | 300 | 3 | 3 | −260 | +420 | 160"]
+  expect sentence(tab) == "Your −260 and Soraya's +420 make up the 160 of bonus that you saved."
+  expect tab.texts(css(".score")) == ["You −260", "Soraya +420"]
+  tab.press_in("Close", each("enter", "escape"))
+  expect tab.is_focused(css("#outcome"))
+}
+
+test "it keeps up with another tab, stays sorted, and closes onto the cover" {
+  tab = open_account(1)
+  tab.click("Next rug")
+  tab.click("I'm Ben")
+  tab.click(opener)
+  tab.click("Worth")
+  other = open_tab("/")
+  offer_as(other, "Ben", 560, showing: "Fringe")
+  expect lines(tab)[1].ends_with("hidden | not yet | 3 | 2 | — | — | —")
+  other.click("I'm Ana")
+  other.click(css("#accept"))
+  other.click("Next rug")
+  expect order(tab) == "2 1 3" and tab.texts(css(".score")) == ["Ana +40", "Ben +240"]
+  expect sentence(tab) == "Ana's +40 and Ben's +240 make up the 280 of bonus that they saved."
+  tab.click("Close")
+  expect tab.is_focused(role(:heading, "Pass to Ana"))
+}
+
+test "it catches up as a tab that has slept wakes" {
+  tab = open_deal(:seller)
+  tab.click(opener)
+  tab.hide()
+  tab.store(
+    :local,
+    storage_key,
+    saved_game(eight_rounds()[..1], eight_rounds()[1]),
+    is_heard: false,
+  )
+  tab.show()
+  expect order(tab) == "1 2"
+}
+
+test "it goes when another tab gives up, and doesn't come back with the next game" {
+  tab = open_market_two(1)
+  tab.click(opener)
+  other = open_tab("/")
+  other.click("New game")
+  expect is_open(tab)
+  other.click("Give up")
+  expect not is_open(tab) and tab.is_visible("Choose a rival for eight deals")
+  _ = open_market_two(1)
+  expect not is_open(tab) and tab.is_visible("Deal 1 of 8")
+}
+
+test "it goes when a link replaces the game, even with the same friends in the same market" {
+  tab = open_friends()
+  tab.click(opener)
+  offer_as(open_tab("/"), "Ana", 600)
+  expect is_open(tab)
+  other = open_friends()
+  other.click("Give up")
+  expect not is_open(tab) and tab.is_focused(role(:heading, "Pass to Ana"))
+  offer_as(other, "Ana", 600)
+  expect not is_open(tab)
+}
+
+test "it goes when another tab opens the ledger, whose heading takes the focus" {
+  tab = open_saved(saved_game(eight_rounds()[..7], eight_rounds()[7]))
+  tab.click(opener)
+  open_tab("/").click("Open the ledger")
+  expect not is_open(tab) and tab.is_focused(role(:heading, "Soraya beat you by 810"))
 }

@@ -9,14 +9,21 @@ import ./words { Names }
 
 pub view TopBar(game: Game?, is_ledger_open: Bool, on.leave) {
   var is_help_open = false
-  var are_deals_open = false
+
+  // While "Deals so far" is open, this is the game as the dialog last knew it.
+  var looked_at: Game? = none
 
   live offers_deals = game is not none and not is_ledger_open
+  live are_deals_open = @offers_deals
+    and @looked_at is some(seen)
+    and game is some(latest)
+    and latest.continues(seen)
 
-  task close_deals {
-    run while not @offers_deals
+  // The dialog follows one game, and once that has gone, it stays closed.
+  task follow_game {
+    restart on game, is_ledger_open
 
-    @are_deals_open = false
+    @looked_at = if @are_deals_open { game } else { none }
   }
 
   <header class="top-bar">
@@ -26,7 +33,7 @@ pub view TopBar(game: Game?, is_ledger_open: Bool, on.leave) {
     }
     <nav>
       if @offers_deals {
-        <button class="ghost small" on.click={@are_deals_open = true}>"Deals so far"</button>
+        <button class="ghost small" on.click={@looked_at = game}>"Deals so far"</button>
       }
       <button class="ghost small" on.click={@is_help_open = true}>
         <Icon name={icons.book_open}/>
@@ -39,7 +46,7 @@ pub view TopBar(game: Game?, is_ledger_open: Bool, on.leave) {
   </header>
   if @is_help_open { <Help on.close={@is_help_open = false}/> }
   if @are_deals_open and game is some(playing) {
-    <DealsSoFar game={playing} on.close={@are_deals_open = false}/>
+    <DealsSoFar game={playing} on.close={@looked_at = none}/>
   }
 }
 

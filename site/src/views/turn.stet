@@ -15,13 +15,7 @@ import ./weave { Design }
 pub view Turn(game: Game, cover: Cover) {
   var is_open = false
 
-  // A phone freezes a tab that's out of sight, so it may not have heard the game move on.
-  task catch_up_on_waking {
-    loop {
-      await Window.wait_for(["visibilitychange", "pageshow"])
-      session.catch_up()
-    }
-  }
+  task keep_up { await session.catch_up_on_waking() }
 
   fn uncover() {
     session.catch_up()
