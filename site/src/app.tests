@@ -1,5 +1,5 @@
 import json
-import test_tabs { BrowserTab, css, open_tab, wait }
+import test_tabs { BrowserTab, css, open_blank_tab, open_tab, wait }
 import ./pages {
   is_in_window, offer_as, open_deal, open_friends, open_saved, saved_game, storage_key,
 }
@@ -311,4 +311,63 @@ test "on a phone, neither the cover's button nor the account needs scrolling, wh
 test "clicking at random never breaks a game between friends" {
   set_time_limit(120s)
   open_friends().run_random_steps(60)
+}
+
+// A touch screen has larger words and buttons.
+fn reopen_with_touch(tab: BrowserTab) -> BrowserTab {
+  tab.close()
+  phone = open_blank_tab()
+  phone.add_touch_screen()
+  phone.visit("/")
+  phone
+}
+
+// The eighth deal, against Soraya or else a friend with this name.
+fn open_last_deal(friend: Str?, has_touch: Bool) -> BrowserTab {
+  tab = if friend is some(name) {
+    open_long_names(name)
+  } else {
+    open_saved(saved_game(eight_rounds()[..7], round_after(:buyer, [offer(1200)])))
+  }
+
+  if has_touch { reopen_with_touch(tab) } else { tab }
+}
+
+test "at any width, the deals so far need no sideways scrolling, and “Close” stays in view" {
+  set_time_limit(120s)
+  friends: List<Text?> = [none, "MMMMMMMMMMMM", "🧶".repeat(12)]
+  tab = open_last_deal(friends[each(0..3)], each(false, true))
+  tab.click("Deals so far")
+  boxes: List<Text> = ["html", ".deals", ".lines > :has(table)", ".totals"]
+  for width in widths[..] + [720, 768, 769, 844, 1024, 1025] {
+    tab.resize(width, 390)
+    expect (width, boxes.filter(box => tab.overflows_horizontally(css(box)))) == (width, [])
+    frame = tab.bounding_box(css(".deals"))
+    expect frame.x >= 0.0 and frame.x + frame.width <= F64(width)
+    expect is_in_window(tab, "Close", 390) and is_in_window(tab, css(".totals"), 390)
+  }
+}
+
+test "on a phone, the top bar is no taller with “Deals so far” than it is without" {
+  set_time_limit(120s)
+  friends: List<Text?> = [none, "Ben", "MMMMMMMMMMMM"]
+  friend = friends[each(0..3)]
+  tab = open_last_deal(friend, each(false, true))
+  if friend is not none { tab.press_in(css("#uncover"), "enter") }
+  tab.press_in(css("#accept"), "enter")
+  crowded = phone_widths.map(width => bar_height(tab, width))
+  tab.press_in("Open the ledger", "enter")
+  expect not tab.is_visible("Deals so far")
+  for i, width in phone_widths {
+    expect (width, crowded[i] <= bar_height(tab, width)) == (width, true)
+  }
+}
+
+// Phones either way up, and both sides of each width at which the bar makes room for the button.
+const phone_widths = [320, 352, 353, 360, 375, 390, 412, 430, 528, 529, 568, 667, 844, 897, 956]
+
+fn bar_height(tab: BrowserTab, width: Int) -> F64 {
+  tab.resize(width, 700)
+  expect not tab.overflows_horizontally(css(".top-bar"))
+  tab.bounding_box(css(".top-bar")).height
 }

@@ -84,6 +84,28 @@ test "the lines sort, open again in the order of the deals, and go with a reload
   expect not is_open(tab) and tab.screen() == account
 }
 
+test "at a width of 320, every figure is inside the dialog, and the cards still sort" {
+  set_time_limit(120s)
+  tab = open_account(3)
+  tab.resize(320, 568)
+  tab.click(opener)
+  wait(1s)
+  frame = tab.bounding_box(css(".deals"))
+  expect frame.x >= 0.0 and frame.x + frame.width <= 320.0
+  expect not tab.overflows_horizontally(css("html"))
+  for row in 1..=3 {
+    for column in 1..=9 {
+      cell = css(".lines tbody tr:nth-child({row}) td:nth-child({column})")
+      box = tab.bounding_box(cell)
+      expect tab.is_visible(cell) and not tab.overflows_horizontally(cell)
+      expect box.x >= frame.x and box.x + box.width <= frame.x + frame.width
+    }
+  }
+
+  tab.type(css(".deals select"), "Worth, ascending")
+  expect order(tab) == "2 3 1"
+}
+
 test "the last account has the ledger's eight lines, and looking doesn't open the ledger" {
   tab = open_account(3)
   for seller in ["Ben", "Ana", "Ben", "Ana", "Ben"] {

@@ -40,3 +40,15 @@ nav button:hover { color: var(--cream); background: rgb(255 255 255 / 10%); }
   .pips { display: none; }
   .named .count { margin-right: auto; }
 }
+
+/* On a phone, upright or on its side, a third button has to fit without adding a row. */
+@media (width <= 33rem), (56rem < width <= 68rem) {
+  .crowded nav { gap: 0; }
+  .crowded nav button { padding-inline: 0.45rem; }
+  .crowded nav :global(svg) { display: none; }
+}
+
+@media (22rem < width <= 33rem), (56rem < width <= 68rem) {
+  .crowded .name { margin-block: -0.4rem -0.2rem; font-size: 0.95rem; line-height: 1; }
+  .crowded .name em { display: block; }
+}

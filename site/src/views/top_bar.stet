@@ -26,7 +26,7 @@ pub view TopBar(game: Game?, is_ledger_open: Bool, on.leave) {
     @looked_at = if @are_deals_open { game } else { none }
   }
 
-  <header class="top-bar">
+  <header class="top-bar" class.crowded={@offers_deals}>
     if game is some(playing) {
       <span class="name">"Show Me " <em>"the Flaw"</em></span>
       <Progress game={playing}/>
