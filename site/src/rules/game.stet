@@ -127,7 +127,11 @@ pub fn Game.is_over(self) -> Bool {
 }
 
 // The rounds that have been dealt, in order. The last may still be open.
-pub fn Game.rounds(self) -> List<Round> { @earlier + [@current] }
+pub fn Game.rounds(self) -> List<Round> {
+  claim result.size == @deal_number()
+
+  @earlier + [@current]
+}
 
 // The rounds that have ended, in order.
 pub fn Game.settled(self) -> List<Round> {

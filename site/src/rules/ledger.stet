@@ -2,6 +2,7 @@
 import fields
 import ./cards { Side }
 import ./game { Game }
+import ./reading { the_offers_tell_how_many_are_hidden }
 import ./round { Round }
 
 pub type Party = player | rival
@@ -62,6 +63,17 @@ pub Entry is fields.Fields
 
 // An open deal's entry holds no worth, so not even sorting by it can tell what's face down.
 pub fn Entry.of(round: Round) -> Entry {
+  claim result.is_open() == (round.deal.stage == :haggling)
+  claim result.price == if round.deal.stage == :sold { round.deal.price() } else { none }
+  claim if round.deal.stage == :haggling {
+    result == Entry { own_hidden: result.own_hidden, their_hidden: result.their_hidden }
+  } else {
+    result.worth == round.deal.worth()
+      and result.own_gain == round.deal.gain(side_of(:player, round))
+      and result.their_gain == round.deal.gain(side_of(:rival, round))
+      and result.bonus == round.deal.bonus()
+  }
+
   deal = round.deal
   so_far = Entry {
     own_hidden: deal.trader(round.player).face_down().size,
@@ -80,6 +92,29 @@ pub fn Entry.of(round: Round) -> Entry {
 }
 
 pub fn Entry.is_open(self) -> Bool { @worth is none }
+
+// At any point in a game, the last three columns add up to the score and to the bonus that's saved.
+pub proof fn the_lines_add_up_to_the_score(game: Game) {
+  claim game.rounds().sum(round => Entry.of(round).own_gain else 0)
+    == total_gain(game.settled(), :player)
+  claim game.rounds().sum(round => Entry.of(round).their_gain else 0)
+    == total_gain(game.settled(), :rival)
+  claim game.rounds().sum(round => Entry.of(round).bonus else 0) == total_bonus(game.settled())
+}
+
+// Nobody learns anything from an open deal's line that the offers haven't told them.
+pub proof fn an_open_line_gives_nothing_away(one: Round, another: Round) {
+  require one.player == another.player
+  require one.deal.stage == :haggling and another.deal.stage == :haggling
+  require identical(one.deal.seller.offers, another.deal.seller.offers)
+  require identical(one.deal.buyer.offers, another.deal.buyer.offers)
+  claim Entry.of(one) == Entry.of(another)
+
+  the_offers_tell_how_many_are_hidden(:seller, one.deal.seller)
+  the_offers_tell_how_many_are_hidden(:seller, another.deal.seller)
+  the_offers_tell_how_many_are_hidden(:buyer, one.deal.buyer)
+  the_offers_tell_how_many_are_hidden(:buyer, another.deal.buyer)
+}
 
 // Whoever has the larger figure, or none for a tie.
 pub fn leader(player: Int, rival: Int) -> Party? {

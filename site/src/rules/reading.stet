@@ -151,6 +151,14 @@ pub proof fn only_hidden_cards_are_guessed(side: Side, trader: Trader, guess: In
   }
 }
 
+// Anyone can tell from the offers how many of a side's cards are face down.
+pub proof fn the_offers_tell_how_many_are_hidden(side: Side, trader: Trader) {
+  claim trader.face_down().size == Reading.of(side, trader.offers).face_down
+
+  only_hidden_cards_are_guessed(side, trader, 0)
+  only_hidden_cards_are_guessed(side, trader, 1)
+}
+
 pub proof fn silence_never_helps(reading: Reading, wariness: Wariness) {
   claim reading.side.benefit(
     reading.after(none).hand_guess(wariness) - reading.hand_guess(wariness)

@@ -24,6 +24,15 @@ fn markup(tab: BrowserTab, selector: Str) -> List<Text> {
   found
 }
 
+// The words and the markup of a screen, and then of "Deals so far" and its lines.
+fn read_and_close(tab: BrowserTab) -> (Text, List<Text>) {
+  (words, found) = (tab.screen(), markup(tab, "header.top-bar") + markup(tab, "main"))
+  tab.click("Deals so far")
+  page = (words + tab.screen(), found + markup(tab, ".deals tbody"))
+  tab.close()
+  page
+}
+
 // All that the page holds after these moves, when the rival's last two cards have this grade.
 fn page_with(secret: Grade, player: Side, moves: [Move]) -> (Text, List<Text>) {
   var hands = [sample_deal().seller.hand, sample_deal().buyer.hand]
@@ -35,9 +44,7 @@ fn page_with(secret: Grade, player: Side, moves: [Move]) -> (Text, List<Text>) {
   earlier: List<Round> = if player == :seller { [] } else { [round_after(:seller, [:walk_away])] }
   tab = open_saved(saved_game(earlier, round))
   expect tab.is_visible(css(".stall"))
-  page = (tab.screen(), markup(tab, "header.top-bar") + markup(tab, "main"))
-  tab.close()
-  page
+  read_and_close(tab)
 }
 
 const offers: List<Move> = [
@@ -76,9 +83,7 @@ fn friends_page(unlucky: [Side], moves: [Move], pressed: Str? = none) -> (Text, 
   )
   if pressed is some(name) { tab.click("I'm {name}") }
   expect tab.is_visible(css(if pressed is none { ".cover" } else { ".stall" }))
-  page = (tab.screen(), markup(tab, "header.top-bar") + markup(tab, "main"))
-  tab.close()
-  page
+  read_and_close(tab)
 }
 
 test "nothing on a covered page depends on either friend's face-down cards" {

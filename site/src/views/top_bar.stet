@@ -14,10 +14,8 @@ pub view TopBar(game: Game?, is_ledger_open: Bool, on.leave) {
   var looked_at: Game? = none
 
   live offers_deals = game is not none and not is_ledger_open
-  live are_deals_open = @offers_deals
-    and @looked_at is some(seen)
-    and game is some(latest)
-    and latest.continues(seen)
+  live are_deals_open =
+    @offers_deals and @looked_at is some(seen) and game is some(latest) and latest.continues(seen)
 
   // The dialog follows one game, and once that has gone, it stays closed.
   task follow_game {
