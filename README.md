@@ -9,7 +9,7 @@ A haggling card game about a rug, its secrets, and what silence gives away. It's
 
 ## How to play
 
-Choose one of three rivals, or [a friend](#playing-a-friend), and play eight deals, selling and buying by turns. A rug's worth is the sum of six cards, and you see three. On your turn, pick a card to show or keep quiet, and name a price. Or accept the rival's price, or walk away. The rug's picture changes as you learn about it. At the end, a ledger shows who won and what each side's silence earned.
+Choose one of three rivals, or [a friend](#playing-a-friend), and play eight deals, selling and buying by turns. A rug's worth is the sum of six cards, and you see three. On your turn, pick a card to show or keep quiet, and name a price. Or accept the rival's price, or walk away. The rug's picture changes as you learn about it, and ["Deals so far"](#deals-so-far) shows how the score came about. At the end, a ledger shows who won and what each side's silence earned.
 
 However a deal ends, its account comes into view and its heading takes the focus, where Enter and the space bar leave the game as it is. A reload does the same, and if a dialog is open, it happens once that has closed. One Tab reaches "Next rug" or "Open the ledger".
 
@@ -34,8 +34,8 @@ While a deal is open, nothing on the page depends on a player's face-down cards,
 
 - **A deal that's still open** has a line that gives nothing away, since its worth would tell you what the other side holds. It has the rug, and how many cards each side has face down so far. Its worth is "hidden", its price is "not yet", and its gains and bonus are dashes. Those sort last either way, and add nothing to the sentence, whose two gains are always the score in the top bar.
 - **Looking never changes the game,** and doesn't count as opening the ledger. "Close", Escape or a click outside puts you back where you were, with your card and your price, and the focus goes where it would after "How to play". A reload closes it too.
-- **It keeps up** with the rival and with other tabs. It goes when another tab opens the ledger or gives the game up, even for a new one in the same market, and it doesn't come back by itself.
-- **On a phone** each line is a card, and the button makes the top bar no taller.
+- **It keeps up** with the rival and with other tabs. It goes when another tab opens the ledger or gives the game up, even for a new one in the same market, and it doesn't come back by itself. A new game with the same market, players and moves so far counts as the same game.
+- **On a phone** each line is a card, and the cards scroll between the title and the sentence. The button makes the top bar no taller: where room is short, the bar drops its icon and stacks the game's name.
 
 ## The rules
 
@@ -64,6 +64,7 @@ These hold for every deal, between friends too unless they speak of the rival. T
 - **The rival can't peek.** In the same frame of mind, they make the same move in the game whatever cards you're hiding.
 - **The rival plays sensibly.** Their moves are legal, they never offer or accept a price that they expect to lose by, and a counter is always better for them than the price that it turns down. What they expect is what the deal would pay if their guess were right. They take any price that they expect to give them the whole bonus, and walk away only from an eighth offer that they expect to lose by. They show a card just when one would move a fully wary guess their way more than silence would.
 - **Two friends keep their secrets.** A game has a cover just while friends are haggling. What the cover is drawn from, and the score, are the same whatever cards are face down. A turn's seat is that of the side whose turn it is, and it's the same whatever the other is hiding. That the page draws nothing else, and opens a turn only when its name is pressed, are only tested.
+- **The deals so far give nothing away, and add up to the score.** An open deal's figures are the same whatever cards are face down, and have no worth, price, gains or bonus. A finished deal's worth, price, gains and bonus are its true ones. At any point in a game, the last three columns add up to the totals that the score and the sentence are drawn from. The counts of hidden cards, and that the dialog and the top bar draw those figures, are only tested.
 - **Friends play by one set of rules.** The first named sells in the odd deals, a move is made for the side whose turn it is, and the rival's code never moves for either. Both are listened to with full wariness, and what silence earned is measured by that. A rematch has the names in the other order, and another market.
 - **A market has the same eight rugs for everyone** who starts a game in it, whoever the rival or friend is and whatever moves are made. That the link carries the market, and that the cards have equal chances, are only tested.
 - **Just the moves that the rules allow are taken.** The sides take turns, accepting keeps the price that was offered, a refused move changes nothing, and there's no ninth offer or ninth deal. You sell and buy by turns against one rival or friend, and the ledger opens only after the eighth deal.
@@ -83,6 +84,7 @@ The game isn't replayed, though, since cheating at one's own game doesn't matter
 - **What the page draws.** The cards, the rug, both charts, the score and the ledger are read back and compared with figures worked out by hand.
 - **Keeping the rival's cards out of sight.** Pages that differ only in those cards have the same words, labels, classes and shapes.
 - **The cover.** Covered pages that differ only in face-down cards are the same in that way too, and so are turns that differ only in the other friend's. Double clicks, repeated and held keys, reloads, dialogs, second tabs and tabs that have slept all stop at it.
+- **"Deals so far".** That opening, sorting and closing it change nothing, where the focus goes, and that it keeps up with the rival and other tabs, and goes with its game. Its lines have the same words and markup whatever is face down. With the longest names it needs no sideways scrolling at widths from 320 to 1600, and at 15 widths of phone the top bar is no taller with its button than without.
 - **Names.** Which are refused, that the account and the ledger never say "you", and that the longest fit at widths from 320 to 1600. With those, the cover's button needs no scrolling in three sizes of phone.
 - **The chart's labels.** The line of the guess or the worth breaks around them, by an estimate of their width that's been measured in Chromium.
 - **The chances.** Over 40,000 rugs, the grades, pairs of grades, places in the hands and bluffs come up evenly.

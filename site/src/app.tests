@@ -178,6 +178,7 @@ test "the rules open and close" {
   tab = open_tab("/")
   tab.click("How to play")
   expect tab.is_visible("Silence is heard.") and tab.is_visible("Playing a friend.")
+  expect tab.has_text(css(".help"), "“Deals so far”, in the top bar")
   tab.click("Got it")
   expect not tab.is_visible("Silence is heard.")
 }

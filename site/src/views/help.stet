@@ -35,7 +35,8 @@ pub view Help(on.close) {
     </ol>
     <p>
       "Your guess counts only cards and silences, so watch your rival's prices too. A buyer who"
-      " bids high knows something good."
+      " bids high knows something good. “Deals so far”, in the top bar, shows how the score came"
+      " about."
     </p>
     <p class="friends">
       <b>"Playing a friend. "</b>
