@@ -50,7 +50,7 @@ While a deal is open, nothing on the page depends on a player's face-down cards,
 
 ## What's proved
 
-These hold for every deal, between friends too unless they speak of the rival. They're in the rules under site/src/rules, and one claim in site/src/app.stet covers the page's handlers. The proofs stop there: that the page passes on your moves and draws the results is only tested.
+These hold for every deal, between friends too unless they speak of the rival. They're in the rules under site/src/rules, and one claim in site/src/app.stet covers the page's handlers. The proofs stop there. That the page gives those rules your moves and the game that your tab last knew, and draws their results, is only tested.
 
 - **Revealed cards are true.** A card that a side shows is one that it was dealt, and it's shown only once. A rug has one card for each aspect.
 - **The worth never changes during a deal.** It's the sum of the six cards, and no move changes a card.
@@ -60,18 +60,18 @@ These hold for every deal, between friends too unless they speak of the rival. T
   - While you've shown nothing, every silence moves the guess against you. Any counter to a silent first offer is worse for you than three average cards would get.
   - A card that you show counts once, at its true value. Your prices can decide whether they counter, but not with what.
   - Exactly how far later silences and shown cards move the guess at the rest, and the size of each rival's margin, are only tested.
-- **The game plays the move that those claims speak of,** chosen from the rival's own seat, with the wariness that they have in that deal. Between deals, that wariness changes as described above.
-- **The rival can't peek.** In the same frame of mind, they make the same move in the game whatever cards you're hiding.
+- **The game makes the move that the rival chose,** from their own cards, the offers so far and their wariness in that deal. Between deals, that wariness changes as described above.
+- **The rival can't peek.** With the same cards, wariness and bluff, they answer the same offers with the same move, whatever you're hiding.
 - **The rival plays sensibly.** Their moves are legal, they never offer or accept a price that they expect to lose by, and a counter is always better for them than the price that it turns down. What they expect is what the deal would pay if their guess were right. They take any price that they expect to give them the whole bonus, and walk away only from an eighth offer that they expect to lose by. They show a card just when one would move a fully wary guess their way more than silence would.
-- **Two friends keep their secrets.** A game has a cover just while friends are haggling. What the cover is drawn from, and the score, are the same whatever cards are face down. A turn's seat is that of the side whose turn it is, and it's the same whatever the other is hiding. That the page draws nothing else, and opens a turn only when its name is pressed, are only tested.
-- **The deals so far give nothing away, and add up to the score.** An open deal's figures are the same whatever cards are face down, and have no worth, price, gains or bonus. A finished deal's worth, price, gains and bonus are its true ones. At any point in a game, the last three columns add up to the totals that the score and the sentence are drawn from. The counts of hidden cards, and that the dialog and the top bar draw those figures, are only tested.
+- **Two friends keep their secrets.** A game has a cover just while friends are haggling. The cover's facts and the score are the same whatever cards are face down. A turn belongs to the friend who's to move, and the cards and offers that they know are the same whatever the other is hiding. That the page draws nothing more, and opens a turn only when its name is pressed, are only tested.
+- **The deals so far give nothing away, and add up to the score.** An open deal's figures are the same whatever cards are face down, and have no worth, price, gains or bonus. A finished deal's worth, price, gains and bonus are its true ones. At any point in a game, the last three columns add up to the totals that the score and the sentence are drawn from. The counts of hidden cards, and which deal's number and rug go with each line, are only tested.
 - **Friends play by one set of rules.** The first named sells in the odd deals, a move is made for the side whose turn it is, and the rival's code never moves for either. Both are listened to with full wariness, and what silence earned is measured by that. A rematch has the names in the other order, and another market.
 - **A market has the same eight rugs for everyone** who starts a game in it, whoever the rival or friend is and whatever moves are made. That the link carries the market, and that the cards have equal chances, are only tested.
-- **Just the moves that the rules allow are taken.** The sides take turns, accepting keeps the price that was offered, a refused move changes nothing, and there's no ninth offer or ninth deal. You sell and buy by turns against one rival or friend, and the ledger opens only after the eighth deal.
-- **Replacing a saved game loses only what you saw.** It's refused if the save has a deal, or an offer of yours or of a friend's, that your tab hadn't shown, or if your tab took its ledger to be open and it isn't. A tab opens only the ledger of the game that it shows.
+- **Just the moves that the rules allow are taken.** The sides take turns, accepting keeps the price that was offered, a refused move changes nothing, and there's no ninth offer or ninth deal. You sell and buy by turns against one rival or friend, and the ledger opens only after the eighth deal. One rule is only tested: that the page won't send a counter that's no better for you than the price on the table.
+- **A tab that's out of date can't replace newer play.** It can't replace the game once another tab has dealt a new rug, made an offer for you, or made any move between friends. Nor can it drop an unopened ledger that it took to be open, or open another game's ledger. The proof leaves out one case: that all you've done in the other tab is to accept a rival's price or walk away from them.
 - **Leaving a game whose ledger is unopened takes a yes.** On every screen and in every tab, it's replaced only after you've agreed to a question. Which question is asked, and that the page has no other way to clear the save, are only tested.
-- The rug's worth is always within the range that's worked out for you.
-- The four parts into which a gain is split add up to that gain. What a side's silence earned is the error in the guess at its face-down cards alone, and the ledger credits it to that side.
+- **The rug's worth is always within the range** that's worked out for you.
+- **A deal's account adds up.** The four parts of a gain add up to that gain. In a sale, what a side's silence earned is the error in the guess at its face-down cards alone, and the ledger credits it to that side. Who the ledger names as the winner, and as having profited from saying less, is only tested.
 
 ## What's checked as the page runs
 
