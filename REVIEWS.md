@@ -32,3 +32,30 @@ All of it was on the built page, in Chromium.
 - Two tabs, a link over a saved game, Back and Forward, and storage that's full or blocked.
 - Names with markup, quotes, control characters, joined emoji, Arabic and Hebrew. Odd prices, and odd markets in a link.
 - The top bar against the build before the ticket, at some 80 widths. It's no taller on any phone. The dialog at 320 wide, on its side, and in dark mode.
+
+## 2027-01-09, at a857d02
+
+I found no new bug. The code hasn't changed since the review above, so its two bugs are still open. That one looked mostly at the ledger and "Deals so far", and this one at the haggling and each deal's account.
+
+### For the owner to decide
+
+None of these changes a gain or loses a game. Each is in market 2's first deal.
+
+- **In a dark high-contrast theme, the chart is hard to read.** With forced colors on, "your guess", "true worth", the worth's line and the current bonus are nearly black on black. The words beside the chart still give those figures.
+- **A typed price that's beyond the chart's scale is drawn at its edge.** Type 1200 without offering it, and a tag that says 1200 stands over the tick for 900. The scale stretches only once the offer is made.
+- **On a phone, extreme prices make the chart's ticks overlap.** Between friends at 320 wide, ask 1200 and bid 50, and the last four read "900100011001200".
+- **Ilyas can call a card your best after he's seen a better one.** Ask 900 and show your fringe (140), and then ask 900 and show your dye (20). He says "A poor card, and still your best."
+- **With very large text, the first screen scrolls sideways on a phone.** At 360 wide, it's 433 wide if the browser's font size is 24. It fits at 20.
+
+### What I tried
+
+All of it was on the built page, in Chromium.
+
+- 30 whole games of random moves, against each rival and between friends, at widths from 320 to 1600. In 830 turns and 240 accounts, these all matched a separate model: the guesses, the range of the worth, the forecast for a card or a silence, the gains on the buttons, the slider, the rivals' prices, who walked away, and the four parts of each gain.
+- The case that the proof about tabs leaves out. "Give up" kept the game after another tab had accepted a rival's price, or walked away. Two tabs that offered at once agreed afterward, all eight times.
+- Storage that fills up in the middle of a game, and then has room again. The page says that it couldn't save, plays on, and saves it all at the next move.
+- A tab that's frozen or left while the rival thinks, coming Back after another tab has played on, and Back or Forward while a question is open.
+- A deal of eight offers by keyboard alone, Enter while an input method is composing, and quick taps on "Raise".
+- Quick and slow double presses on "Start", "I'm Ana", an offer, "Accept", "Open the ledger", "Rematch", "New game", "Give up", "Play again" and a rival, in five sizes of window. None did a second thing.
+- The cover, a turn and the account at 21 widths, with names of 12 emoji and scores in the thousands. The page never scrolled sideways, and no words overlapped outside the chart.
+- A game, "Share these rugs" and a rematch over plain HTTP, as on a home network.
