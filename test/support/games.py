@@ -52,6 +52,13 @@ def sell_other_rugs(tab):
         accept_turn(tab)
 
 
+def walk_away_from_other_rugs(tab):
+    """The same against a rival, but with no more sales."""
+    for _ in range(7):
+        tab.click("#next")
+        tab.click(".leave:not([aria-disabled=true])")
+
+
 def open_ledger(tab):
     tab.click("#next", "Open the ledger")
     tab.find(".ledger")

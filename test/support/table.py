@@ -85,3 +85,11 @@ def read_table(tab):
 def expect_line(line, figures, where):
     wanted = [(squeeze(label), squeeze(figure)) for label, figure in figures]
     assert line == wanted, f"{where}, the table reads {line}, and not {wanted}"
+
+
+def expect_no_sideways_scrolling(tab, where):
+    too_wide = tab.run("""
+        [...document.querySelectorAll(":has(.lines table)")]
+            .filter(box => box.scrollWidth > box.clientWidth).map(box => box.className || box.tagName)
+    """)
+    assert not too_wide, f"{where}, {too_wide} can be scrolled sideways"
