@@ -26,6 +26,10 @@ def offer(tab, price, showing=None):
     tab.click("#offer", str(price))
 
 
+def walk_away(tab):
+    tab.click(".leave:not([aria-disabled=true])")
+
+
 def take_turn(tab, price, showing=None):
     tab.click("#uncover")
     offer(tab, price, showing)
@@ -56,7 +60,7 @@ def walk_away_from_other_rugs(tab):
     """The same against a rival, but with no more sales."""
     for _ in range(7):
         tab.click("#next")
-        tab.click(".leave:not([aria-disabled=true])")
+        walk_away(tab)
 
 
 def open_ledger(tab):

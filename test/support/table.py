@@ -16,6 +16,11 @@ def shared_height(one, other):
     return min(one.y + one.height, other.y + other.height) - max(one.y, other.y)
 
 
+def is_over(run, other):
+    # The boxes of one line and the next may share their margins.
+    return run is not other and shared_height(run.box, other.box) > 5 and shared_width(run.box, other.box) > 1
+
+
 def squeeze(text):
     """Leaves out the spaces, which come and go as lines break."""
     return "".join(text.split())
@@ -64,17 +69,21 @@ class Drawing:
 
 
 def read_table(tab):
-    """For each line, each figure that can be read, after its label or its column's heading."""
+    """For each line, each figure that can be read, after its label or its column's heading.
+
+    Words that are cut off, out of view sideways or written over are left out.
+    """
     page = Drawing(tab)
     [table] = page.below(0, "TABLE")
     headings = [cell for cell in page.below(table, "TH") if cell in page.boxes]
+    drawn = page.runs_in(table, "#text") + page.runs_in(table, "::before")
 
     def label_of(cell):
         over = [it for it in headings if shared_width(page.boxes[it], page.boxes[cell]) > 1]
         return page.runs_in(cell, "::before") or [run for it in over for run in page.runs_in(it, "#text")]
 
     def read(runs):
-        return "".join(run.text for run in runs)
+        return "".join(run.text for run in runs if not any(is_over(run, other) for other in drawn))
 
     return [
         [(read(label_of(cell)), read(page.runs_in(cell, "#text"))) for cell in page.below(row, "TD")]
