@@ -28,8 +28,8 @@ h2 { margin: 0; outline: none; font-size: 1.6rem; }
 /* Below that, the table makes each line a card. Its labels get all the width that's spare. */
 @media (width <= 48rem) {
   .deals { max-width: 30rem; }
-  .deals :global(.lines table td) { display: flex; justify-content: space-between; align-items: baseline; gap: 0.5rem; padding-inline: 0; }
-  .deals :global(.lines table td::before) { flex: 1; width: auto; margin: 0; }
+  .deals :global(.lines table td:nth-child(n+2)) { display: flex; justify-content: space-between; align-items: baseline; gap: 0.5rem; padding-inline: 0; }
+  .deals :global(.lines table td:nth-child(n+2)::before) { flex: 1; width: auto; margin: 0; }
   .deals :global(.lines table td:nth-child(2)) { text-align: end; }
   .deals :global(.lines table td:nth-child(2)::before) { flex: none; }
   .deals :global(.lines table td:nth-child(n+3)) { border-top: 1px dotted var(--rule); }
