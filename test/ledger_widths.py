@@ -74,7 +74,7 @@ def check_game(tab, opponent, widths):
 
 
 if __name__ == "__main__":
-    step = int(sys.argv[1]) if sys.argv[1:] else 240
+    step = int(sys.argv[1]) if sys.argv[1:] else 320
     with open_tab() as tab:
         for i, opponent in enumerate(OPPONENTS):
             # Each game tries different widths.

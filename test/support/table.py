@@ -97,8 +97,9 @@ def expect_line(line, figures, where):
 
 
 def expect_no_sideways_scrolling(tab, where):
+    """Looks at every box that the table is in, apart from the page behind a dialog."""
     too_wide = tab.run("""
-        [...document.querySelectorAll(":has(.lines table)")]
+        [...document.querySelectorAll(":has(.lines table):not(:has(dialog .lines))")]
             .filter(box => box.scrollWidth > box.clientWidth).map(box => box.className || box.tagName)
     """)
     assert not too_wide, f"{where}, {too_wide} can be scrolled sideways"

@@ -12,20 +12,14 @@
 
 header { display: flex; align-items: center; justify-content: space-between; gap: 1rem; margin: 0; padding-bottom: 0.75rem; border-bottom: 3px double var(--rule); }
 h2 { margin: 0; outline: none; font-size: 1.6rem; }
-.totals { margin: 0; color: var(--soft-ink); }
+.totals { margin: 0; overflow-x: clip; color: var(--soft-ink); }
 
 /* The lines scroll under their headings, between the title and the sentence. */
 .deals :global(.lines table thead th) { background: var(--paper); }
 
-/* All nine columns have to fit a tablet, or a phone on its side. */
-.deals :global(.lines table td:nth-child(2)) { white-space: pre-wrap; }
-@media (48rem < width <= 64rem) {
-  .deals :global(.lines table :is(th, td)) { padding-inline: 0.25rem; font-size: 0.875rem; }
-  .deals :global(.named table th:nth-child(n+5):nth-child(-n+8) *) { max-width: 11.5vw; }
-  .totals { font-size: 0.9rem; }
-}
+@media (width <= 64rem) { .totals { font-size: 0.9rem; } }
 
-/* Below that, the table makes each line a card. Its labels get all the width that's spare. */
+/* In a narrow window, the table makes each line a card. Its labels get all the width that's spare. */
 @media (width <= 48rem) {
   .deals { max-width: 30rem; }
   .deals :global(.lines table td:nth-child(n+2)) { display: flex; justify-content: space-between; align-items: baseline; gap: 0.5rem; padding-inline: 0; }
@@ -33,5 +27,5 @@ h2 { margin: 0; outline: none; font-size: 1.6rem; }
   .deals :global(.lines table td:nth-child(2)) { text-align: end; }
   .deals :global(.lines table td:nth-child(2)::before) { flex: none; }
   .deals :global(.lines table td:nth-child(n+3)) { border-top: 1px dotted var(--rule); }
-  .totals { margin-top: -0.5rem; padding-top: 0.5rem; border-top: 3px double var(--rule); font-size: 0.9rem; }
+  .totals { margin-top: -0.5rem; padding-top: 0.5rem; border-top: 3px double var(--rule); }
 }

@@ -15,11 +15,14 @@ h2 { margin: 0; font-size: 1.4rem; }
 p { margin: 0; color: var(--soft-ink); }
 .verdict { color: var(--ink); }
 
-section { display: grid; gap: 0.5rem; }
+section { display: grid; grid-template-columns: minmax(0, 1fr); gap: 0.5rem; }
 .question { display: flex; flex-wrap: wrap; align-items: center; gap: 0.75rem 1.5rem; }
 .question hgroup { flex-basis: 20rem; }
 .yours, .theirs { display: grid; padding-left: 0.6rem; border-left: 0.6rem solid var(--you); font-size: 0.85rem; }
 .theirs { border-color: var(--them); }
 .question :global(b) { justify-self: start; font: 700 1.6rem/1.1 var(--font-heading); }
+
+/* A name of joined emoji can be wider than the page. */
+hgroup, .yours, .theirs { min-width: 0; overflow-x: clip; }
 
 .note { font-size: 0.85rem; text-align: center; }

@@ -43,6 +43,7 @@ pub view LedgerTable(label: Str, market: Int, rounds: List<Round>, names: Names)
       view cell(line, field) {
         entry = line.entry
         match field {
+          "rug" => <span>"{line.rug}"</span>
           "entry.own_gain" if entry.own_gain is some(gain) => <Gain amount={gain}/>
           "entry.their_gain" if entry.their_gain is some(gain) => <Gain amount={gain}/>
           "entry.worth" if entry.is_open() => <i>"hidden"</i>

@@ -19,7 +19,8 @@ nav button { color: var(--faint); }
 nav button:hover { color: var(--cream); background: rgb(255 255 255 / 10%); }
 
 .progress { display: flex; align-items: center; justify-content: space-between; gap: 1.1rem; white-space: nowrap; }
-.progress.named { flex-wrap: wrap; justify-content: end; row-gap: 0; white-space: pre-wrap; }
+.progress.named { flex-wrap: wrap; justify-content: end; row-gap: 0; min-width: 0; white-space: pre-wrap; }
+.named .score { min-width: 0; overflow-x: clip; }
 .named .pips { margin-right: auto; }
 .count { color: var(--faint); }
 .pips { display: flex; gap: 0.5rem; }
