@@ -48,6 +48,73 @@ def check_rival(tab):
     assert tab.texts("main") == turn
 
 
+def reload(tab):
+    tab.run("window.isLeft = true")
+    tab.send("Page.reload")
+    tab.wait_until("!window.isLeft && document.querySelector('main')")
+
+
+def back_and_then_forward(tab):
+    go(tab, -1)
+    go(tab, 1)
+
+
+def back_from_a_shared_link(tab):
+    tab.visit("/?market=3")
+    go(tab, -1)
+
+
+def back_from_a_fragment(tab):
+    tab.run("location.hash = 'rug'")
+    tab.run("document.querySelector('#uncover')?.click()")
+    tab.find(".face")
+    go(tab, -1)
+
+
+def back_from_under_a_dialog(tab):
+    tab.click("button", "How to play")
+    tab.find("dialog")
+    leave_and_come_back(tab)
+    tab.click("dialog button", "Got it")
+
+
+WAYS_TO_RETURN = [
+    reload, leave_and_come_back, back_and_then_forward, back_from_a_shared_link, back_from_a_fragment,
+    back_from_under_a_dialog,
+]
+
+
+def check_every_way_to_return(tab):
+    """Each brings the cover that the turn began with, before a card can be drawn on the screen."""
+    tab.send("Page.enable")
+    tab.send("Page.addScriptToEvaluateOnNewDocument", source="""
+        addEventListener("pageshow", () => window.cardsOnReturn = document.querySelectorAll(".face").length)
+    """)
+    go_to_another_site(tab)
+    games.start_between(tab, "Ana", "Ben")
+    faults = []
+    for name, price in [("Ana", 600), ("Ben", 430), ("Ana", 540)]:
+        tab.find("#uncover", name)
+        cover, saved = tab.texts("main"), tab.run("({...localStorage})")
+        for come_back in WAYS_TO_RETURN:
+            tab.click("#uncover")
+            tab.find(".face")
+            turn = tab.texts("main")
+            come_back(tab)
+            if tab.run("window.cardsOnReturn") or tab.texts("main") != cover:
+                faults.append(f"{come_back.__name__} in {name}'s turn")
+            else:
+                tab.click("#uncover")
+                tab.find(".face")
+                assert tab.texts("main") == turn
+            assert tab.run("({...localStorage})") == saved
+            reload(tab)
+        games.take_turn(tab, price)
+
+    assert not faults, f"A hand is open after {faults}"
+
+
 with open_tab() as tab:
+    check_every_way_to_return(tab)
     check_rival(tab)
     check_friends(tab)
