@@ -17,6 +17,14 @@ pub view Turn(game: Game, cover: Cover) {
 
   task keep_up { await session.catch_up_on_waking() }
 
+  // The browser may keep a page that's left, and show it just as it was on Back or Forward.
+  task cover_on_leaving {
+    run while @is_open
+
+    await Window.wait_for(["pagehide", "popstate"])
+    @is_open = false
+  }
+
   fn uncover() {
     session.catch_up()
     @is_open = true
