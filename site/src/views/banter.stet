@@ -1,4 +1,5 @@
 // What a rival says. Until a deal is over, that depends only on what both sides have seen.
+import ../rules/cards { Card, Side }
 import ../rules/rival { Rival }
 import ../rules/round { Round }
 
@@ -21,7 +22,28 @@ pub table Cue   | mood: Mood {
 // A rival calls a deal even if the two gains are within this of each other.
 const close_call = 40
 
+spec fn is_better(card: Card, other: Card, holder: Side) -> Bool {
+  if holder == :seller { card.value() > other.value() } else { card.value() < other.value() }
+}
+
+// Whether all that a cue's words take for granted is true of the cards that the player has shown.
+spec fn Cue.fits(self, round: Round) -> Bool {
+  player = round.deal.trader(round.player)
+  match self {
+    :greeting | :opening | :first_silence => every offer in player.offers { offer.shown is none }
+    :more_silence => player.offers.last() is some(latest) and latest.shown is none
+    :strong_card | :weak_card => player.offers.last()?.shown is some(card)
+      and every offer in player.offers {
+        if offer.shown is some(other) { not is_better(other, card, round.player) }
+      }
+    :open_hand => every card in player.hand { player.has_shown(card) }
+    :won | :even | :lost | :no_deal => round.deal.is_over()
+  }
+}
+
 pub fn Cue.of(round: Round) -> Cue {
+  claim result.fits(round)
+
   if round.deal.stage == :abandoned { return :no_deal }
   if round.deal.stage == :sold {
     lead = round.deal.gain(round.rival()) - round.deal.gain(round.player)
@@ -74,6 +96,10 @@ pub table line(rival: Rival, cue: Cue) -> Str {
   :ilyas  | :even          => "Correct, more or less."
   :ilyas  | :lost          => "It has been some years since anyone did that."
   :ilyas  | :no_deal       => "The rug will outlast us both."
+}
+
+pub proof fn only_the_best_card_shown_is_called_best(rival: Rival, cue: Cue) {
+  claim if line(rival, cue).contains("best") { cue is :strong_card | :weak_card }
 }
 
 // The rival's offer in their own words, if one is waiting for an answer.
