@@ -87,8 +87,8 @@ class Tab:
         self.send("Page.navigate", url=f"http://{host}:{self.port}{address}")
         self.wait_until("!window.isLeft && document.readyState == 'complete'")
 
-    def resize(self, width, height):
-        self.send("Emulation.setDeviceMetricsOverride", width=width, height=height, deviceScaleFactor=1, mobile=False)
+    def resize(self, width, height, zoom=1):
+        self.send("Emulation.setDeviceMetricsOverride", width=width, height=height, deviceScaleFactor=zoom, mobile=False)
 
     def texts(self, selector):
         return self.run(f"[...document.querySelectorAll({json.dumps(selector)})].map(it => it.textContent)")
