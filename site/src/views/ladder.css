@@ -30,4 +30,12 @@ polyline { fill: none; stroke: #b5a17c; stroke-width: 1.5; }
 
 @media (max-width: 28rem) { text, .price { font-size: 14px; } }
 
+/* A high-contrast theme replaces the paper, but leaves an SVG's colors to us. A tag brings its own. */
+@media (forced-colors: active) {
+  .ladder { --ink: CanvasText; --soft-ink: CanvasText; }
+  .passed text { opacity: 1; }
+  .guess { stroke-width: 2; }
+  .remark { fill: CanvasText; stroke: Canvas; }
+}
+
 @keyframes arrive { from { opacity: 0; } }

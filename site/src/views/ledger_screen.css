@@ -26,3 +26,13 @@ section { display: grid; grid-template-columns: minmax(0, 1fr); gap: 0.5rem; }
 hgroup, .yours, .theirs { min-width: 0; overflow-x: clip; }
 
 .note { font-size: 0.85rem; text-align: center; }
+
+/* In a high-contrast theme, each key keeps the color of its bars, and its words take the theme's. */
+@media (forced-colors: active) {
+  .yours, .theirs { forced-color-adjust: none; }
+  .question :global(p > *) { forced-color-adjust: auto; }
+}
+
+@media (forced-colors: active) and (prefers-color-scheme: dark) {
+  section { --you: #4fc3c5; --them: #ff9466; }
+}

@@ -12,3 +12,9 @@ text { fill: var(--soft-ink); font-size: 12px; text-anchor: middle; }
   .silences { grid-template-columns: repeat(4, minmax(0, 1fr)); }
   text { font-size: 15px; }
 }
+
+/* A high-contrast theme replaces the paper, so only the bars keep their sides' colors. */
+@media (forced-colors: active) {
+  .silences { --soft-ink: CanvasText; }
+  .yours text, .theirs text { fill: CanvasText; }
+}
