@@ -5,6 +5,7 @@ A haggling card game about a rug, its secrets, and what silence gives away. It's
     stet run --watch    # serves it at http://127.0.0.1:8080, and needs Node 22.15 or later
     stet prove          # proves the claims
     stet test           # runs the tests, a few of them in Chromium
+    stet test --scripts # also runs the scripts in test/, which need Python 3.10 or later
     stet release        # writes the site to site/dist, to be served at the top of a site
 
 ## How to play
@@ -12,6 +13,8 @@ A haggling card game about a rug, its secrets, and what silence gives away. It's
 Choose one of three rivals, or [a friend](#playing-a-friend), and play eight deals, selling and buying by turns. A rug's worth is the sum of six cards, and you see three. On your turn, pick a card to show or keep quiet, and name a price. Or accept the rival's price, or walk away. The rug's picture changes as you learn about it, and ["Deals so far"](#deals-so-far) shows how the score came about. At the end, a ledger shows who won and what each side's silence earned.
 
 However a deal ends, its account comes into view and its heading takes the focus, where Enter and the space bar leave the game as it is. A reload does the same, and if a dialog is open, it happens once that has closed. One Tab reaches "Next rug" or "Open the ledger".
+
+The ledger's table has rows in a window over 768 wide, and otherwise a card for each deal. Either way, every figure has its heading or label, and needs no sideways scrolling. In a high-contrast theme, both charts take the theme's color for their lines and their words, apart from the prices on their tags, and each key keeps the color of its bars.
 
 "Share these rugs" copies a link that deals a friend the same eight.
 
@@ -22,7 +25,7 @@ One game is saved in your browser, and every tab shows it. Until its ledger has 
 "Play a friend" is for two people who pass one phone or laptop between them. It asks for two names. Each is trimmed, must have 1 to 12 characters, and must differ from the other. An emoji or an accented letter is one character, however it's encoded, and "Ana" differs from "ana". The first named sells in deal 1, and gets the cards that a lone player would, in a shared link's market too. This is the one saved game, and the same questions protect it.
 
 - **The cover** comes before every turn, and both may see it. It says "Pass to Ben", and gives the deal's number, the score, who sells, the bonus and every offer so far. Its heading takes the focus, and one Tab reaches "I'm Ben". A double click or a repeated key never carries on through it.
-- **A turn** is the usual screen from that player's seat, and an offer brings the other's cover at once. It starts with no card picked, and with that player's own last price in this deal, or else the usual suggestion. A reload or a new tab starts covered, uncovering one tab uncovers no other, and a tab is covered again when another moves the game on.
+- **A turn** is the usual screen from that player's seat, and an offer brings the other's cover at once. It starts with no card picked, and with that player's own last price in this deal, or else the usual suggestion. A reload or a new tab starts covered, and so does a page that's returned to by Back or Forward. Switching to another tab or app doesn't cover a turn. Uncovering one tab uncovers no other, and a tab is covered again when another moves the game on.
 - **The rules** below apply to both players. The page never moves for anyone. Its guesses are fully wary for both, in every deal, and what silence earned is measured by them.
 - **The account and the ledger** have no cover, and use names and never "you". "Rematch" starts a game in a newly drawn market, never the one just played, with the names in the other order. Like "Play again", it never replaces a newer game from another tab.
 
@@ -46,11 +49,19 @@ While a deal is open, nothing on the page depends on a player's face-down cards,
 - **Gains.** Each side gets half the bonus. The seller also gains the price less the worth, and the buyer loses that. A gain can be negative.
 - **Silence.** A face-down card is first guessed at 100. A fully wary listener moves that guess halfway to the card that's worst for its holder at each silence, and takes a card that's shown as a ceiling on the rest. "Your guess" is fully wary. A rival's wariness, from 3 to 10, is how many tenths of that doubt they act on. After a deal it rises by one if your face-down cards fooled them, and falls by one if their guess erred against you.
 - **The rival** offers their guess at the worth plus a margin, part of which is a secret bluff. They read your cards and silences, but not your prices. Their offer may improve after a silence, as the margin shrinks with the bonus, but it's no better than it would have been without that silence.
+- **The rival's remarks** never contradict the cards that you've shown in that deal. They may take a card for your best until you've shown a better one, which is higher when you sell and lower when you buy. A card that's weaker than your first gets a remark of its own.
 - **What silence earned** is how far the other side's last guess at the face-down cards erred in their holder's favor, in a deal that ended in a sale. For the rival's cards that's the page's guess, since it can't know yours. A buyer who takes the first price has said least of all, so their face-down cards count in the ledger and move the rival's wariness.
+
+## Limits
+
+- Names that only look alike or blank are allowed, as when one has a zero-width space.
+- A save that can't be read is dropped without a message.
+- A typed price beyond the chart's scale is drawn at its edge until it's offered.
+- Emoji that are joined count as one character, and can't be broken across lines. If they're wider than their place, the ledger cuts them off, and the haggling and the cover may scroll sideways.
 
 ## What's proved
 
-These hold for every deal, between friends too unless they speak of the rival. They're in the rules under site/src/rules, and one claim in site/src/app.stet covers the page's handlers. The proofs stop there. That the page gives those rules your moves and the game that your tab last knew, and draws their results, is only tested.
+These hold for every deal, between friends too unless they speak of the rival. They're in the rules under site/src/rules and the remarks in site/src/views/banter.stet, and one claim in site/src/app.stet covers the page's handlers. The proofs stop there. That the page gives those rules your moves and the game that your tab last knew, and draws their results, is only tested.
 
 - **Revealed cards are true.** A card that a side shows is one that it was dealt, and it's shown only once. A rug has one card for each aspect.
 - **The worth never changes during a deal.** It's the sum of the six cards, and no move changes a card.
@@ -63,6 +74,7 @@ These hold for every deal, between friends too unless they speak of the rival. T
 - **The game makes the move that the rival chose,** from their own cards, the offers so far and their wariness in that deal. Between deals, that wariness changes as described above.
 - **The rival can't peek.** With the same cards, wariness and bluff, they answer the same offers with the same move, whatever you're hiding.
 - **The rival plays sensibly.** Their moves are legal, they never offer or accept a price that they expect to lose by, and a counter is always better for them than the price that it turns down. What they expect is what the deal would pay if their guess were right. They take any price that they expect to give them the whole bonus, and walk away only from an eighth offer that they expect to lose by. They show a card just when one would move a fully wary guess their way more than silence would.
+- **The rival's remarks fit the cards that you've shown.** One that has the word "best" comes only after a card, and only if you've shown no better one in that deal. The remark for having shown nothing, a weaker card or all three comes only when that's so. While a deal is open, no remark depends on a face-down card. That each remark's words suit its occasion has only been read over.
 - **Two friends keep their secrets.** A game has a cover just while friends are haggling. The cover's facts and the score are the same whatever cards are face down. A turn belongs to the friend who's to move, and the cards and offers that they know are the same whatever the other is hiding. That the page draws nothing more, and opens a turn only when its name is pressed, are only tested.
 - **The deals so far give nothing away, and add up to the score.** An open deal's figures are the same whatever cards are face down, and have no worth, price, gains or bonus. A finished deal's worth, price, gains and bonus are its true ones. At any point in a game, the last three columns add up to the totals that the score and the sentence are drawn from. The counts of hidden cards, and which deal's number and rug go with each line, are only tested.
 - **Friends play by one set of rules.** The first named sells in the odd deals, a move is made for the side whose turn it is, and the rival's code never moves for either. Both are listened to with full wariness, and what silence earned is measured by that. A rematch has the names in the other order, and another market.
@@ -84,6 +96,9 @@ The game isn't replayed, though, since cheating at one's own game doesn't matter
 - **What the page draws.** The cards, the rug, both charts, the score and the ledger are read back and compared with figures worked out by hand.
 - **Keeping the rival's cards out of sight.** Pages that differ only in those cards have the same words, labels, classes and shapes.
 - **The cover.** Covered pages that differ only in face-down cards are the same in that way too, and so are turns that differ only in the other friend's. Double clicks, repeated and held keys, reloads, dialogs, second tabs and tabs that have slept all stop at it.
+- **Back and Forward.** In a browser that has kept the page, each way of returning to an open turn brings its cover, with no card in the page as it reappears, and leaves the game as it was.
+- **The ledger's table.** In the ledger and in "Deals so far", every figure is whole and has its label or heading, and nothing scrolls sideways. That's tried against each rival and with six pairs of names, at about ten widths each from 320 to 1600. Give test/ledger_widths.py the argument 1, and a built site in SITE, to try every width.
+- **High contrast.** With forced colors, dark or light, each letter of both charts and the lines for the guess and the worth have a contrast of at least 4.5 to 1, and each key has the color of its player's bars.
 - **"Deals so far".** That opening, sorting and closing it change nothing, where the focus goes, and that it keeps up with the rival and other tabs, and goes with its game. Its lines have the same words and markup whatever is face down. With the longest names it needs no sideways scrolling at widths from 320 to 1600, and at 15 widths of phone the top bar is no taller with its button than without.
 - **Names.** Which are refused, that the account and the ledger never say "you", and that the longest fit at widths from 320 to 1600. With those, the cover's button needs no scrolling in three sizes of phone.
 - **The chart's labels.** The line of the guess or the worth breaks around them, by an estimate of their width that's been measured in Chromium.
@@ -93,7 +108,7 @@ The game isn't replayed, though, since cheating at one's own game doesn't matter
 - **Keeping a deal's account.** Whichever control, key, rival's move or other tab ends a deal, the heading has the focus, and Enter and the space bar change nothing. The whole account comes into view in four sizes of window.
 - A whole game, a shared link, each rival's terms, bad prices, double clicks, a held Enter, reloads, two tabs, full storage, forged saves and widths from 320 to 1600.
 
-Colors, faces and animations have only been looked at.
+The usual colors, faces and animations have only been looked at.
 
 ## The code
 
@@ -103,5 +118,6 @@ Colors, faces and animations have only been looked at.
 | site/src/session.stet | Keeping the game in the browser, asking before it's replaced, and the rival's pause before answering |
 | site/src/invitation.stet | Links to a shared set of rugs |
 | site/src/views | The screens and drawings, each with its styles |
+| test | Scripts that drive the built site in Chromium, for what a page test can't reach: labels that a style sheet draws, a page that's kept for Back, and forced colors |
 
 It uses Stet's look, icons, dialog and data table. It leaves out widgets/tooltips, since every hint is in plain view, where a finger can use it too, and widgets/shortcuts, since a turn has only a few controls, and Tab and Enter reach them. It leaves out avatar too, since a friend's whole name stands in place of a face, in that side's color.
