@@ -1,12 +1,12 @@
-import json
 import test_tabs { BrowserTab, css, open_blank_tab, open_tab, wait }
 import ./pages {
-  is_in_window, offer_as, open_deal, open_friends, open_saved, saved_game, storage_key,
+  is_in_window, offer_as, open_deal, open_friends, open_saved, save_unheard, saved_eighth_deal,
+  saved_game, unread_game, with_ledger_open,
 }
 import ./rules/friends { Friends }
 import ./rules/rival { Temper }
 import ./rules/round { Round }
-import ./rules/samples { eight_rounds, fine_dye, first_release, offer, round_after, sample_rounds }
+import ./rules/samples { fine_dye, first_release, offer, round_after, sample_rounds }
 
 with test_tabs
 
@@ -129,14 +129,13 @@ test "a saved game in which the roles don't alternate, or the rival changes, isn
 }
 
 test "a saved game whose ledger is open before the eighth deal has ended isn't loaded" {
-  last = round_after(:buyer, [offer(700)])
   for honest in [
     saved_game([], round_after(:seller, [])),
     saved_game([], round_after(:seller, [:walk_away])),
-    saved_game(eight_rounds()[..7], last),
+    saved_eighth_deal([offer(700)]),
   ] {
     expect is_loaded(honest)
-    expect not is_loaded(forge(honest, `{"game":`, `{"is_ledger_open":true,"game":`))
+    expect not is_loaded(with_ledger_open(honest))
   }
 }
 
@@ -144,7 +143,7 @@ test "a move in a tab that hasn't heard the latest offer doesn't accept a price 
   moves = [offer(900), offer(600)]
   tab = open_deal(:seller, moves)
   newer = saved_game([], round_after(:seller, moves + [offer(800), offer(500)]))
-  tab.store(:local, storage_key, newer, is_heard: false)
+  save_unheard(tab, newer)
   expect tab.is_visible("Accept 600")
   tab.click(css("#accept"))
   tab.reload()
@@ -168,7 +167,7 @@ test "giving up asks between deals too, but not once the ledger is open" {
   tab.click("Keep playing")
   expect tab.is_visible("Deal 1 of 8")
 
-  finished = open_saved(saved_game(eight_rounds()[..7], eight_rounds()[7]))
+  finished = open_saved(unread_game())
   finished.click("Open the ledger")
   finished.click("New game")
   expect finished.is_visible("Choose a rival for eight deals")
@@ -205,8 +204,7 @@ test "a double click makes one move, and not another on the button that appears"
 
 test "every screen fits a phone" {
   set_time_limit(120s)
-  rounds = eight_rounds()
-  tab = open_saved(saved_game(rounds[..7], round_after(:buyer, [offer(1200, shown: fine_dye)])))
+  tab = open_saved(saved_eighth_deal([offer(1200, shown: fine_dye)]))
   tab.resize(360, 740)
   for step in [css("#accept"), "Open the ledger", "Play again", "How to play"] {
     expect not tab.overflows_horizontally(css("html"))
@@ -233,8 +231,7 @@ const widths = [320, 360, 384, 385, 672, 673, 896, 897, 1088, 1089, 1280, 1600]
 
 test "at any width, each screen keeps its parts in their boxes" {
   set_time_limit(120s)
-  rounds = eight_rounds()
-  tab = open_saved(saved_game(rounds[..7], round_after(:buyer, [offer(1200)])))
+  tab = open_saved(saved_eighth_deal([offer(1200)]))
   tab.type("Your price", "1195")
   for step in ["Show Gold tassels, worth 180", css("#accept"), "Open the ledger", "Play again"] {
     tab.click(step)
@@ -262,16 +259,8 @@ const widest_name = "WWWWWWWWWWWW"
 
 // The eighth deal between two friends, in which the first named is to answer the seventh offer.
 fn open_long_names(second: Str) -> BrowserTab {
-  rounds = eight_rounds().map(round => Round { ..round, temper: none })
   moves = [offer(1200, shown: fine_dye)] + List.filled(6, offer(1100))
-  open_saved(
-    json.fill(
-      `{"game": {"market": 0, "earlier": ?, "current": ?, "friends": ?}}`,
-      rounds[..7],
-      round_after(:buyer, moves, temper: none),
-      Friends.named(widest_name, second),
-    )
-  )
+  open_saved(saved_eighth_deal(moves, friends: Friends.named(widest_name, second)))
 }
 
 test "at any width, the longest names keep to their boxes on every screen" {
@@ -328,7 +317,7 @@ fn open_last_deal(friend: Str?, has_touch: Bool) -> BrowserTab {
   tab = if friend is some(name) {
     open_long_names(name)
   } else {
-    open_saved(saved_game(eight_rounds()[..7], round_after(:buyer, [offer(1200)])))
+    open_saved(saved_eighth_deal([offer(1200)]))
   }
 
   if has_touch { reopen_with_touch(tab) } else { tab }

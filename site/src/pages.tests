@@ -1,35 +1,67 @@
-// Opens the page in the middle of a game whose cards are known.
+// What the page's tests share: saved games whose cards are known, the moves that play on from them,
+// and ways to read the page back.
 import json
-import test_tabs { BrowserTab, css, open_tab, wait }
+import test_tabs { BrowserTab, css, open_blank_tab, open_tab, wait }
 import ./rules/cards { Side }
 import ./rules/deal { Move }
+import ./rules/friends { Friends }
 import ./rules/round { Round }
-import ./rules/samples { round_after }
+import ./rules/samples { eight_rounds, fine_dye, offer, round_after }
+import ./rules/saved { Saved }
 
 pub const storage_key = "show-me-the-flaw"
 
-pub fn saved_game(earlier: List<Round>, current: Round) -> Text {
-  json.fill(`{"game": {"market": 0, "earlier": ?, "current": ?}}`, earlier, current)
+// The text of a save in market 0. If there are friends, they play these rounds in place of a rival.
+pub fn saved_game(earlier: List<Round>, current: Round, friends: Friends? = none) -> Text {
+  if friends is none {
+    return json.fill(`{"game": {"market": 0, "earlier": ?, "current": ?}}`, earlier, current)
+  }
+
+  json.fill(
+    `{"game": {"market": 0, "earlier": ?, "current": ?, "friends": ?}}`,
+    earlier.map(round => Round { ..round, temper: none }),
+    Round { ..current, temper: none },
+    friends,
+  )
 }
 
-pub fn open_saved(text: Str) -> BrowserTab {
-  tab = open_tab("/")
+// A game at the first deal in which the player has this side. They first buy in the second deal, so
+// a buyer has walked away from one already.
+pub fn saved_deal(round: Round, friends: Friends? = none) -> Text {
+  sale = round_after(:seller, [:walk_away])
+  saved_game(if round.player == :seller { [] } else { [sale] }, round, friends: friends)
+}
+
+// The sample game, after these moves in its eighth deal.
+pub fn saved_eighth_deal(moves: [Move], friends: Friends? = none) -> Text {
+  saved_game(eight_rounds()[..7], round_after(:buyer, moves), friends: friends)
+}
+
+// The sample game once it's over, before its ledger has been opened.
+pub fn unread_game() -> Text { saved_eighth_deal([offer(760, shown: fine_dye), :accept]) }
+
+pub fn with_ledger_open(saved: Str) -> Text {
+  expect saved.contains(`{"game":`)
+  saved.replace(`{"game":`, `{"is_ledger_open":true,"game":`)
+}
+
+// Opens the page in a browser that holds this save, or none.
+pub fn open_saved(text: Text?, at: Str = "/") -> BrowserTab {
+  tab = open_blank_tab()
   tab.store(:local, storage_key, text)
-  tab.reload()
+  tab.visit(at)
   tab
 }
 
-// The sample deal, against Soraya, after these moves. The player first buys in the second deal, so
-// a buyer has walked away from one already.
+// The sample deal, against Soraya, after these moves.
 pub fn open_deal(player: Side, moves: [Move] = []) -> BrowserTab {
-  earlier: List<Round> = if player == :seller { [] } else { [round_after(:seller, [:walk_away])] }
-  open_saved(saved_game(earlier, round_after(player, moves)))
+  open_saved(saved_deal(round_after(player, moves)))
 }
 
-// Plays market 2 against Soraya, walking away from every deal before this one.
-pub fn open_market_two(deal_number: Int) -> BrowserTab {
+// Plays market 2 against a rival, walking away from every deal before this one.
+pub fn open_market_two(deal_number: Int, against: Str = "Soraya") -> BrowserTab {
   tab = open_tab("/?market=2")
-  tab.click(css("#soraya"))
+  tab.click(css(".rival", showing: against))
   for _ in 1..deal_number {
     tab.click("Walk away")
     tab.click("Next rug")
@@ -53,12 +85,17 @@ pub fn open_friends(first: Str = "Ana", second: Str = "Ben") -> BrowserTab {
   tab
 }
 
-// Opens this player's turn, and offers a price, showing the card with this title if one is given.
-pub fn offer_as(tab: BrowserTab, name: Str, price: Int, showing: Str? = none) {
-  tab.click("I'm {name}")
-  if showing is some(title) { tab.click(css(".yours button", showing: title)) }
+// Offers a price, and shows the card that has these words on it, if any are given.
+pub fn make_offer(tab: BrowserTab, price: Int, showing: Str? = none) {
+  if showing is some(words) { tab.click(css(".yours button", showing: words)) }
   tab.type("Your price", "{price}")
   tab.press("enter")
+}
+
+// Opens this friend's turn, and makes an offer in it.
+pub fn offer_as(tab: BrowserTab, name: Str, price: Int, showing: Str? = none) {
+  tab.click("I'm {name}")
+  make_offer(tab, price, showing: showing)
 }
 
 // Plays the first deal to a sale for 540, in which each friend shows a card.
@@ -68,6 +105,22 @@ pub fn sell_first_rug(tab: BrowserTab, first: Str = "Ana", second: Str = "Ben") 
   offer_as(tab, first, 540, showing: "Braided ends")
   tab.click("I'm {second}")
   tab.click(css("#accept"))
+}
+
+pub fn saved_text(tab: BrowserTab) -> Text? { tab.stored(:local, storage_key) }
+
+pub fn saved_in(tab: BrowserTab) -> Saved {
+  json.decode<Saved>(saved_text(tab) else panic("nothing has been saved"))
+}
+
+// Saves this as another tab would while this one slept, so that it hears nothing.
+pub fn save_unheard(tab: BrowserTab, text: Text?) {
+  tab.store(:local, storage_key, text, is_heard: false)
+}
+
+// The rows of the ledger's table, with a bar between one cell and the next.
+pub fn table_lines(tab: BrowserTab) -> List<Text> {
+  tab.texts(css(".lines tbody td")).chunks(9).map(row => row.join(" | "))
 }
 
 // Whether any word that's shown or read out is "you" or begins with it.

@@ -1,23 +1,15 @@
 import json
-import test_tabs { BrowserTab, css, open_blank_tab, open_tab, wait }
-import ./pages { controls_in, open_market_two, saved_game, storage_key }
-import ./rules/samples { eight_rounds, offer, round_after, sample_rounds }
+import test_tabs { BrowserTab, css, open_tab, wait }
+import ./pages {
+  controls_in, open_market_two, open_saved, save_unheard, saved_eighth_deal, saved_game, saved_in,
+  unread_game, with_ledger_open,
+}
+import ./rules/samples { offer, round_after, sample_rounds }
 
 with test_tabs
 
-fn open_at(address: Str, text: Str?) -> BrowserTab {
-  tab = open_blank_tab()
-  tab.store(:local, storage_key, text)
-  tab.visit(address)
-  tab
-}
-
-fn stored_game(tab: BrowserTab) -> Game? {
-  json.decode<Saved>(try tab.stored(:local, storage_key)).game
-}
-
-fn controls_at(address: Str, text: Str?) -> List<Text> {
-  tab = open_at(address, text)
+fn controls_at(address: Str, text: Text?) -> List<Text> {
+  tab = open_saved(text, at: address)
   controls = controls_in(tab)
   tab.close()
   expect controls.size >= 3
@@ -30,9 +22,9 @@ test "no one press, on any screen, loses a game in progress" {
   moves = [offer(700), :walk_away][..each(0..=2)]
   text = saved_game(sample_rounds(), round_after(:buyer, moves))
   for control in controls_at(address, text) {
-    tab = open_at(address, text)
+    tab = open_saved(text, at: address)
     tab.press_in(control, "enter")
-    expect stored_game(tab) is some(game) and game.earlier.starts_with(sample_rounds())
+    expect saved_in(tab).game is some(game) and game.earlier.starts_with(sample_rounds())
     tab.close()
   }
 }
@@ -42,22 +34,17 @@ fn newer_game() -> Text {
   saved_game(sample_rounds(), round_after(:buyer, [offer(700)]))
 }
 
-// A game whose eighth deal is over, and whose ledger hasn't been opened.
-fn unread_game() -> Text { saved_game(eight_rounds()[..7], eight_rounds()[7]) }
-
-fn finished_game() -> Text {
-  unread_game().replace(`{"game":`, `{"is_ledger_open":true,"game":`)
-}
+fn finished_game() -> Text { with_ledger_open(unread_game()) }
 
 test "“Play again” in a tab that has slept doesn't erase a newer game" {
-  tab = open_at("/", finished_game())
-  tab.store(:local, storage_key, newer_game(), is_heard: false)
+  tab = open_saved(finished_game())
+  save_unheard(tab, newer_game())
   tab.click("Play again")
   expect tab.is_visible("Deal 4 of 8")
 }
 
 test "a question that was left open doesn't give up a game that was started since" {
-  (tab, other) = (open_at("/", newer_game()), open_tab("/"))
+  (tab, other) = (open_saved(newer_game()), open_tab("/"))
   tab.click("New game")
   other.click("New game")
   other.click("Give up")
@@ -67,19 +54,19 @@ test "a question that was left open doesn't give up a game that was started sinc
 }
 
 test "a game is given up even if the rival answers while the question is open" {
-  tab = open_at("/", saved_game([], round_after(:seller, [offer(900)])))
+  tab = open_saved(saved_game([], round_after(:seller, [offer(900)])))
   tab.click("New game")
   wait(2s)
-  expect stored_game(tab)?.current.deal.offer_count() == 2
+  expect saved_in(tab).game?.current.deal.offer_count() == 2
   tab.click("Give up")
   expect tab.is_visible("Choose a rival for eight deals")
 }
 
 test "a game is given up even if that answer ends the eighth deal" {
-  tab = open_at("/", saved_game(eight_rounds()[..7], round_after(:buyer, [offer(900), offer(890)])))
+  tab = open_saved(saved_eighth_deal([offer(900), offer(890)]))
   tab.click("New game")
   wait(2s)
-  expect stored_game(tab) is some(game) and game.is_over()
+  expect saved_in(tab).game is some(game) and game.is_over()
   tab.click("Give up")
   expect tab.is_visible("Choose a rival for eight deals")
 }
@@ -96,22 +83,22 @@ test "nothing that's pressed or agreed to in a tab changes a game that it hasn't
   ]
   seen = screens[each(0..5)]
   for control in controls_at(address, seen) {
-    tab = open_at(address, seen)
-    tab.store(:local, storage_key, newer_game(), is_heard: false)
+    tab = open_saved(seen, at: address)
+    save_unheard(tab, newer_game())
     tab.press_in(control, "enter")
     for yes in ["Give up", "Leave"] {
       if tab.is_visible(yes) { tab.click(yes) }
     }
 
-    expect stored_game(tab) == json.decode<Saved>(newer_game()).game
+    expect saved_in(tab).game == json.decode<Saved>(newer_game()).game
     tab.close()
   }
 }
 
 test "a game can be started over a save that can't be read, or where there's no room to save" {
-  tab = open_at("/", newer_game().first_bytes(100))
+  tab = open_saved(newer_game().first_bytes(100))
   tab.click(css("#soraya"))
-  expect stored_game(tab)?.rival() == :soraya
+  expect saved_in(tab).game?.rival() == :soraya
 
   tab.set_storage_full(true)
   tab.click("Walk away")
@@ -156,7 +143,7 @@ test "an invitation asks before it drops an unopened ledger, even after a reload
   tab.click(css("#tobias"))
   tab.click("Leave")
   expect tab.texts(css(".count, .who h2")) == ["Deal 1 of 8", "Tobias"]
-  expect stored_game(tab) == Game(5, :tobias)
+  expect saved_in(tab).game == Game(5, :tobias)
 }
 
 test "“Leave” keeps a game that another tab has started since the question was asked" {
@@ -178,7 +165,7 @@ test "“Leave” still leaves if another tab has only opened the ledger" {
   expect tab.is_visible(ledger_question)
   other.click("Open the ledger")
   tab.click("Leave")
-  expect tab.is_visible("Choose a rival for eight deals") and stored_game(tab) is none
+  expect tab.is_visible("Choose a rival for eight deals") and saved_in(tab).game is none
 }
 
 test "no one press loses an unopened ledger or marks it as read, whatever the tab last saw" {
@@ -187,20 +174,19 @@ test "no one press loses an unopened ledger or marks it as read, whatever the ta
   screens: List<Text?> = [
     unread_game(),
     none,
-    saved_game(eight_rounds()[..7], round_after(:buyer, [offer(760)])),
+    saved_eighth_deal([offer(760)]),
     // Another game's eighth account, and the ledger of an earlier game that went the same way.
-    saved_game(eight_rounds()[..7], round_after(:buyer, [:walk_away])),
+    saved_eighth_deal([:walk_away]),
     finished_game(),
   ]
   seen = screens[each(0..5)]
   for control in controls_at(address, seen) {
-    tab = open_at(address, seen)
+    tab = open_saved(seen, at: address)
     is_asked_for = seen == unread_game() and tab.texts(control) == ["Open the ledger"]
-    tab.store(:local, storage_key, unread_game(), is_heard: false)
+    save_unheard(tab, unread_game())
     tab.press_in(control, "enter")
     expected = if is_asked_for { finished_game() } else { unread_game() }
-    expect json.decode<Saved>(tab.stored(:local, storage_key) else "")
-      == json.decode<Saved>(expected)
+    expect saved_in(tab) == json.decode<Saved>(expected)
     tab.close()
   }
 }

@@ -1,7 +1,7 @@
 // What two friends see while a deal is open: a cover that both may read, and then one turn.
 import ./cards { Card, Side }
-import ./deal { Deal, Offer }
-import ./friends { Friends, Name }
+import ./deal { Offer }
+import ./friends { Name }
 import ./game { Game }
 import ./ledger { Party, total_gain }
 import ./round { Round }

@@ -1,6 +1,4 @@
-import ./samples { after, coarse_knots, fine_dye, offer, plain_wool }
-
-const soraya = Temper { rival: :soraya, wariness: 6, bluff: 24 }
+import ./samples { after, coarse_knots, fine_dye, offer, plain_wool, soraya }
 
 fn reply(moves: [Move]) -> Move {
   deal = after(moves)

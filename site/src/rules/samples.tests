@@ -22,8 +22,8 @@ pub fn sample_deal() -> Deal {
 
 pub fn offer(price: Price, shown: Card? = none) -> Move { :offer(Offer { price, shown }) }
 
-pub fn after(moves: [Move]) -> Deal {
-  var deal = sample_deal()
+pub fn after(moves: [Move], take from: Deal = sample_deal()) -> Deal {
+  var deal = from
   for move in moves { deal.play(deal.turn(), move) }
   deal
 }

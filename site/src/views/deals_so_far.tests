@@ -1,7 +1,7 @@
 import test_tabs { BrowserTab, css, open_tab, role, wait }
 import ../pages {
-  controls_in, offer_as, open_deal, open_friends, open_market_two, open_saved, saved_game, says_you,
-  sell_first_rug, storage_key,
+  controls_in, make_offer, offer_as, open_deal, open_friends, open_market_two, open_saved,
+  save_unheard, saved_game, saved_text, says_you, sell_first_rug, table_lines, unread_game,
 }
 import ../rules/samples { eight_rounds, offer }
 
@@ -10,10 +10,6 @@ with test_tabs
 const opener = role(:button, "Deals so far")
 
 fn is_open(tab: BrowserTab) -> Bool { tab.is_visible(role(:dialog, "Deals so far")) }
-
-fn lines(tab: BrowserTab) -> List<Text> {
-  tab.texts(css(".lines tbody td")).chunks(9).map(row => row.join(" | "))
-}
 
 fn order(tab: BrowserTab) -> Text { tab.texts(css(".lines tbody td:first-child")).join(" ") }
 
@@ -52,7 +48,8 @@ test "a sale has its line, in the ledger's columns, and “Close” leaves the a
   tab.click(opener)
   expect tab.texts(css(".deals th")).join(" | ")
     == "Deal | Rug | Worth | Price | Ana hid | Ben hid | Ana's gain | Ben's gain | Bonus"
-  expect lines(tab) == ["1 | Ana selling the Copper Kazak | 520 | 540 | 2 | 2 | +80 | +40 | 120"]
+  expect table_lines(tab)
+    == ["1 | Ana selling the Copper Kazak | 520 | 540 | 2 | 2 | +80 | +40 | 120"]
   expect sentence(tab) == "Ana's +80 and Ben's +40 make up the 120 of bonus that they saved."
   expect is_open(tab) and not says_you(tab)
   tab.click("Close")
@@ -62,7 +59,7 @@ test "a sale has its line, in the ledger's columns, and “Close” leaves the a
 test "a deal that fell through adds nothing, and Escape closes the dialog" {
   tab = open_account(2)
   tab.click(opener)
-  expect lines(tab)[1..]
+  expect table_lines(tab)[1..]
     == ["2 | Ben selling the Crimson Shiraz | 440 | no sale | 3 | 2 | 0 | 0 | 0"]
   expect sentence(tab) == "Ana's +80 and Ben's +40 make up the 120 of bonus that they saved."
   tab.press("escape")
@@ -73,7 +70,8 @@ test "the lines sort, open again in the order of the deals, and go with a reload
   tab = open_account(3)
   account = tab.screen()
   tab.click(opener)
-  expect lines(tab)[2..] == ["3 | Ana selling the Jade Heriz | 480 | 560 | 2 | 3 | +160 | 0 | 160"]
+  expect table_lines(tab)[2..]
+    == ["3 | Ana selling the Jade Heriz | 480 | 560 | 2 | 3 | +160 | 0 | 160"]
   expect sentence(tab) == "Ana's +240 and Ben's +40 make up the 280 of bonus that they saved."
   tab.click("Worth")
   expect order(tab) == "2 3 1"
@@ -116,13 +114,13 @@ test "the last account has the ledger's eight lines, and looking doesn't open th
 
   tab.click(opener)
   expect tab.texts(css(".lines td:nth-child(3)")).join(" ") == "520 440 480 400 560 520 840 400"
-  seen = lines(tab)
+  seen = table_lines(tab)
   tab.click("Close")
   tab.click("New game")
   expect tab.is_visible("Leave without opening the ledger?")
   tab.click("Stay")
   tab.click("Open the ledger")
-  expect tab.is_visible("Ana beat Ben by 200") and lines(tab) == seen
+  expect tab.is_visible("Ana beat Ben by 200") and table_lines(tab) == seen
   expect not tab.is_visible(opener)
   tab.click("Worth")
   expect order(tab) == "4 8 2 3 1 6 5 7"
@@ -130,14 +128,13 @@ test "the last account has the ledger's eight lines, and looking doesn't open th
 
 test "against a rival, the dialog speaks to the player" {
   tab = open_market_two(1)
-  tab.type("Your price", "700")
-  tab.press("enter")
+  make_offer(tab, 700)
   wait(2s)
   tab.click(css("#accept"))
   tab.click(opener)
   expect tab.texts(css(".deals th"))[4..8]
     == ["You hid", "Soraya hid", "Your gain", "Soraya's gain"]
-  expect lines(tab) == ["1 | Selling the Copper Kazak | 520 | 455 | 3 | 2 | +5 | +135 | 140"]
+  expect table_lines(tab) == ["1 | Selling the Copper Kazak | 520 | 455 | 3 | 2 | +5 | +135 | 140"]
   expect sentence(tab) == "Your +5 and Soraya's +135 make up the 140 of bonus that you saved."
 }
 
@@ -149,7 +146,7 @@ test "an open deal has a line with no worth, which is the same on the cover and 
   if name == "Ben" { offer_as(tab, "Ana", 300) }
   if each(false, true) { tab.click("I'm {name}") }
   tab.click(opener)
-  expect lines(tab) == [
+  expect table_lines(tab) == [
     "1 | Ana selling the Copper Kazak | 520 | 540 | 2 | 2 | +80 | +40 | 120",
     "2 | Ben selling the Crimson Shiraz | hidden | not yet | 3 | 2 | — | — | —",
   ]
@@ -181,23 +178,23 @@ test "no control in the dialog changes the game, the card that's picked or the p
   if is_friendly { tab.click("I'm Ana") }
   tab.click("Show Braided ends, worth 140")
   tab.type("Your price", "615")
-  (turn, saved) = (tab.screen(), tab.stored(:local, storage_key))
+  (turn, saved) = (tab.screen(), saved_text(tab))
   tab.click(opener)
   headings = controls_in(tab, ".deals thead")
   expect headings.size == 9
   for heading in headings { tab.press_in(heading, "enter") }
   tab.press_in("Close", each("enter", "escape"))
-  expect tab.screen() == turn and tab.stored(:local, storage_key) == saved
+  expect tab.screen() == turn and saved_text(tab) == saved
   expect tab.is_visible("Ask 615 and show Fringe") and tab.is_focused(opener)
 }
 
 test "when the rival ends the deal, its line fills in, and closing brings its account" {
   tab = open_deal(:seller, [offer(300)])
   tab.click(opener)
-  expect lines(tab) == ["1 | Selling the Jade Kazak | hidden | not yet | 3 | 3 | — | — | —"]
+  expect table_lines(tab) == ["1 | Selling the Jade Kazak | hidden | not yet | 3 | 3 | — | — | —"]
   expect sentence(tab) == "Your 0 and Soraya's 0 make up the 0 of bonus that you saved."
   wait(2s)
-  expect lines(tab) == ["1 | Selling the Jade Kazak | 640 | 300 | 3 | 3 | −260 | +420 | 160"]
+  expect table_lines(tab) == ["1 | Selling the Jade Kazak | 640 | 300 | 3 | 3 | −260 | +420 | 160"]
   expect sentence(tab) == "Your −260 and Soraya's +420 make up the 160 of bonus that you saved."
   expect tab.texts(css(".score")) == ["You −260", "Soraya +420"]
   tab.press_in("Close", each("enter", "escape"))
@@ -212,7 +209,7 @@ test "it keeps up with another tab, stays sorted, and closes onto the cover" {
   tab.click("Worth")
   other = open_tab("/")
   offer_as(other, "Ben", 560, showing: "Fringe")
-  expect lines(tab)[1].ends_with("hidden | not yet | 3 | 2 | — | — | —")
+  expect table_lines(tab)[1].ends_with("hidden | not yet | 3 | 2 | — | — | —")
   other.click("I'm Ana")
   other.click(css("#accept"))
   other.click("Next rug")
@@ -226,12 +223,7 @@ test "it catches up as a tab that has slept wakes" {
   tab = open_deal(:seller)
   tab.click(opener)
   tab.hide()
-  tab.store(
-    :local,
-    storage_key,
-    saved_game(eight_rounds()[..1], eight_rounds()[1]),
-    is_heard: false,
-  )
+  save_unheard(tab, saved_game(eight_rounds()[..1], eight_rounds()[1]))
   tab.show()
   expect order(tab) == "1 2"
 }
@@ -261,7 +253,7 @@ test "it goes when a link replaces the game, even with the same friends in the s
 }
 
 test "it goes when another tab opens the ledger, whose heading takes the focus" {
-  tab = open_saved(saved_game(eight_rounds()[..7], eight_rounds()[7]))
+  tab = open_saved(unread_game())
   tab.click(opener)
   open_tab("/").click("Open the ledger")
   expect not is_open(tab) and tab.is_focused(role(:heading, "Soraya beat you by 810"))

@@ -1,5 +1,5 @@
 import test_tabs { css, open_tab, role, wait }
-import ../pages { give_names, open_friends, open_market_two, storage_key }
+import ../pages { give_names, make_offer, open_friends, open_market_two, saved_text }
 
 with test_tabs
 
@@ -17,7 +17,7 @@ test "names that won't do start nothing, and the page says why" {
   )
   tab = open_friends(first, second)
   expect tab.texts(css(".names .problem")) == ["{why}"] and tab.is_focused(css(field))
-  expect tab.stored(:local, storage_key) is none
+  expect saved_text(tab) is none
 
   tab.type(css(field), " Cy ")
   expect not tab.is_visible(why)
@@ -36,24 +36,23 @@ test "friends can start without a link, or think better of it" {
   tab = open_tab("/")
   tab.click("Play a friend")
   tab.click("Cancel")
-  expect tab.stored(:local, storage_key) is none and tab.count(css("form")) == 0
+  expect saved_text(tab) is none and tab.count(css("form")) == 0
   give_names(tab, "Ana", "Ben")
   expect tab.is_visible("Pass to Ana")
 }
 
 test "playing a friend asks before it replaces a game against a rival" {
   tab = open_market_two(1)
-  tab.type("Your price", "700")
-  tab.press("enter")
+  make_offer(tab, 700)
   wait(2s)
   expect tab.is_visible("Look: matted wool. I'll give 455.")
-  saved = tab.stored(:local, storage_key)
+  saved = saved_text(tab)
 
   tab.visit("/?market=2")
   give_names(tab, "Ana", "Ben")
   expect tab.is_visible("Give up the game that you're playing?")
   tab.click("Keep playing")
-  expect tab.stored(:local, storage_key) == saved
+  expect saved_text(tab) == saved
 
   give_names(tab, "Ana", "Ben")
   tab.click("Give up")

@@ -1,18 +1,18 @@
 import json
 import test_tabs { BrowserTab, css }
 import ../pages {
-  offer_as, open_friends, open_saved, saved_game, says_you, sell_first_rug, storage_key,
+  offer_as, open_friends, open_saved, save_unheard, saved_eighth_deal, saved_game, saved_in,
+  saved_text, says_you, sell_first_rug, table_lines, unread_game,
 }
 import ../rules/saved { Saved }
-import ../rules/samples { eight_rounds, offer, round_after }
+import ../rules/samples { offer, round_after }
 
 with test_tabs
 
 const ilyas = Names { rival: "Ilyas" }
 
 fn open_ledger() -> BrowserTab {
-  rounds = eight_rounds()
-  tab = open_saved(saved_game(rounds[..7], rounds[7]))
+  tab = open_saved(unread_game())
   tab.click("Open the ledger")
   tab
 }
@@ -29,7 +29,7 @@ test "the ledger says who won, and who profited from saying less" {
 test "each deal has its line" {
   tab = open_ledger()
   expect tab.count(css("tbody tr")) == 8
-  expect tab.texts(css("tbody tr:nth-child(-n+3) td")).chunks(9).map(row => row.join(" | ")) == [
+  expect table_lines(tab)[..3] == [
     "1 | Selling the Jade Kazak | 640 | 625 | 2 | 2 | +55 | +85 | 140",
     "2 | Buying the Midnight Shiraz | 640 | 760 | 3 | 2 | −40 | +200 | 160",
     "3 | Selling the Indigo Heriz | 640 | no sale | 3 | 3 | 0 | 0 | 0",
@@ -84,10 +84,9 @@ test "the verdict names whoever's silence paid better, even if they hid fewer ca
 }
 
 test "a price that was turned down isn't listed as a sale" {
-  tab = open_saved(saved_game(eight_rounds()[..7], round_after(:buyer, [offer(700), :walk_away])))
+  tab = open_saved(saved_eighth_deal([offer(700), :walk_away]))
   tab.click("Open the ledger")
-  expect tab.texts(css("tbody tr:last-child td"))[2..].join(" | ")
-    == "640 | no sale | 3 | 3 | 0 | 0 | 0"
+  expect table_lines(tab)[7].ends_with(" | 640 | no sale | 3 | 3 | 0 | 0 | 0")
 }
 
 // Ana and Ben's game in market 2, at the account of its eighth deal.
@@ -122,7 +121,7 @@ test "two friends' ledger uses their names, and a rematch turns them round" {
   expect tab.name_of(css(".silences li:first-child > svg:first-child"))
     == "Silence earned Ana 40, and Ben 80."
   expect tab.texts(css("thead th"))[4..8] == ["Ana hid", "Ben hid", "Ana's gain", "Ben's gain"]
-  expect tab.texts(css("tbody tr:nth-child(-n+2) td")).chunks(9).map(row => row.join(" | ")) == [
+  expect table_lines(tab)[..2] == [
     "1 | Ana selling the Copper Kazak | 520 | 540 | 2 | 2 | +80 | +40 | 120",
     "2 | Ben selling the Crimson Shiraz | 440 | no sale | 3 | 2 | 0 | 0 | 0",
   ]
@@ -131,17 +130,17 @@ test "two friends' ledger uses their names, and a rematch turns them round" {
   tab.click("Rematch")
   expect tab.is_visible("Pass to Ben") and tab.has_text(css(".cover h2"), "Ben is selling")
   expect tab.texts(css(".count, .score")) == ["Deal 1 of 8", "Ben 0", "Ana 0"]
-  expect json.decode<Saved>(tab.stored(:local, storage_key) else "").game?.market != 2
+  expect saved_in(tab).game?.market != 2
 }
 
 test "“Rematch” in a tab that has slept doesn't replace a newer game, or an unread replay" {
   tab = play_friends_game()
-  unread = tab.stored(:local, storage_key) else panic("the game is saved")
+  unread = saved_text(tab) else panic("the game is saved")
   tab.click("Open the ledger")
   newer = [unread, saved_game([], round_after(:seller, []))][each(0, 1)]
-  tab.store(:local, storage_key, newer, is_heard: false)
+  save_unheard(tab, newer)
   tab.click("Rematch")
-  expect json.decode<Saved>(tab.stored(:local, storage_key) else "") == json.decode<Saved>(newer)
+  expect saved_in(tab) == json.decode<Saved>(newer)
   expect tab.is_visible(css(".stall"))
 }
 

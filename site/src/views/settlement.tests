@@ -1,7 +1,7 @@
-import test_tabs { BrowserTab, css, open_tab, role, wait }
+import test_tabs { BrowserTab, css, role, wait }
 import ../pages {
-  controls_in, is_in_window, offer_as, open_deal, open_friends, says_you, sell_first_rug,
-  open_market_two, saved_game, storage_key,
+  controls_in, is_in_window, make_offer, offer_as, open_deal, open_friends, open_market_two,
+  saved_game, says_you, sell_first_rug, storage_key,
 }
 import ../rules/cards { Side }
 import ../rules/deal { Move }
@@ -59,11 +59,7 @@ test "a rival who guessed right learns nothing, and one who doubted too much say
 
 test "a rival who heard no silence doesn't claim to have doubted it" {
   // The player takes the first price, holding 260, and so the guess at each card is still 100.
-  tab = open_tab("/?market=2")
-  tab.click(css("#soraya"))
-  tab.click("Walk away")
-  tab.click("Next rug")
-  wait(2s)
+  tab = open_market_two(2)
   tab.click(css("#accept"))
   expect tab.is_visible("Your cards add up to 260") and tab.is_visible("Soraya took them for 300.")
   expect tab.texts(css(".lesson"))
@@ -110,8 +106,7 @@ test "more presses of Enter or the space bar after Accept don't skip the account
 test "an Enter that was meant for the price doesn't skip the account, even after a reload" {
   heading = role(:heading, "Sold for 300. It was worth 520.")
   tab = open_market_two(1)
-  tab.type("Your price", "300")
-  tab.press("enter")
+  make_offer(tab, 300)
   wait(2s)
   tab.press("enter")
   expect tab.is_visible("Deal 1 of 8") and tab.is_focused(heading)
@@ -219,8 +214,7 @@ test "the whole account comes into view, whoever ends the deal and after a reloa
   (width, height) = each((320, 568), (390, 844), (844, 390), (1280, 600))
   tab = open_deal(:seller)
   tab.resize(width, height)
-  tab.type("Your price", "50")
-  tab.press("enter")
+  make_offer(tab, 50)
   wait(2s)
   expect is_in_window(tab, css(".settlement"), height)
   tab.reload()

@@ -1,11 +1,10 @@
-import json
 import test_tabs { BrowserTab, css }
-import ../pages { open_saved, saved_game }
+import ../pages { open_saved, saved_deal }
 import ../rules/cards { Grade, Side }
 import ../rules/deal { Deal, Move }
 import ../rules/rival { Temper }
 import ../rules/round { Round }
-import ../rules/samples { ana_and_ben, coarse_knots, fine_dye, offer, round_after, sample_deal }
+import ../rules/samples { after, ana_and_ben, coarse_knots, fine_dye, offer, sample_deal, soraya }
 
 with test_tabs
 
@@ -24,8 +23,12 @@ fn markup(tab: BrowserTab, selector: Str) -> List<Text> {
   found
 }
 
-// The words and the markup of a screen, and then of "Deals so far" and its lines.
-fn read_and_close(tab: BrowserTab) -> (Text, List<Text>) {
+// The words and the markup of a saved game's screen, and then of "Deals so far" and its lines. With
+// `pressed`, that friend has opened their turn.
+fn read_page(saved: Text, screen: Str, pressed: Str? = none) -> (Text, List<Text>) {
+  tab = open_saved(saved)
+  if pressed is some(name) { tab.click("I'm {name}") }
+  expect tab.is_visible(css(screen))
   (words, found) = (tab.screen(), markup(tab, "header.top-bar") + markup(tab, "main"))
   tab.click("Deals so far")
   page = (words + tab.screen(), found + markup(tab, ".deals tbody"))
@@ -33,18 +36,28 @@ fn read_and_close(tab: BrowserTab) -> (Text, List<Text>) {
   page
 }
 
-// All that the page holds after these moves, when the rival's last two cards have this grade.
-fn page_with(secret: Grade, player: Side, moves: [Move]) -> (Text, List<Text>) {
+// The sample deal after these moves, when the last two cards of these sides have this grade.
+fn deal_with(secret: Grade, holders: [Side], moves: [Move]) -> Deal {
   var hands = [sample_deal().seller.hand, sample_deal().buyer.hand]
-  for place in [1, 2] { hands[Int(player.other())][place].grade = secret }
-  var deal = Deal(hands[0], hands[1])
-  for move in moves { deal.play(deal.turn(), move) }
+  for side in holders {
+    for place in [1, 2] { hands[Int(side)][place].grade = secret }
+  }
 
-  round = Round { deal, player, temper: Temper { ..samples.soraya, bluff: Int(secret) * 20 } }
-  earlier: List<Round> = if player == :seller { [] } else { [round_after(:seller, [:walk_away])] }
-  tab = open_saved(saved_game(earlier, round))
-  expect tab.is_visible(css(".stall"))
-  read_and_close(tab)
+  after(moves, from: Deal(hands[0], hands[1]))
+}
+
+// The rival's last two cards have this grade, and their bluff goes with it.
+fn rivals_page(secret: Grade, player: Side, moves: [Move]) -> (Text, List<Text>) {
+  temper = Temper { ..soraya, bluff: Int(secret) * 20 }
+  round = Round { deal: deal_with(secret, [player.other()], moves), player, temper }
+  read_page(saved_deal(round), ".stall")
+}
+
+// Ana is selling to Ben, and the last two cards of these sides are ruined.
+fn friends_page(unlucky: [Side], moves: [Move], pressed: Str? = none) -> (Text, List<Text>) {
+  round = Round { deal: deal_with(:ruined, unlucky, moves), player: :seller, temper: none }
+  screen = if pressed is none { ".cover" } else { ".stall" }
+  read_page(saved_deal(round, friends: ana_and_ben()), screen, pressed: pressed)
 }
 
 const offers: List<Move> = [
@@ -57,33 +70,14 @@ test "nothing on the page depends on the rival's face-down cards or their bluff"
   set_time_limit(120s)
   player = each(Side.seller, Side.buyer)
   moves = offers[..each(0..4)]
-  expect page_with(:ruined, player, moves) == page_with(:superb, player, moves)
+  expect rivals_page(:ruined, player, moves) == rivals_page(:superb, player, moves)
 }
 
 test "once the deal is over, both the words and the markup do depend on them" {
   set_time_limit(120s)
   (bad, good) =
-    (page_with(:ruined, :seller, [:walk_away]), page_with(:superb, :seller, [:walk_away]))
+    (rivals_page(:ruined, :seller, [:walk_away]), rivals_page(:superb, :seller, [:walk_away]))
   expect bad.0 != good.0 and bad.1 != good.1
-}
-
-// The same for Ana, who's selling, and Ben, when the last two cards of these sides are ruined. With
-// `pressed`, that player has opened their turn.
-fn friends_page(unlucky: [Side], moves: [Move], pressed: Str? = none) -> (Text, List<Text>) {
-  var hands = [sample_deal().seller.hand, sample_deal().buyer.hand]
-  for side in unlucky {
-    for place in [1, 2] { hands[Int(side)][place].grade = :ruined }
-  }
-
-  var deal = Deal(hands[0], hands[1])
-  for move in moves { deal.play(deal.turn(), move) }
-  round = Round { deal, player: :seller, temper: none }
-  tab = open_saved(
-    json.fill(`{"game": {"market": 0, "current": ?, "friends": ?}}`, round, ana_and_ben())
-  )
-  if pressed is some(name) { tab.click("I'm {name}") }
-  expect tab.is_visible(css(if pressed is none { ".cover" } else { ".stall" }))
-  read_and_close(tab)
 }
 
 test "nothing on a covered page depends on either friend's face-down cards" {

@@ -1,5 +1,5 @@
 import test_tabs { BoundingBox, BrowserTab, css, open_tab, role, wait }
-import ../pages { offer_as, open_friends, storage_key }
+import ../pages { make_offer, offer_as, open_friends, save_unheard, saved_text, storage_key }
 
 with test_tabs
 
@@ -45,12 +45,10 @@ test "a turn starts with no card picked, at that player's own last price" {
   tab.click("I'm Ana")
   expect tab.is_visible("Ask 610 in silence") and tab.count(css(`[aria-pressed="true"]`)) == 0
   expect tab.texts(css(".sheet figcaption b")) == ["440"]
-  tab.type("Your price", "430")
-  tab.press("enter")
+  make_offer(tab, 430)
   expect tab.is_visible("You can already have 430, which is at least as good for you.")
   tab.click("Show Braided ends, worth 140")
-  tab.type("Your price", "540")
-  tab.press("enter")
+  make_offer(tab, 540)
 
   tab.click("I'm Ben")
   expect tab.is_visible("Bid 430 in silence") and tab.texts(css(".sheet figcaption b")) == ["560"]
@@ -83,8 +81,7 @@ test "each tab has its own cover, which comes back when another moves the game o
 
   second.click("I'm Ben")
   expect is_covered_for(first, "Ben")
-  second.type("Your price", "430")
-  second.press("enter")
+  make_offer(second, 430)
   expect is_covered_for(first, "Ana") and is_covered_for(second, "Ana")
 
   first.click("I'm Ana")
@@ -107,18 +104,15 @@ test "more presses of Enter or the space bar open no hand, and then make no move
   expect_cover_to_stay(tab, "Ana")
   tab.press("enter")
   match each("price", "enter", "space") {
-    "price" => {
-      tab.type("Your price", "600")
-      tab.press("enter")
-    }
+    "price" => { make_offer(tab, 600) }
     key => tab.press_in(css("#offer"), key)
   }
 
   expect_cover_to_stay(tab, "Ben")
   expect tab.texts(css(".cover li")) == ["Ana asked 600 in silence"]
-  saved = tab.stored(:local, storage_key)
+  saved = saved_text(tab)
   for key in ["enter", "enter", "space", "space"] { tab.press(key) }
-  expect tab.is_visible("Your cards add up to 300") and tab.stored(:local, storage_key) == saved
+  expect tab.is_visible("Your cards add up to 300") and saved_text(tab) == saved
   tab.reload()
   expect_cover_to_stay(tab, "Ben")
 }
@@ -171,25 +165,25 @@ test "a double click on an offer stops at the cover, even with its button under 
   expect_cover_to_stay(tab, "Ben")
 
   wait(1s)
-  saved = tab.stored(:local, storage_key)
+  saved = saved_text(tab)
   tab.double_click("I'm Ben")
   tab.press("enter")
-  expect tab.is_visible("Bid 400 in silence") and tab.stored(:local, storage_key) == saved
+  expect tab.is_visible("Bid 400 in silence") and saved_text(tab) == saved
 }
 
 test "nothing that's pressed in a tab that has slept moves for a friend or opens a hand" {
   set_time_limit(120s)
   tab = open_friends()
-  before = tab.stored(:local, storage_key)
+  before = saved_text(tab)
   offer_as(tab, "Ana", 600)
-  after = tab.stored(:local, storage_key)
+  after = saved_text(tab)
   control = each("I'm Ana", "Your price", css("#offer"), "Walk away")
 
   tab.store(:local, storage_key, before)
   if control != "I'm Ana" { tab.click("I'm Ana") }
-  tab.store(:local, storage_key, after, is_heard: false)
+  save_unheard(tab, after)
   tab.press_in(control, "enter")
-  expect tab.stored(:local, storage_key) == after
+  expect saved_text(tab) == after
   expect_cover_to_stay(tab, "Ben")
 }
 
@@ -204,9 +198,9 @@ test "an open turn is covered when another tab gives the same cards to someone e
 
 test "a tab that slept through a move is covered as it wakes" {
   tab = open_friends()
-  before = tab.stored(:local, storage_key)
+  before = saved_text(tab)
   offer_as(tab, "Ana", 600)
-  after = tab.stored(:local, storage_key)
+  after = saved_text(tab)
 
   tab.store(:local, storage_key, before)
   tab.click("I'm Ana")
@@ -214,7 +208,7 @@ test "a tab that slept through a move is covered as it wakes" {
   tab.show()
   expect tab.is_visible("Your cards add up to 220")
   tab.hide()
-  tab.store(:local, storage_key, after, is_heard: false)
+  save_unheard(tab, after)
   tab.show()
   expect is_covered_for(tab, "Ben")
 }
