@@ -1,8 +1,8 @@
 import json
 import test_tabs { BrowserTab, css, open_tab, wait }
 import ./pages {
-  controls_in, open_market_two, open_saved, save_unheard, saved_eighth_deal, saved_game, saved_in,
-  unread_game, with_ledger_open,
+  controls_in, open_deal, open_market_two, open_saved, save_unheard, saved_eighth_deal, saved_game,
+  saved_in, unread_game, with_ledger_open,
 }
 import ./rules/samples { offer, round_after, sample_rounds }
 
@@ -189,4 +189,48 @@ test "no one press loses an unopened ledger or marks it as read, whatever the ta
     expect saved_in(tab) == json.decode<Saved>(expected)
     tab.close()
   }
+}
+
+test "a move in a tab that hasn't heard the latest offer doesn't accept a price unseen" {
+  moves = [offer(900), offer(600)]
+  tab = open_deal(:seller, moves)
+  newer = saved_game([], round_after(:seller, moves + [offer(800), offer(500)]))
+  save_unheard(tab, newer)
+  expect tab.is_visible("Accept 600")
+  tab.click(css("#accept"))
+  tab.reload()
+  expect tab.is_visible("Accept 500")
+}
+
+test "giving up asks first, and the rival doesn't answer a game that has gone" {
+  tab = open_deal(:buyer)
+  tab.click("New game")
+  tab.click("Keep playing")
+  expect tab.is_visible("Deal 2 of 8")
+  tab.click("New game")
+  tab.click("Give up")
+  wait(2s)
+  expect tab.is_visible("Choose a rival for eight deals")
+}
+
+test "giving up asks between deals too, but not once the ledger is open" {
+  tab = open_deal(:seller, [:walk_away])
+  tab.click("New game")
+  tab.click("Keep playing")
+  expect tab.is_visible("Deal 1 of 8")
+
+  finished = open_saved(unread_game())
+  finished.click("Open the ledger")
+  finished.click("New game")
+  expect finished.is_visible("Choose a rival for eight deals")
+}
+
+test "the game goes on when the browser can't save it" {
+  tab = open_deal(:seller)
+  tab.set_storage_full(true)
+  tab.type("Your price", "900")
+  tab.click(css("#offer"))
+  wait(2s)
+  tab.click(css("#accept"))
+  expect tab.is_visible("Sold for 540. It was worth 640.")
 }
