@@ -1,6 +1,8 @@
 // Which saves the page loads, and which it refuses.
 import test_tabs { css, open_tab }
-import ./pages { open_saved, saved_eighth_deal, saved_game, with_ledger_open }
+import ./pages {
+  offer_as, open_friends, open_saved, saved_eighth_deal, saved_game, saved_text, with_ledger_open,
+}
 import ./rules/rival { Temper }
 import ./rules/round { Round }
 import ./rules/samples { fine_dye, first_release, offer, round_after, soraya }
@@ -28,6 +30,26 @@ test "a game that the first release saved is still loaded" {
   tab = open_saved(first_release.utf8_lossy())
   expect tab.is_visible("Soraya beat you by 640")
   expect tab.texts(css(".score")) == ["You −10", "Soraya +630"]
+}
+
+const friends_save: Text = `{"game":{"market":2,"earlier":[],"current":{"deal":{`
+  + `"seller":{"hand":[{"aspect":"dye","grade":"ruined"},{"aspect":"fringe","grade":"fine"},`
+  + `{"aspect":"origin","grade":"poor"}],"offers":[{"price":600}]},`
+  + `"buyer":{"hand":[{"aspect":"wool","grade":"ruined"},{"aspect":"knots","grade":"fine"},`
+  + `{"aspect":"pile","grade":"fine"}],"offers":[{"price":430,"shown":{"aspect":"wool","grade":"ruined"}}]},`
+  + `"stage":"haggling"},"player":"seller"},"friends":{"first":"Ana","second":"Ben"}},"is_ledger_open":false}`
+
+test "two friends' game is saved as this exact text, which opens at the next cover" {
+  tab = open_friends()
+  offer_as(tab, "Ana", 600)
+  offer_as(tab, "Ben", 430, showing: "Wool")
+  expect saved_text(tab) == friends_save
+  tab.close()
+
+  reopened = open_saved(friends_save)
+  expect reopened.is_visible("Pass to Ana")
+  expect reopened.texts(css(".cover li"))
+    == ["Ana asked 600 in silence", "Ben bid 430 and showed Matted wool (20)"]
 }
 
 test "a saved game in which a card was forged isn't loaded" {

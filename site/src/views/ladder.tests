@@ -1,5 +1,5 @@
 import test_tabs { BoundingBox, BrowserTab, css, wait }
-import ../pages { open_deal }
+import ../pages { open_deal, open_market_two }
 import ../rules/cards { Card }
 import ../rules/deal { Move }
 import ../rules/samples { coarse_knots, fine_dye, gold_tassels, moth_damage, offer, signed_piece }
@@ -48,6 +48,17 @@ test "the coins and the chart agree on the bonus that's left" {
 test "the scale stretches to hold an outlandish offer" {
   tab = open_deal(:seller, [offer(1200), offer(50)])
   expect tab.attribute(css("polyline"), "points") == "396,37 68,64"
+}
+
+test "a typed price that's beyond the scale is drawn at its edge, until it's offered" {
+  tab = open_market_two(1)
+  tab.type("Your price", "1200")
+  expect tab.texts(css(".tick")).join(" ") == "200 300 400 500 600 700 800 900"
+  expect tab.texts(css(".draft")) == ["1200"]
+  expect tab.attribute(css(".draft"), "transform") == "translate(396 37)"
+  expect tab.attribute(css(".tick", showing: "900"), "x") == "396"
+  tab.press("enter")
+  expect tab.texts(css(".tick")).join(" ") == "200 300 400 500 600 700 800 900 1000 1100 1200"
 }
 
 test "the player's offers are marked as theirs when they're buying too" {

@@ -159,3 +159,18 @@ test "friends who tie, or whose silence only cost, are named too" {
   expect verdict(even, costly, names) == "Ben kept more cards face down. Ana's silence paid better."
   expect verdict(costly, costly, names).ends_with("Silence paid neither Ana nor Ben.")
 }
+
+test "friends who walk away from every deal are level, with nothing to chart" {
+  tab = open_friends()
+  for _ in 0..8 {
+    tab.click(css("#uncover"))
+    tab.click("Walk away")
+    tab.click(css("#next"))
+  }
+
+  expect tab.is_visible("Ana and Ben are level")
+  expect tab.is_visible("Ana's 0 and Ben's 0 make up the 0 of bonus that they saved.")
+  expect tab.texts(css(".question > p > *"))
+    == ["Ana hid 24 of 24 cards, for", "0", "Ben hid 24 of 24 cards, for", "0"]
+  expect tab.texts(css(".silences li > svg:first-child text")) == List<Text>.filled(8, "no sale")
+}

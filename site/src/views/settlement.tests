@@ -278,3 +278,26 @@ test "the second named sells the second rug, and the account names whoever walke
   expect tab.texts(css(".split span")) == ["Ana 0", "Ben 0", "the bonus 0"]
   expect_account_to_stay(tab)
 }
+
+test "friends who show every card know the worth, and gain nothing by silence" {
+  tab = open_friends()
+  offer_as(tab, "Ana", 700, showing: "Fringe")
+  offer_as(tab, "Ben", 400, showing: "Wool")
+  offer_as(tab, "Ana", 650, showing: "Origin")
+  offer_as(tab, "Ben", 450, showing: "Knots")
+  offer_as(tab, "Ana", 600, showing: "Dye")
+  offer_as(tab, "Ben", 480, showing: "Pile")
+  offer_as(tab, "Ana", 560)
+  offer_as(tab, "Ben", 525)
+  tab.click("I'm Ana")
+  expect tab.is_visible("You've seen every card, and it's worth 520.")
+  tab.click(css("#accept"))
+  expect tab.texts(css(".secrets")) == ["Ana hid nothing.", "Ben hid nothing."]
+  expect tab.texts(css(".parts tbody tr")) == [
+    "Half the bonus +10 +10",
+    "Own face-down cards 0 0",
+    "The other's face-down cards 0 0",
+    "Haggling +5 −5",
+  ]
+  expect tab.texts(css(".split span")) == ["Ana +15", "Ben +5", "the bonus 20"]
+}

@@ -38,3 +38,29 @@ test "a first card is taken for the best, though a better one is face down" with
   expect remark_on(tab, 900, "Dye") == "A poor card, and still your best. Noted."
   expect tab.is_visible("Accept 290")
 }
+
+test "Soraya hears a silence after a card, and then another" with test_tabs {
+  tab = open_market_two(1)
+  _ = remark_on(tab, 900, "Fringe")
+  expect tab.is_visible("Accept 545")
+  expect remark_on(tab, 900, none) == "If the rest were good news, you'd have told me."
+  expect tab.is_visible("I'll give 530.")
+  expect remark_on(tab, 900, none) == "Silent again? Then it's worse than I thought."
+  expect tab.is_visible("Look: tight knots. I'll give 530.")
+}
+
+test "Ilyas has nothing to learn from a hand that's all been shown" with test_tabs {
+  tab = open_market_two(1, against: "Ilyas")
+  for (aspect, bid) in [("Fringe", 515), ("Origin", 485)] {
+    _ = remark_on(tab, 900, aspect)
+    expect tab.is_visible("Accept {bid}")
+  }
+
+  expect remark_on(tab, 900, "Dye") == "At last, nothing left to guess."
+  tab.click(css("#accept", showing: "Accept 485"))
+  expect tab.is_visible("Sold for 485. It was worth 520.")
+  expect tab.texts(css(".causes dd")) == ["+30", "0", "+20", "−55"]
+  expect tab.texts(css(".split span")) == ["You −5", "Ilyas +65", "the bonus 60"]
+  expect tab.texts(css("blockquote p")) == ["Consider the difference a fee for the lesson."]
+  expect tab.texts(css(".lesson")).join("") == ""
+}
