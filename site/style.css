@@ -18,11 +18,11 @@
   --ink: #2c2019;
   --soft-ink: #6a5946;
 
-  /* One color stands for each side wherever it appears. */
+  /* One color stands for each party wherever it appears. */
   --teal: #17696b;
   --rust: #a8401c;
-  --you: var(--teal);
-  --them: var(--rust);
+  --player: var(--teal);
+  --opponent: var(--rust);
   --gain: #22693a;
   --loss: #ad2626;
 

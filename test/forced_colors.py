@@ -30,7 +30,7 @@ def check_ladder(tab, where, including):
 def check_silences(tab, where, including):
     check_contrast(tab, where, SILENCES, including)
     keys = colors(tab, ".question > p")
-    bars = [set(colors(tab, f".silences .{side} rect")) for side in ["yours", "theirs"]]
+    bars = [set(colors(tab, f".silences .{party} rect")) for party in ["player", "opponent"]]
     if keys[0] == keys[1] or bars != [{key} for key in keys]:
         faults.append(f"{where}, the keys are {keys}, and the bars {bars}")
 

@@ -14,7 +14,8 @@ from support.table import expect_line, expect_no_sideways_scrolling, read_table
 # than any window, so it's the one thing that may be cut off.
 FLOCK = "\u200d".join("🐑" * 100)
 
-OPPONENTS = [
+# A rival, or two friends.
+LINEUPS = [
     "Tobias", "Soraya", "Ilyas", ("Ana", "Ben"), ("Christopher", "Alexandra"), ("W" * 12, "M" * 12),
     ("🧶" * 12, "‱" * 12), ("A" + "\u2003" * 10 + "B", "عبد الرحمن"),
     ("\u200d".join("🧶" * 3) * 12, FLOCK),
@@ -24,25 +25,25 @@ OPPONENTS = [
 EDGES = [320, 768, 769, 1024, 1025, 1600]
 
 
-def play_all_but_the_last_deal(tab, opponent):
+def play_all_but_the_last_deal(tab, lineup):
     """The first deal has the longest gains, and the rest have no sale."""
-    if isinstance(opponent, str):
-        games.start_against(tab, opponent)
+    if isinstance(lineup, str):
+        games.start_against(tab, lineup)
         games.offer(tab, 50)
     else:
-        games.start_between(tab, *opponent)
+        games.start_between(tab, *lineup)
         games.take_turn(tab, 1200)
         games.accept_turn(tab)
 
     for _ in range(6):
         tab.click("#next")
-        walk_away(tab, opponent)
+        walk_away(tab, lineup)
     tab.click("#next")
     tab.find("#uncover, #accept")  # A rival opens the last deal.
 
 
-def walk_away(tab, opponent):
-    if not isinstance(opponent, str):
+def walk_away(tab, lineup):
+    if not isinstance(lineup, str):
         tab.click("#uncover")
     games.walk_away(tab)
 
@@ -63,20 +64,20 @@ def check_table(tab, widths, where):
             expect_no_sideways_scrolling(tab, at)
 
 
-def check_game(tab, opponent, widths):
-    play_all_but_the_last_deal(tab, opponent)
+def check_game(tab, lineup, widths):
+    play_all_but_the_last_deal(tab, lineup)
     tab.click("button", "Deals so far")
-    check_table(tab, widths, f"In the deals so far with {opponent}")
+    check_table(tab, widths, f"In the deals so far with {lineup}")
     tab.click(".deals button", "Close")
-    walk_away(tab, opponent)
+    walk_away(tab, lineup)
     games.open_ledger(tab)
-    check_table(tab, widths, f"In the ledger with {opponent}")
+    check_table(tab, widths, f"In the ledger with {lineup}")
 
 
 if __name__ == "__main__":
     step = int(sys.argv[1]) if sys.argv[1:] else 320
     with open_tab() as tab:
-        for i, opponent in enumerate(OPPONENTS):
+        for i, lineup in enumerate(LINEUPS):
             # Each game tries different widths.
-            first = 320 + step * i // len(OPPONENTS)
-            check_game(tab, opponent, sorted({*EDGES, *range(first, 1601, step)}))
+            first = 320 + step * i // len(LINEUPS)
+            check_game(tab, lineup, sorted({*EDGES, *range(first, 1601, step)}))

@@ -23,7 +23,7 @@ test "through a whole game, each gain follows from the cards, the price and the 
     }
 
     wait(2s)
-    price = number_in(tab, ".offer:not(.own) .price")
+    price = number_in(tab, ".offer:not(.player) .price")
     tab.click(css("#accept"))
     worth = tab.texts(css(".hand .value")).sum(value => value.to_int() else panic("not a value"))
     gain = if is_selling { 70 + price - worth } else { 80 + worth - price }

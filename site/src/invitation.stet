@@ -1,4 +1,4 @@
-// A link that lets a friend play the same eight rugs.
+// A link that invites someone else to play the same eight rugs.
 import browser
 import router
 import ./rules/game { Market }

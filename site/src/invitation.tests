@@ -8,7 +8,7 @@ test "an invitation deals that market's rugs, and then leaves the address" {
   tab = open_tab("/?market=4242")
   tab.click(css("#ilyas"))
   hand = Game(4242, :ilyas).current.deal.seller.hand
-  expect tab.texts(css(".yours .title")) == hand.map(card => "{card.title()}")
+  expect tab.texts(css(".hand.player .title")) == hand.map(card => "{card.title()}")
   expect not tab.address().contains("market")
 }
 
@@ -25,7 +25,7 @@ fn browse_rugs(tab: BrowserTab) -> List<Text> {
   seen
 }
 
-test "a friend who follows the shared link sees the same eight rugs, and the next game doesn't" {
+test "a guest who follows the shared link sees the same eight rugs, and the next game doesn't" {
   yours = open_tab("/")
   yours.click(css("#tobias"))
   rugs = browse_rugs(yours)
@@ -33,7 +33,7 @@ test "a friend who follows the shared link sees the same eight rugs, and the nex
   yours.click("Share these rugs")
   (_, query) = (yours.copied() else "").cut('?')
 
-  theirs = open_tab("/?{query else ""}", browser: "friend")
+  theirs = open_tab("/?{query else ""}", browser: "guest")
   theirs.click(css("#ilyas"))
   expect browse_rugs(theirs) == rugs
 
@@ -60,7 +60,7 @@ test "taking up an invitation asks before it replaces the game in progress" {
   invited.click(css("#ilyas"))
   invited.click("Give up")
   hand = Game(4242, :ilyas).current.deal.seller.hand
-  expect invited.texts(css(".yours .title")) == hand.map(card => "{card.title()}")
+  expect invited.texts(css(".hand.player .title")) == hand.map(card => "{card.title()}")
   expect tab.texts(css(".count, .who h2")) == ["Deal 1 of 8", "Ilyas"]
 }
 

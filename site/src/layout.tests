@@ -67,7 +67,7 @@ test "on a phone, Accept stays on the screen beside an offer that shows a card" 
 test "in a narrow window, what the rival says doesn't cover their cards" {
   tab = open_deal(:buyer, [offer(700)])
   tab.resize(1100, 800)
-  expect not tab.bounding_box(css("blockquote")).overlaps(tab.bounding_box(css(".hand.theirs")))
+  expect not tab.bounding_box(css("blockquote")).overlaps(tab.bounding_box(css(".hand.opponent")))
 }
 
 test "at any width, each screen keeps its parts in their boxes" {

@@ -87,7 +87,7 @@ pub fn open_friends(first: Str = "Ana", second: Str = "Ben") -> BrowserTab {
 
 // Offers a price, and shows the card that has these words on it, if any are given.
 pub fn make_offer(tab: BrowserTab, price: Int, showing: Str? = none) {
-  if showing is some(words) { tab.click(css(".yours button", showing: words)) }
+  if showing is some(words) { tab.click(css(".hand.player button", showing: words)) }
   tab.type("Your price", "{price}")
   tab.press("enter")
 }

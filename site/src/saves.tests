@@ -21,9 +21,9 @@ fn forge(saved: Str, part: Str, forgery: Str) -> Text {
 test "a game is still there after a reload" {
   tab = open_tab("/")
   tab.click(css("#soraya"))
-  cards = tab.texts(css(".yours .title"))
+  cards = tab.texts(css(".hand.player .title"))
   tab.reload()
-  expect cards.size == 3 and tab.texts(css(".yours .title")) == cards
+  expect cards.size == 3 and tab.texts(css(".hand.player .title")) == cards
 }
 
 test "a game that the first release saved is still loaded" {

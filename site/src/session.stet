@@ -95,12 +95,8 @@ pub fn go_on() {
 
 const thinking_time = 1100ms
 
-live is_rivals_turn = @current is some(game)
-  and game.rival() is not none
-  and game.current.is_turn_of(game.current.rival())
-
 task answer {
-  run while @is_rivals_turn
+  run while @current?.is_rivals_turn() else false
   restart on @current
 
   await sleep(thinking_time)

@@ -21,7 +21,7 @@ def start_between(tab, first, second):
 
 def offer(tab, price, showing=None):
     if showing:
-        tab.click(".yours button", showing)
+        tab.click(".hand.player button", showing)
     tab.type("#price", str(price))
     tab.click("#offer", str(price))
 

@@ -29,7 +29,7 @@ pub type Game {
   claim every index, round in @earlier {
     (round.player == :seller) == (index % 2 == 0) and round.temper?.rival == @current.temper?.rival
   }
-  // The other side is played by a rival or by a friend, and never by both.
+  // The opponent is a rival or a friend, and never both.
   claim (@current.temper is none) != (@friends is none)
   // However a game is played, it keeps its names, and its rugs stay those of its market.
   claim every method {
@@ -100,9 +100,9 @@ spec fn Game.has_markets_rugs(self) -> Bool {
     and every index, round in @earlier { is_markets_rug(@market, index, round.deal) }
 }
 
-// Two people who play one market get the same cards in each deal, whoever their rivals are and
+// Two people who play one market get the same cards in each deal, whoever their opponents are and
 // whatever moves they've made.
-pub proof fn friends_get_the_same_rugs(yours: Game, theirs: Game, index: Int) {
+pub proof fn everyone_gets_the_same_rugs(yours: Game, theirs: Game, index: Int) {
   require yours.has_markets_rugs() and theirs.has_markets_rugs() and yours.market == theirs.market
   require 0 <= index < min(yours.deal_number(), theirs.deal_number())
 
@@ -111,7 +111,12 @@ pub proof fn friends_get_the_same_rugs(yours: Game, theirs: Game, index: Int) {
   claim one.seller.hand == another.seller.hand and one.buyer.hand == another.buyer.hand
 }
 
+// The character that the page plays. A game between friends has none.
 pub fn Game.rival(self) -> Rival? { @current.temper?.rival }
+
+pub fn Game.is_rivals_turn(self) -> Bool {
+  @rival() is not none and @current.is_turn_of(@current.opponent())
+}
 
 // The side that a move on the page is made for. Between friends, it's whichever has the turn.
 pub fn Game.mover(self) -> Side {
@@ -181,7 +186,7 @@ pub fn Game.let_rival_move(edit self) {
   claim if @friends is not none { identical(self, old self) }
 
   temper = @current.temper else return
-  side = @current.rival()
+  side = @current.opponent()
   if not @current.is_turn_of(side) { return }
   move = temper.choose(Seat.at(@current.deal, side))
   @current.deal.play(side, move) catch _ { panic("a rival's moves are proved to be legal") }
@@ -202,7 +207,7 @@ pub fn the_game_keeps_your_secrets(edit one: Game, edit another: Game) {
 fn looks_alike_to_the_rival(one: Round, another: Round) -> Bool {
   one.deal.stage == another.deal.stage
     and one.deal.trader(one.player).offers == another.deal.trader(one.player).offers
-    and one.deal.trader(one.rival()) == another.deal.trader(one.rival())
+    and one.deal.trader(one.opponent()) == another.deal.trader(one.opponent())
 }
 
 pub fn Game.next_deal(edit self) {
@@ -225,7 +230,7 @@ pub fn Game.next_deal(edit self) {
 pub fn wariness_after(round: Round) -> Wariness {
   spec was = round.temper?.wariness else 10
   spec held = round.value_held_by(round.player)
-  spec guess = Seat.at(round.deal, round.rival()).their_hand().hand_guess(was)
+  spec guess = Seat.at(round.deal, round.opponent()).their_hand().hand_guess(was)
   spec was_fooled = if round.player == :seller { guess > held } else { guess < held }
   claim result
     == if guess == held { was } else if was_fooled { min(was + 1, 10) } else { max(was - 1, 3) }

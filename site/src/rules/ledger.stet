@@ -5,10 +5,11 @@ import ./game { Game }
 import ./reading { the_offers_tell_how_many_are_hidden }
 import ./round { Round }
 
-pub type Party = player | rival
+// The two who keep a score, and who change sides from one deal to the next.
+pub type Party = player | opponent
 
 pub fn Party.side_in(self, round: Round) -> Side {
-  if self == :player { round.player } else { round.rival() }
+  if self == :player { round.player } else { round.opponent() }
 }
 
 pub data Tally { gain: Int, face_down: Int, from_silence: Int }
@@ -37,12 +38,12 @@ pub fn total_bonus(rounds: [Round]) -> Int { rounds.sum(round => round.deal.bonu
 
 pub proof fn the_ledger_balances(rounds: [Round]) {
   require rounds.all(round => round.deal.is_over())
-  claim total_gain(rounds, :player) + total_gain(rounds, :rival) == total_bonus(rounds)
+  claim total_gain(rounds, :player) + total_gain(rounds, :opponent) == total_bonus(rounds)
 }
 
 // The rounds that the score and the ledger are given always meet that condition.
 pub proof fn every_games_ledger_balances(game: Game) {
-  claim Tally.of(game.settled(), :player).gain + Tally.of(game.settled(), :rival).gain
+  claim Tally.of(game.settled(), :player).gain + Tally.of(game.settled(), :opponent).gain
     == total_bonus(game.settled())
 
   the_ledger_balances(game.settled())
@@ -52,10 +53,10 @@ pub proof fn every_games_ledger_balances(game: Game) {
 pub data Entry {
   worth: Int? = none,
   price: Int? = none,
-  own_hidden: Int,
-  their_hidden: Int,
-  own_gain: Int? = none,
-  their_gain: Int? = none,
+  player_hidden: Int,
+  opponent_hidden: Int,
+  player_gain: Int? = none,
+  opponent_gain: Int? = none,
   bonus: Int? = none,
 }
 
@@ -66,18 +67,18 @@ pub fn Entry.of(round: Round) -> Entry {
   claim result.is_open() == (round.deal.stage == :haggling)
   claim result.price == if round.deal.stage == :sold { round.deal.price() } else { none }
   claim if round.deal.stage == :haggling {
-    result == Entry { own_hidden: result.own_hidden, their_hidden: result.their_hidden }
+    result == Entry { player_hidden: result.player_hidden, opponent_hidden: result.opponent_hidden }
   } else {
     result.worth == round.deal.worth()
-      and result.own_gain == round.deal.gain(side_of(:player, round))
-      and result.their_gain == round.deal.gain(side_of(:rival, round))
+      and result.player_gain == round.deal.gain(side_of(:player, round))
+      and result.opponent_gain == round.deal.gain(side_of(:opponent, round))
       and result.bonus == round.deal.bonus()
   }
 
   deal = round.deal
   so_far = Entry {
-    own_hidden: deal.trader(round.player).face_down().size,
-    their_hidden: deal.trader(round.rival()).face_down().size,
+    player_hidden: deal.trader(round.player).face_down().size,
+    opponent_hidden: deal.trader(round.opponent()).face_down().size,
   }
 
   if not deal.is_over() { return so_far }
@@ -85,8 +86,8 @@ pub fn Entry.of(round: Round) -> Entry {
     ..so_far,
     worth: deal.worth(),
     price: if deal.stage == :sold { deal.price() } else { none },
-    own_gain: deal.gain(round.player),
-    their_gain: deal.gain(round.rival()),
+    player_gain: deal.gain(round.player),
+    opponent_gain: deal.gain(round.opponent()),
     bonus: deal.bonus(),
   }
 }
@@ -95,10 +96,10 @@ pub fn Entry.is_open(self) -> Bool { @worth is none }
 
 // At any point in a game, the last three columns add up to the score and to the bonus that's saved.
 pub proof fn the_lines_add_up_to_the_score(game: Game) {
-  claim game.rounds().sum(round => Entry.of(round).own_gain else 0)
+  claim game.rounds().sum(round => Entry.of(round).player_gain else 0)
     == total_gain(game.settled(), :player)
-  claim game.rounds().sum(round => Entry.of(round).their_gain else 0)
-    == total_gain(game.settled(), :rival)
+  claim game.rounds().sum(round => Entry.of(round).opponent_gain else 0)
+    == total_gain(game.settled(), :opponent)
   claim game.rounds().sum(round => Entry.of(round).bonus else 0) == total_bonus(game.settled())
 }
 
@@ -117,6 +118,6 @@ pub proof fn an_open_line_gives_nothing_away(one: Round, another: Round) {
 }
 
 // Whoever has the larger figure, or none for a tie.
-pub fn leader(player: Int, rival: Int) -> Party? {
-  if player > rival { :player } else if rival > player { :rival } else { none }
+pub fn leader(player: Int, opponent: Int) -> Party? {
+  if player > opponent { :player } else if opponent > player { :opponent } else { none }
 }

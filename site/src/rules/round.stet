@@ -1,4 +1,4 @@
-// One deal between the player and the rival, and the account of where its gains came from.
+// One deal between the player and their opponent, and the account of where its gains came from.
 import json { Json }
 import ./cards { Card, Side, value_of }
 import ./deal { Deal, Offer, lowest_price, max_offers }
@@ -9,10 +9,11 @@ import ./seat { Seat }
 // The page advises the player as the wariest of listeners would.
 pub const player_wariness: Wariness = most_wary
 
-// Between friends there's no temper. The first named is the player, and the second is the rival.
+// A round is told from the seat of its player. In a game, that's whoever plays alone, or else the
+// first named friend. Their opponent is a rival, who has a temper, or the other friend, who hasn't.
 pub data Round is Json { deal: Deal, player: Side, temper: Temper? }
 
-pub fn Round.rival(self) -> Side { @player.other() }
+pub fn Round.opponent(self) -> Side { @player.other() }
 
 pub fn Round.seat(self) -> Seat { Seat.at(@deal, @player) }
 

@@ -59,7 +59,7 @@ pub fn Cue.of(round: Round) -> Cue {
 
   if round.deal.stage == :abandoned { return :no_deal }
   if round.deal.stage == :sold {
-    lead = round.deal.gain(round.rival()) - round.deal.gain(round.player)
+    lead = round.deal.gain(round.opponent()) - round.deal.gain(round.player)
     return if lead > close_call { :won } else if lead < -close_call { :lost } else { :even }
   }
 

@@ -5,21 +5,25 @@ import ../rules/round { Round }
 import ./gain { Gain }
 import ./words { Names }
 
-data Part { cause: Text, first: Int, second: Int }
+data Part { cause: Text, player: Int, opponent: Int }
 
 pub Part is fields.Fields
 
 fn parts_of(round: Round) -> List<Part> {
-  (first, second) = (round.account(round.player), round.account(round.rival()))
+  (player, opponent) = (round.account(round.player), round.account(round.opponent()))
   [
-    Part { cause: "Half the bonus", first: first.half_bonus, second: second.half_bonus },
-    Part { cause: "Own face-down cards", first: first.own_silence, second: second.own_silence },
+    Part { cause: "Half the bonus", player: player.half_bonus, opponent: opponent.half_bonus },
+    Part {
+      cause: "Own face-down cards",
+      player: player.own_silence,
+      opponent: opponent.own_silence,
+    },
     Part {
       cause: "The other's face-down cards",
-      first: first.their_silence,
-      second: second.their_silence,
+      player: player.their_silence,
+      opponent: opponent.their_silence,
     },
-    Part { cause: "Haggling", first: first.haggling, second: second.haggling },
+    Part { cause: "Haggling", player: player.haggling, opponent: opponent.haggling },
   ]
 }
 
@@ -27,8 +31,8 @@ fn parts_of(round: Round) -> List<Part> {
 pub view CausesTable(round: Round, names: Names) {
   live columns = [
     column("cause", "Gained from", sortable: false),
-    column("first", names.subject(), sortable: false, numeric: true),
-    column("second", names.rival, sortable: false, numeric: true),
+    column("player", names.subject(), sortable: false, numeric: true),
+    column("opponent", names.opponent, sortable: false, numeric: true),
   ]
   live table = data_table.table(parts_of(round), part => part.cause, @columns)
 
@@ -36,8 +40,8 @@ pub view CausesTable(round: Round, names: Names) {
     <data_table.Table table={@table} label="The parts of each gain" cards={false} tabindex="-1">
       view cell(part, field) {
         match field {
-          "first" => <Gain amount={part.first}/>
-          "second" => <Gain amount={part.second}/>
+          "player" => <Gain amount={part.player}/>
+          "opponent" => <Gain amount={part.opponent}/>
           else => "{part.cause}"
         }
       }

@@ -14,6 +14,6 @@
 
 .names { width: 24rem; }
 h2 { font-size: 1.6rem; }
-input { height: 2.6rem; color: var(--you); font: 700 1.2rem var(--font-heading); }
-#second-name { color: var(--them); }
+input { height: 2.6rem; color: var(--player); font: 700 1.2rem var(--font-heading); }
+#second-name { color: var(--opponent); }
 .problem { min-height: 1.4em; margin: 0; color: var(--loss); font-size: 0.9rem; }

@@ -78,7 +78,7 @@ pub view Haggle(
       }
     </p>
     <div class="choices">
-      // These stay focusable while the rival thinks, so that a keyboard doesn't lose its place.
+      // These stay focusable while a rival thinks, so that a keyboard doesn't lose its place.
       if @can_offer {
         <button
           id="offer"

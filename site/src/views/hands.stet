@@ -12,7 +12,7 @@ pub view LaidHand(round: Round, holder: Side, names: Names) {
 
   <ul
     class="hand"
-    class.theirs={holder != round.player}
+    class.opponent={holder != round.player}
     aria-label="{names.at(round, holder)}'s cards"
   >
     for i, card in trader.hand key i {
@@ -34,7 +34,7 @@ pub view LaidHand(round: Round, holder: Side, names: Names) {
 }
 
 pub view OwnHand(round: Round, picked: Card?, on.pick: Card?) {
-  <ul class="hand yours" aria-label="Your cards">
+  <ul class="hand player" aria-label="Your cards">
     for i, card in round.deal.trader(round.player).hand key i {
       is_picked = picked == card
       <li>
@@ -69,7 +69,7 @@ view Caption(round: Round, holder: Side, card: Card, label: Str) {
   }
 }
 
-// Says what the rival makes of the player's hand, and what the next offer would do to that.
+// Says what the opponent makes of the player's hand, and what the next offer would do to that.
 pub view Impression(round: Round, name: Str, picked: Card?) {
   now = round.guess_at(round.player)
   next = round.seat().own_hand_after(picked).hand_guess(round.wariness_toward(round.player))

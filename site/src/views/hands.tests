@@ -6,11 +6,12 @@ with test_tabs
 
 test "the player sees their own cards, and only those of the rival's that were shown" {
   tab = open_deal(:seller, [offer(800, shown: fine_dye), offer(625, shown: coarse_knots)])
-  expect tab.texts(css(".yours .title")) == ["Fine dye", "Moth damage", "Plain wool"]
-  expect tab.texts(css(".yours .value")) == ["140", "20", "100"]
-  expect tab.texts(css(".yours .caption")) == ["Shown", "Their guess: 88", "Their guess: 88"]
-  expect tab.texts(css(".theirs .title")) == ["Coarse knots"]
-  expect tab.texts(css(".theirs .caption")) == ["Shown", "Your guess: 120", "Your guess: 120"]
+  expect tab.texts(css(".hand.player .title")) == ["Fine dye", "Moth damage", "Plain wool"]
+  expect tab.texts(css(".hand.player .value")) == ["140", "20", "100"]
+  expect tab.texts(css(".hand.player .caption")) == ["Shown", "Their guess: 88", "Their guess: 88"]
+  expect tab.texts(css(".hand.opponent .title")) == ["Coarse knots"]
+  expect tab.texts(css(".hand.opponent .caption"))
+    == ["Shown", "Your guess: 120", "Your guess: 120"]
   expect tab.is_disabled("Show Fine dye, worth 140")
 }
 
@@ -23,7 +24,8 @@ test "the rug gives nothing away until the deal is over" {
 
   over = open_deal(:seller, [:walk_away])
   expect over.count(secrets) == 3
-  expect over.texts(css(".theirs .title")) == ["Coarse knots", "Gold tassels", "Signed piece"]
+  expect over.texts(css(".hand.opponent .title"))
+    == ["Coarse knots", "Gold tassels", "Signed piece"]
 }
 
 test "picking a card says what the rival would make of it, and picking it again puts it back" {

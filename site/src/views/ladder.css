@@ -18,12 +18,12 @@ text { fill: var(--soft-ink); font-size: 12.5px; text-anchor: middle; }
 
 polyline { fill: none; stroke: #b5a17c; stroke-width: 1.5; }
 
-.offer { --side: var(--them); animation: arrive 0.4s; }
-.own { --side: var(--you); }
+.offer { --side: var(--opponent); animation: arrive 0.4s; }
+.player { --side: var(--player); }
 .offer rect { fill: var(--side); }
 .price { fill: white; font-size: 13px; font-weight: 700; }
-.draft rect { fill: var(--paper); stroke: var(--you); stroke-dasharray: 3 2; }
-.draft .price { fill: var(--you); }
+.draft rect { fill: var(--paper); stroke: var(--player); stroke-dasharray: 3 2; }
+.draft .price { fill: var(--player); }
 
 .remark { fill: var(--side); stroke: #f1e3c2; stroke-width: 5; stroke-linejoin: round; paint-order: stroke; font-style: italic; text-anchor: start; }
 .flipped { text-anchor: end; }

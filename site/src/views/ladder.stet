@@ -61,8 +61,8 @@ pub view Ladder(round: Round, names: Names, draft: Price?) {
     <figcaption>
       if names.are_shared() {
         "{names.subject()}'s last guess at its worth was " <b>"{guess}"</b>
-        ", and {names.rival}'s was "
-        <b>"{Seat.at(round.deal, round.rival()).guess_worth(player_wariness)}"</b> "."
+        ", and {names.opponent}'s was "
+        <b>"{Seat.at(round.deal, round.opponent()).guess_worth(player_wariness)}"</b> "."
       } else if round.deal.is_over() {
         "Your last guess at its worth was " <b>"{guess}"</b> "."
       } else if least == most {
@@ -109,7 +109,7 @@ pub view Ladder(round: Round, names: Names, draft: Price?) {
           offer={offer}
           x={x_of(scale, offer.price)}
           rung={rung}
-          is_own={side == round.player}
+          is_by_player={side == round.player}
         />
       }
       if draft is some(price) and round.is_turn_of(round.player) and history.size < max_offers {
@@ -146,10 +146,10 @@ view Tag(price: Price) {
   <text class="price" y="4.5">"{price}"</text>
 }
 
-view OfferTag(offer: Offer, x: F64, rung: Int, is_own: Bool) {
+view OfferTag(offer: Offer, x: F64, rung: Int, is_by_player: Bool) {
   is_on_left = is_flipped(x, rung)
 
-  <g class="offer" class.own={is_own} transform="translate({x} {y_of(rung)})">
+  <g class="offer" class.player={is_by_player} transform="translate({x} {y_of(rung)})">
     <Tag price={offer.price}/>
     <text
       class="remark"

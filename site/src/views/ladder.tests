@@ -19,7 +19,7 @@ test "each offer is drawn at its price, a rung below the last" {
   expect tab.texts(css(".tick")) == ["200", "300", "400", "500", "600", "700", "800", "900"]
   expect tab.attribute(css("polyline"), "points") == "349,37 255,64 302,91 209,118"
   expect tab.attribute(css(".offer", showing: "600"), "transform") == "translate(255 64)"
-  expect tab.texts(css(".offer.own .price")) == ["800", "700"]
+  expect tab.texts(css(".offer.player .price")) == ["800", "700"]
   expect tab.texts(css(".remark")) == ["Fine dye", "silence", "silence", "Coarse knots"]
   tab.type("Your price", "550")
   expect tab.attribute(css(".draft"), "transform") == "translate(232 145)"
@@ -63,7 +63,7 @@ test "a typed price that's beyond the scale is drawn at its edge, until it's off
 
 test "the player's offers are marked as theirs when they're buying too" {
   tab = open_deal(:buyer, moves[..3])
-  expect tab.texts(css(".offer.own .price")) == ["600"]
+  expect tab.texts(css(".offer.player .price")) == ["600"]
 }
 
 test "the worth is only called certain once the rival's last card is shown" {

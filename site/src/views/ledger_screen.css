@@ -18,21 +18,21 @@ p { margin: 0; color: var(--soft-ink); }
 section { display: grid; grid-template-columns: minmax(0, 1fr); gap: 0.5rem; }
 .question { display: flex; flex-wrap: wrap; align-items: center; gap: 0.75rem 1.5rem; }
 .question hgroup { flex-basis: 20rem; }
-.yours, .theirs { display: grid; padding-left: 0.6rem; border-left: 0.6rem solid var(--you); font-size: 0.85rem; }
-.theirs { border-color: var(--them); }
+.player, .opponent { display: grid; padding-left: 0.6rem; border-left: 0.6rem solid var(--player); font-size: 0.85rem; }
+.opponent { border-color: var(--opponent); }
 .question :global(b) { justify-self: start; font: 700 1.6rem/1.1 var(--font-heading); }
 
 /* A name of joined emoji can be wider than the page. */
-hgroup, .yours, .theirs { min-width: 0; overflow-x: clip; }
+hgroup, .player, .opponent { min-width: 0; overflow-x: clip; }
 
 .note { font-size: 0.85rem; text-align: center; }
 
 /* In a high-contrast theme, each key keeps the color of its bars, and its words take the theme's. */
 @media (forced-colors: active) {
-  .yours, .theirs { forced-color-adjust: none; }
+  .player, .opponent { forced-color-adjust: none; }
   .question :global(p > *) { forced-color-adjust: auto; }
 }
 
 @media (forced-colors: active) and (prefers-color-scheme: dark) {
-  section { --you: #4fc3c5; --them: #ff9466; }
+  section { --player: #4fc3c5; --opponent: #ff9466; }
 }

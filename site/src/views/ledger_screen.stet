@@ -10,31 +10,36 @@ import ./portrait { Portrait }
 import ./silence_chart { SilenceChart }
 import ./words { Names }
 
-fn outcome(own: Tally, theirs: Tally, names: Names) -> (Text, Mood) {
-  match leader(own.gain, theirs.gain) {
-    some(:player) => ("{names.subject()} beat {names.rival} by {own.gain - theirs.gain}", :sour)
-    some(:rival) => ("{names.rival} beat {names.object()} by {theirs.gain - own.gain}", :pleased)
-    none => ("{names.subject()} and {names.rival} are level", :calm)
+fn outcome(player: Tally, opponent: Tally, names: Names) -> (Text, Mood) {
+  lead = (player.gain - opponent.gain).abs()
+  match leader(player.gain, opponent.gain) {
+    some(:player) => ("{names.subject()} beat {names.opponent} by {lead}", :sour)
+    some(:opponent) => ("{names.opponent} beat {names.object()} by {lead}", :pleased)
+    none => ("{names.subject()} and {names.opponent} are level", :calm)
   }
 }
 
-fn verdict(own: Tally, theirs: Tally, names: Names) -> Text {
+fn verdict(player: Tally, opponent: Tally, names: Names) -> Text {
   (each_of_them, neither, both): (Text, Text, Text) = if names.player is some(name) {
-    ("{name} and {names.rival}", "neither {name} nor {names.rival}", "{name} and {names.rival}")
+    (
+      "{name} and {names.opponent}",
+      "neither {name} nor {names.opponent}",
+      "{name} and {names.opponent}",
+    )
   } else {
     ("You each", "neither of you", "you both")
   }
 
-  quieter = match leader(own.face_down, theirs.face_down) {
+  quieter = match leader(player.face_down, opponent.face_down) {
     some(:player) => "{names.subject()} kept more cards face down."
-    some(:rival) => "{names.rival} kept more cards face down."
+    some(:opponent) => "{names.opponent} kept more cards face down."
     none => "{each_of_them} kept as many cards face down."
   }
 
-  richer = match leader(own.from_silence, theirs.from_silence) {
-    _ if max(own.from_silence, theirs.from_silence) <= 0 => "Silence paid {neither}."
+  richer = match leader(player.from_silence, opponent.from_silence) {
+    _ if max(player.from_silence, opponent.from_silence) <= 0 => "Silence paid {neither}."
     some(:player) => "{names.owner()} silence paid better."
-    some(:rival) => "{names.rival}'s silence paid better."
+    some(:opponent) => "{names.opponent}'s silence paid better."
     none => "Silence paid {both} the same."
   }
 
@@ -44,8 +49,8 @@ fn verdict(own: Tally, theirs: Tally, names: Names) -> Text {
 pub view LedgerScreen(game: Game, on.again, on.rematch) {
   rounds = game.settled()
   names = Names.of(game)
-  (own, theirs) = (Tally.of(rounds, :player), Tally.of(rounds, :rival))
-  (headline, mood) = outcome(own, theirs, names)
+  (player, opponent) = (Tally.of(rounds, :player), Tally.of(rounds, :opponent))
+  (headline, mood) = outcome(player, opponent, names)
 
   <main class="ledger paper light" class.named={game.friends is not none}>
     <header>
@@ -66,10 +71,10 @@ pub view LedgerScreen(game: Game, on.again, on.rematch) {
       <div class="question">
         <hgroup>
           <h2>"Who profited from saying less?"</h2>
-          <p class="verdict">{verdict(own, theirs, names)}</p>
+          <p class="verdict">{verdict(player, opponent, names)}</p>
         </hgroup>
-        <Silence class="yours" who={names.subject()} tally={own} deals={rounds.size}/>
-        <Silence class="theirs" who={names.rival} tally={theirs} deals={rounds.size}/>
+        <Silence class="player" who={names.subject()} tally={player} deals={rounds.size}/>
+        <Silence class="opponent" who={names.opponent} tally={opponent} deals={rounds.size}/>
       </div>
       <SilenceChart market={game.market} rounds={rounds} names={names}/>
       <p class="note">

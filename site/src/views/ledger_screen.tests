@@ -9,7 +9,7 @@ import ../rules/samples { offer, round_after }
 
 with test_tabs
 
-const ilyas = Names { rival: "Ilyas" }
+const ilyas = Names { opponent: "Ilyas" }
 
 fn open_ledger() -> BrowserTab {
   tab = open_saved(unread_game())
@@ -22,8 +22,8 @@ test "the ledger says who won, and who profited from saying less" {
   expect tab.is_visible("Soraya beat you by 810")
   expect tab.is_visible("Your +45 and Soraya's +855 make up the 900 of bonus that you saved.")
   expect tab.is_visible("You kept more cards face down. Your silence paid better.")
-  expect tab.texts(css(".question .yours > *")) == ["You hid 21 of 24 cards, for", "+408"]
-  expect tab.texts(css(".question .theirs > *")) == ["Soraya hid 18 of 24 cards, for", "+360"]
+  expect tab.texts(css(".question .player > *")) == ["You hid 21 of 24 cards, for", "+408"]
+  expect tab.texts(css(".question .opponent > *")) == ["Soraya hid 18 of 24 cards, for", "+360"]
 }
 
 test "each deal has its line" {
@@ -38,10 +38,10 @@ test "each deal has its line" {
 
 test "the bars are as tall as what silence earned" {
   tab = open_ledger()
-  expect tab.texts(css(".silences .yours")) == ["+56", "+80", "+80", "+56", "+56", "+80"]
-  expect tab.texts(css(".silences .theirs")) == ["+80", "+40", "+40", "+80", "+80", "+40"]
-  expect tab.attribute(css(".silences li:first-child .yours rect"), "height") == "77"
-  expect tab.attribute(css(".silences li:first-child .theirs rect"), "height") == "110"
+  expect tab.texts(css(".silences .player")) == ["+56", "+80", "+80", "+56", "+56", "+80"]
+  expect tab.texts(css(".silences .opponent")) == ["+80", "+40", "+40", "+80", "+80", "+40"]
+  expect tab.attribute(css(".silences li:first-child .player rect"), "height") == "77"
+  expect tab.attribute(css(".silences li:first-child .opponent rect"), "height") == "110"
 }
 
 test "sharing copies a link to this market" {
@@ -68,8 +68,8 @@ test "silence that cost the player hangs below the line, even in a game that the
   tab.click("Open the ledger")
   expect tab.is_visible("You beat Soraya by 480")
   expect tab.attribute(css(".silences li:first-child > svg > path"), "d") == "M0 96H100"
-  expect tab.attribute(css(".silences li:first-child .yours rect"), "y") == "96"
-  expect tab.attribute(css(".silences li:first-child .theirs rect"), "y") == "18"
+  expect tab.attribute(css(".silences li:first-child .player rect"), "y") == "96"
+  expect tab.attribute(css(".silences li:first-child .opponent rect"), "y") == "18"
 }
 
 test "the verdict names whoever's silence paid better, even if they hid fewer cards" {
@@ -116,8 +116,8 @@ test "two friends' ledger uses their names, and a rematch turns them round" {
   expect tab.is_visible("Ben beat Ana by 440") and not says_you(tab)
   expect tab.is_visible("Ana's −80 and Ben's +360 make up the 280 of bonus that they saved.")
   expect tab.is_visible("Ana kept more cards face down. Ben's silence paid better.")
-  expect tab.texts(css(".question .yours > *")) == ["Ana hid 23 of 24 cards, for", "−80"]
-  expect tab.texts(css(".question .theirs > *")) == ["Ben hid 22 of 24 cards, for", "+40"]
+  expect tab.texts(css(".question .player > *")) == ["Ana hid 23 of 24 cards, for", "−80"]
+  expect tab.texts(css(".question .opponent > *")) == ["Ben hid 22 of 24 cards, for", "+40"]
   expect tab.name_of(css(".silences li:first-child > svg:first-child"))
     == "Silence earned Ana 40, and Ben 80."
   expect tab.texts(css("thead th"))[4..8] == ["Ana hid", "Ben hid", "Ana's gain", "Ben's gain"]
@@ -149,7 +149,7 @@ test "a game against a rival has no rematch" {
 }
 
 test "friends who tie, or whose silence only cost, are named too" {
-  names = Names { player: "Ana", rival: "Ben" }
+  names = Names { player: "Ana", opponent: "Ben" }
   even = Tally { gain: 10, face_down: 9, from_silence: 5 }
   costly = Tally { gain: 0, face_down: 10, from_silence: -5 }
   expect outcome(even, even, names).0 == "Ana and Ben are level"

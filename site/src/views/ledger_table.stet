@@ -30,10 +30,10 @@ pub view LedgerTable(label: Str, market: Int, rounds: List<Round>, names: Names)
     column("rug", "Rug"),
     column("entry.worth", "Worth", numeric: true),
     column("entry.price", "Price", numeric: true),
-    column("entry.own_hidden", "{names.subject()} hid", numeric: true),
-    column("entry.their_hidden", "{names.rival} hid", numeric: true),
-    column("entry.own_gain", "{names.owner()} gain", numeric: true),
-    column("entry.their_gain", "{names.rival}'s gain", numeric: true),
+    column("entry.player_hidden", "{names.subject()} hid", numeric: true),
+    column("entry.opponent_hidden", "{names.opponent} hid", numeric: true),
+    column("entry.player_gain", "{names.owner()} gain", numeric: true),
+    column("entry.opponent_gain", "{names.opponent}'s gain", numeric: true),
     column("entry.bonus", "Bonus", numeric: true),
   ]
   live table = data_table.table(@lines, line => "{line.number}", @columns)
@@ -44,12 +44,14 @@ pub view LedgerTable(label: Str, market: Int, rounds: List<Round>, names: Names)
         entry = line.entry
         match field {
           "rug" => <span>"{line.rug}"</span>
-          "entry.own_gain" if entry.own_gain is some(gain) => <Gain amount={gain}/>
-          "entry.their_gain" if entry.their_gain is some(gain) => <Gain amount={gain}/>
+          "entry.player_gain" if entry.player_gain is some(gain) => <Gain amount={gain}/>
+          "entry.opponent_gain" if entry.opponent_gain is some(gain) => <Gain amount={gain}/>
           "entry.worth" if entry.is_open() => <i>"hidden"</i>
           "entry.price" if entry.is_open() => <i>"not yet"</i>
           "entry.price" if entry.price is none => "no sale"
-          "entry.own_gain" | "entry.their_gain" | "entry.bonus" if entry.is_open() => <i>"—"</i>
+          "entry.player_gain" | "entry.opponent_gain" | "entry.bonus" if entry.is_open() => <i>
+            "—"
+          </i>
           else => "{@table.cell_text(line, field)}"
         }
       }
@@ -62,7 +64,7 @@ pub view Totals(settled: List<Round>, names: Names) {
 
   "{names.owner()} "
   <Gain amount={total_gain(settled, :player)}/>
-  " and {names.rival}'s "
-  <Gain amount={total_gain(settled, :rival)}/>
+  " and {names.opponent}'s "
+  <Gain amount={total_gain(settled, :opponent)}/>
   " make up the {total_bonus(settled)} of bonus that {savers} saved."
 }

@@ -45,7 +45,7 @@ fn lesson(round: Round, name: Str) -> Text {
 }
 
 pub view Settlement(round: Round, names: Names, is_last: Bool, on.next) {
-  name = names.rival
+  name = names.opponent
 
   task bring_into_view {
     await focus_after_dialogs("outcome")
@@ -59,7 +59,7 @@ pub view Settlement(round: Round, names: Names, is_last: Bool, on.next) {
       if names.are_shared() {
         <p class="secrets">{secrets(round, round.player, names)}</p>
       }
-      <p class="secrets">{secrets(round, round.rival(), names)}</p>
+      <p class="secrets">{secrets(round, round.opponent(), names)}</p>
     </hgroup>
     if round.deal.stage != :sold {
       <p>
@@ -73,7 +73,7 @@ pub view Settlement(round: Round, names: Names, is_last: Bool, on.next) {
     <p class="split">
       <span>"{names.subject()} " <Gain amount={round.deal.gain(round.player)}/></span>
       " and "
-      <span>"{name} " <Gain amount={round.deal.gain(round.rival())}/></span>
+      <span>"{name} " <Gain amount={round.deal.gain(round.opponent())}/></span>
       " make "
       <span>"the bonus " <b>"{round.deal.bonus()}"</b></span>
     </p>

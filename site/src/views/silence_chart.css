@@ -5,8 +5,8 @@ small { color: var(--soft-ink); }
 
 path { stroke: var(--soft-ink); stroke-width: 0.7; }
 text { fill: var(--soft-ink); font-size: 12px; text-anchor: middle; }
-.yours, .yours text { fill: var(--you); font-weight: 700; }
-.theirs, .theirs text { fill: var(--them); font-weight: 700; }
+.player, .player text { fill: var(--player); font-weight: 700; }
+.opponent, .opponent text { fill: var(--opponent); font-weight: 700; }
 
 @media (max-width: 42rem) {
   .silences { grid-template-columns: repeat(4, minmax(0, 1fr)); }
@@ -16,5 +16,5 @@ text { fill: var(--soft-ink); font-size: 12px; text-anchor: middle; }
 /* A high-contrast theme replaces the paper, so only the bars keep their sides' colors. */
 @media (forced-colors: active) {
   .silences { --soft-ink: CanvasText; }
-  .yours text, .theirs text { fill: CanvasText; }
+  .player text, .opponent text { fill: CanvasText; }
 }

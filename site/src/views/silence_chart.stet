@@ -12,25 +12,25 @@ const margin = 18
 fn earned(round: Round, party: Party) -> Int { Tally.of([round], party).from_silence }
 
 pub view SilenceChart(market: Int, rounds: List<Round>, names: Names) {
-  amounts = rounds.flat_map(round => [earned(round, :player), earned(round, :rival)])
+  amounts = rounds.flat_map(round => [earned(round, :player), earned(round, :opponent)])
   highest = max(amounts.max() else 0, 40)
   lowest = min(amounts.min() else 0, 0)
   zero = margin + highest * span / (highest - lowest)
 
   <ol class="silences">
     for i, round in rounds key i {
-      yours = earned(round, :player)
-      theirs = earned(round, :rival)
+      by_player = earned(round, :player)
+      by_opponent = earned(round, :opponent)
       <li>
         <svg
           viewBox="0 0 100 {span + 2 * margin}"
           role="img"
-          aria-label="Silence earned {names.object()} {yours}, and {names.rival} {theirs}."
+          aria-label="Silence earned {names.object()} {by_player}, and {names.opponent} {by_opponent}."
         >
           <path d="M0 {zero}H100"/>
           if round.deal.stage == :sold {
-            <Bar class="yours" x={31} zero={zero} amount={yours} range={highest - lowest}/>
-            <Bar class="theirs" x={69} zero={zero} amount={theirs} range={highest - lowest}/>
+            <Bar class="player" x={31} zero={zero} amount={by_player} range={highest - lowest}/>
+            <Bar class="opponent" x={69} zero={zero} amount={by_opponent} range={highest - lowest}/>
           } else {
             <text x="50" y={zero - 6}>"no sale"</text>
           }

@@ -26,7 +26,7 @@ blockquote::before {
 
 p { margin: 0; }
 p + p { margin-top: 0.3rem; }
-strong { color: var(--them); }
+strong { color: var(--opponent); }
 
 .dots { display: flex; gap: 5px; padding: 0.45rem 0.2rem; }
 .dots i { width: 8px; height: 8px; border-radius: 50%; background: var(--soft-ink); animation: ponder 0.9s infinite; }
@@ -34,7 +34,7 @@ strong { color: var(--them); }
 .dots i:nth-child(3) { animation-delay: 0.3s; }
 @keyframes ponder { 30% { translate: 0 -4px; opacity: 0.5; } }
 
-.nameplate { align-self: center; justify-self: start; min-width: 9rem; margin: 0; padding: 0.6rem 1.25rem; border: 2px solid var(--brass); border-radius: 12px; background: var(--them); text-align: center; }
-.own { background: var(--you); }
+.nameplate { align-self: center; justify-self: start; min-width: 9rem; margin: 0; padding: 0.6rem 1.25rem; border: 2px solid var(--brass); border-radius: 12px; background: var(--opponent); text-align: center; }
+.player { background: var(--player); }
 .nameplate h2 { margin: 0; font-size: clamp(1.2rem, 6vw, 1.6rem); }
 .nameplate small { color: var(--cream); letter-spacing: 0.08em; text-transform: uppercase; }

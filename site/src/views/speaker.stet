@@ -18,7 +18,7 @@ pub view Speaker(round: Round, temper: Temper) {
       <small>"Wariness {temper.wariness}/{most_wary}"</small>
     </div>
     <blockquote aria-live="polite">
-      if round.is_turn_of(round.rival()) {
+      if round.is_turn_of(round.opponent()) {
         <span class="dots" aria-hidden="true"><i></i><i></i><i></i></span>
       } else {
         <p>{line(rival, cue)}</p>
@@ -29,7 +29,7 @@ pub view Speaker(round: Round, temper: Temper) {
 }
 
 pub view Nameplate(name: Str, side: Side, is_player: Bool = false) {
-  <hgroup class="nameplate" class.own={is_player}>
+  <hgroup class="nameplate" class.player={is_player}>
     <h2>{name}</h2>
     <small>
       if side == :seller { "Seller" } else { "Buyer" }

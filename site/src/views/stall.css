@@ -9,8 +9,8 @@
 }
 
 /* The second named keeps their color in their own turn. */
-.turned { --you: var(--rust); --them: var(--teal); }
-.turned :global(#offer) { background: var(--you); }
+.turned { --player: var(--rust); --opponent: var(--teal); }
+.turned :global(#offer) { background: var(--player); }
 
 .across, .near { display: grid; grid-template-columns: minmax(0, 1fr) 22.2rem; gap: 1rem; }
 .across { grid-area: across; }

@@ -37,11 +37,11 @@ pub view Stall(game: Game) {
       if @round.temper is some(temper) {
         <Speaker round={@round} temper={temper}/>
       } else if @names.are_shared() {
-        <Reckoning round={@round} holder={@round.rival()} names={@names}/>
+        <Reckoning round={@round} holder={@round.opponent()} names={@names}/>
       } else {
-        <Nameplate name={@names.rival} side={@round.rival()}/>
+        <Nameplate name={@names.opponent} side={@round.opponent()}/>
       }
-      <LaidHand round={@round} holder={@round.rival()} names={@names}/>
+      <LaidHand round={@round} holder={@round.opponent()} names={@names}/>
     </section>
     <section class="floor">
       <Rug design={@design} known={@round.known_cards()}/>
@@ -52,7 +52,7 @@ pub view Stall(game: Game) {
         <Reckoning round={@round} holder={@round.player} names={@names}/>
         <LaidHand round={@round} holder={@round.player} names={@names}/>
       } else {
-        <Impression round={@round} name={@names.rival} picked={@picked}/>
+        <Impression round={@round} name={@names.opponent} picked={@picked}/>
         <OwnHand round={@round} picked={@picked} on.pick={@choice = value}/>
       }
     </section>
@@ -78,7 +78,7 @@ pub view Stall(game: Game) {
       } else {
         <Haggle
           round={@round}
-          name={@names.rival}
+          name={@names.opponent}
           picked={@picked}
           price={@price}
           on.price={@typed_price = value}

@@ -61,7 +61,7 @@ view Progress(game: Game) {
     </span>
     <span class="score">"{names.subject()} " <Gain amount={total_gain(settled, :player)}/></span>
     <span class="score">
-      "{names.rival} " <Gain amount={total_gain(settled, :rival)}/>
+      "{names.opponent} " <Gain amount={total_gain(settled, :opponent)}/>
     </span>
   </div>
 }

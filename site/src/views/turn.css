@@ -11,8 +11,8 @@
 .floor { grid-area: floor; display: grid; grid-template-columns: minmax(0, 1fr) auto; align-items: center; gap: 1rem; }
 .sheet { grid-area: sheet; display: grid; gap: 0.6rem; padding: clamp(1rem, 3vw, 1.75rem); }
 
-header, li { --side: var(--them); }
-.first { --side: var(--you); }
+header, li { --side: var(--opponent); }
+.first { --side: var(--player); }
 
 header { display: grid; gap: 1rem; padding-bottom: 1.25rem; border-bottom: 3px double var(--rule); }
 h1 { margin: 0; outline: none; color: var(--side); font-size: clamp(1.7rem, 6vw, 2.6rem); line-height: 1.1; text-align: center; }

@@ -45,7 +45,7 @@ h2 { margin: 0 0 0.75rem; color: var(--cream); font-size: 1.4rem; }
 
 .rival:hover, .rival:focus-visible { translate: 0 -4px; box-shadow: 0 0 0 3px var(--brass); }
 .rival strong { display: block; color: var(--ink); font: 700 1.4rem var(--font-heading); }
-.rival small { color: var(--them); font: 700 0.72rem var(--font-sans); letter-spacing: 0.06em; text-transform: uppercase; }
+.rival small { color: var(--opponent); font: 700 0.72rem var(--font-sans); letter-spacing: 0.06em; text-transform: uppercase; }
 
 @media (max-width: 52rem) {
   .welcome { grid-template-columns: minmax(0, 1fr); padding-inline: 1rem; }

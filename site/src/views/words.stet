@@ -12,14 +12,14 @@ pub table name_of(rival: Rival) -> Str {
 }
 
 // What a screen calls the two parties. The player has no name on one that says "you" to them.
-pub data Names { player: Text? = none, rival: Text }
+pub data Names { player: Text? = none, opponent: Text }
 
 pub fn Names.of(game: Game) -> Names {
   if game.friends is some(friends) {
-    return Names { player: friends.first, rival: friends.second }
+    return Names { player: friends.first, opponent: friends.second }
   }
 
-  Names { rival: name_of(game.rival() else panic("a game without friends has a rival")) }
+  Names { opponent: name_of(game.rival() else panic("a game without friends has a rival")) }
 }
 
 // Whether the screen is for two friends to read together.
@@ -34,13 +34,13 @@ pub fn Names.owner(self) -> Text {
 }
 
 pub fn Names.at(self, round: Round, side: Side) -> Text {
-  if side == round.player { @subject() } else { @rival }
+  if side == round.player { @subject() } else { @opponent }
 }
 
 // In a friend's turn, the stall speaks to them about the other.
 pub fn Names.in_stall(game: Game) -> Names {
   cover = Cover.of(game) else return Names.of(game)
-  Names { rival: cover.name_of(cover.turn.other()) }
+  Names { opponent: cover.name_of(cover.turn.other()) }
 }
 
 // Gains are written with their sign, and with a true minus.
