@@ -60,7 +60,7 @@ pub fn Round.misjudgment_of(self, side: Side) -> Int {
   side.benefit(@guess_at(side) - @value_held_by(side))
 }
 
-// One side's gain, split by its causes.
+// One side's gain, split into its four parts.
 pub data Account {
   half_bonus: Int = 0,
   // What this side earned because the other misjudged the cards that it kept face down.

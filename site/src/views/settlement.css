@@ -3,10 +3,6 @@ h3 { margin: 0; outline: none; font-size: 1.2rem; }
 p { margin: 0; }
 .secrets { color: var(--soft-ink); font-size: 0.85rem; }
 
-.causes { display: grid; grid-template-columns: 1fr; gap: 0; margin: 0; font-size: 0.9rem; }
-.causes div { display: flex; justify-content: space-between; border-bottom: 1px dotted var(--rule); }
-dt, dd { margin: 0; color: var(--ink); font-weight: 400; }
-
 .split { display: flex; justify-content: space-evenly; align-items: end; color: var(--soft-ink); font-size: 0.85rem; column-gap: 0.4rem; overflow-wrap: normal; }
 .split span { display: grid; color: var(--ink); text-align: center; }
 .split span:not(:last-child) { overflow-wrap: anywhere; }

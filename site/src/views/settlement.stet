@@ -2,9 +2,9 @@
 import ../rules/cards { Side }
 import ../rules/game { wariness_after }
 import ../rules/round { Round }
-import ./causes_table { CausesTable }
 import ./focus { focus_after_dialogs }
 import ./gain { Gain }
+import ./parts { PartList, PartTable }
 import ./words { Names }
 
 fn headline(round: Round, names: Names) -> Text {
@@ -66,9 +66,9 @@ pub view Settlement(round: Round, names: Names, is_last: Bool, on.next) {
         "With no sale, the bonus is lost to {if names.are_shared() { "both" } else { "you both" }}."
       </p>
     } else if names.are_shared() {
-      <CausesTable round={round} names={names}/>
+      <PartTable round={round} names={names}/>
     } else {
-      <Causes round={round} name={name}/>
+      <PartList round={round} names={names}/>
     }
     <p class="split">
       <span>"{names.subject()} " <Gain amount={round.deal.gain(round.player)}/></span>
@@ -83,19 +83,4 @@ pub view Settlement(round: Round, names: Names, is_last: Bool, on.next) {
       if is_last { "Open the ledger" } else { "Next rug" }
     </button>
   </div>
-}
-
-view Causes(round: Round, name: Str) {
-  account = round.account(round.player)
-
-  <dl class="causes">
-    <Cause label="Your half of the bonus" amount={account.half_bonus}/>
-    <Cause label="What you kept face down" amount={account.own_silence}/>
-    <Cause label="What {name} kept face down" amount={account.their_silence}/>
-    <Cause label="Haggling" amount={account.haggling}/>
-  </dl>
-}
-
-view Cause(label: Str, amount: Int) {
-  <div><dt>{label}</dt><dd><Gain amount={amount}/></dd></div>
 }

@@ -16,7 +16,7 @@ test "accepting turns the cards over and accounts for the gain" {
   tab.click(css("#accept"))
   expect tab.is_visible("Sold for 625. It was worth 640.")
   expect tab.is_visible("Soraya hid: gold tassels (180), signed piece (140).")
-  expect tab.texts(css(".causes dd")) == ["+70", "+56", "−80", "+9"]
+  expect tab.texts(css(".part-list dd")) == ["+70", "+56", "−80", "+9"]
   expect tab.texts(css(".split span")) == ["You +55", "Soraya +85", "the bonus 140"]
   expect tab.is_visible("Soraya has seen what you hid, and will be warier of your silence.")
   expect tab.is_focused(role(:heading, "Sold for 625. It was worth 640."))
@@ -25,7 +25,7 @@ test "accepting turns the cards over and accounts for the gain" {
 test "a buyer's account runs the other way" {
   tab = open_deal(:buyer, [offer(760, shown: fine_dye), :accept])
   expect tab.is_visible("Bought for 760. It was worth 640.")
-  expect tab.texts(css(".causes dd")) == ["+80", "+80", "−40", "−160"]
+  expect tab.texts(css(".part-list dd")) == ["+80", "+80", "−40", "−160"]
   expect tab.texts(css(".split span")) == ["You −40", "Soraya +200", "the bonus 160"]
 }
 
@@ -96,7 +96,7 @@ test "more presses of Enter or the space bar after Accept don't skip the account
   expect tab.is_visible("Deal 2 of 8")
   expect tab.is_focused(role(:heading, "Bought for 595. It was worth 440."))
   expect tab.texts(css(".split span")) == ["You −75", "Soraya +235", "the bonus 160"]
-  expect tab.texts(css(".causes div", showing: "What you kept face down"))
+  expect tab.texts(css(".part-list div", showing: "What you kept face down"))
     == ["What you kept face down −40"]
   tab.press("tab")
   tab.press("enter")
@@ -241,7 +241,7 @@ test "two friends' account has no cover, and gives the four parts of each one's 
   sell_first_rug(tab)
   expect tab.texts(account_heading) == ["Ana sold to Ben for 540. It was worth 520."]
   expect tab.texts(css(".value")) == ["20", "140", "140", "20", "140", "60"]
-  expect tab.texts(css(".parts tr")) == [
+  expect tab.texts(css(".part-table tr")) == [
     "Gained from Ana Ben",
     "Half the bonus +60 +60",
     "Own face-down cards +40 +80",
@@ -293,7 +293,7 @@ test "friends who show every card know the worth, and gain nothing by silence" {
   expect tab.is_visible("You've seen every card, and it's worth 520.")
   tab.click(css("#accept"))
   expect tab.texts(css(".secrets")) == ["Ana hid nothing.", "Ben hid nothing."]
-  expect tab.texts(css(".parts tbody tr")) == [
+  expect tab.texts(css(".part-table tbody tr")) == [
     "Half the bonus +10 +10",
     "Own face-down cards 0 0",
     "The other's face-down cards 0 0",

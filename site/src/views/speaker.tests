@@ -59,7 +59,7 @@ test "Ilyas has nothing to learn from a hand that's all been shown" with test_ta
   expect remark_on(tab, 900, "Dye") == "At last, nothing left to guess."
   tab.click(css("#accept", showing: "Accept 485"))
   expect tab.is_visible("Sold for 485. It was worth 520.")
-  expect tab.texts(css(".causes dd")) == ["+30", "0", "+20", "−55"]
+  expect tab.texts(css(".part-list dd")) == ["+30", "0", "+20", "−55"]
   expect tab.texts(css(".split span")) == ["You −5", "Ilyas +65", "the bonus 60"]
   expect tab.texts(css("blockquote p")) == ["Consider the difference a fee for the lesson."]
   expect tab.texts(css(".lesson")).join("") == ""
