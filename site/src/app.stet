@@ -3,10 +3,11 @@ import ./invitation
 import ./rules/cover { Cover }
 import ./rules/saved { Saved }
 import ./session
+import ./views/friends_account { FriendsAccount }
 import ./views/ledger_screen { LedgerScreen }
-import ./views/stall { Stall }
+import ./views/rivals_deal { RivalsDeal }
 import ./views/top_bar { TopBar }
-import ./views/turn { Turn }
+import ./views/turn { FriendsTurn }
 import ./views/welcome { Welcome }
 
 // Nothing on any screen replaces a game whose ledger is unopened, unless the player has said yes.
@@ -30,8 +31,17 @@ view Page() {
       on.again={session.leave()}
       on.rematch={session.rematch(game)}
     />
-    some(game) if Cover.of(game) is some(cover) => <Turn game={game} cover={cover} key={game}/>
-    some(game) => <Stall game={game} key="{game.market} {game.deal_number()}"/>
+    some(game) if game.current.temper is some(temper) => <RivalsDeal
+      game={game}
+      temper={temper}
+      key={(game.market, game.deal_number())}
+    />
+    some(game) if Cover.of(game) is some(cover) => <FriendsTurn
+      game={game}
+      cover={cover}
+      key={game}
+    />
+    some(game) => <FriendsAccount game={game} key={(game.market, game.deal_number())}/>
   }
   <dialog.ConfirmDialog/>
 }

@@ -85,7 +85,8 @@ test "at any width, the longest names keep to their boxes on every screen" {
   set_time_limit(120s)
   tab = open_long_names(each("<b>Zoë</b>", "🧶".repeat(12)))
   boxes: List<Text> = [
-    "html", ".top-bar", ".sheet", ".nameplate", ".impression", "#uncover", ".part-table > *", ".ledger",
+    "html", ".top-bar", ".sheet", ".nameplate", ".impression", "#uncover", ".part-table > *",
+    ".ledger",
   ]
   for step in [css("#uncover"), css("#accept"), "Open the ledger", "Rematch"] {
     expect_no_spills(tab, boxes)

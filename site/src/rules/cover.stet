@@ -44,7 +44,7 @@ pub fn Cover.name_of(self, side: Side) -> Str {
 
 pub fn Cover.shown_cards(self) -> List<Card> { @offers.filter_map(((_, offer)) => offer.shown) }
 
-// The round as the stall draws it. Under a cover, its player is whoever the cover names.
+// The round from the seat that's on view. Under a cover, its player is whoever the cover names.
 pub fn round_on_view(game: Game) -> Round {
   claim result.deal == game.current.deal and result.temper == game.current.temper
   claim result.player

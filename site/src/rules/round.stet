@@ -17,6 +17,11 @@ pub fn Round.opponent(self) -> Side { @player.other() }
 
 pub fn Round.seat(self) -> Seat { Seat.at(@deal, @player) }
 
+// The guess at the rug's worth that the page gives to whoever has this side.
+pub fn Round.advised_guess(self, side: Side) -> Int {
+  Seat.at(@deal, side).guess_worth(player_wariness)
+}
+
 pub fn Round.is_turn_of(self, side: Side) -> Bool { not @deal.is_over() and @deal.turn() == side }
 
 // Whether the player has an offer left to make, with which this card could be shown.

@@ -7,7 +7,8 @@ import ./speaker { Nameplate }
 import ./words { Names }
 
 // A hand that's only looked at: the one across the table, or either one in two friends' account.
-pub view LaidHand(round: Round, holder: Side, names: Names) {
+// `label` goes before the guess at a card that wasn't shown.
+pub view LaidHand(round: Round, holder: Side, names: Names, label: Str) {
   trader = round.deal.trader(holder)
 
   <ul
@@ -22,12 +23,7 @@ pub view LaidHand(round: Round, holder: Side, names: Names) {
         } else {
           <Back aspect={card.aspect}/>
         }
-        <Caption
-          round={round}
-          holder={holder}
-          card={card}
-          label={if names.are_shared() { "Guessed" } else { "Your guess" }}
-        />
+        <Caption round={round} holder={holder} card={card} label={label}/>
       </li>
     }
   </ul>

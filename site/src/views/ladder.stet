@@ -1,8 +1,7 @@
 // A chart of the haggling. Prices run across it, and each offer is a rung further down.
 import ../rules/cards { Side }
 import ../rules/deal { Offer, Price, bonus_after, max_offers }
-import ../rules/round { Round, player_wariness }
-import ../rules/seat { Seat }
+import ../rules/round { Round }
 import ./scale { Scale }
 import ./words { Names }
 
@@ -51,34 +50,50 @@ fn describe(round: Round, names: Names) -> Text {
   if offers.is_empty() { "No offers yet." } else { offers.join(" ") }
 }
 
-pub view Ladder(round: Round, names: Names, draft: Price?) {
+// The chart from the player's own seat, with the worth's range and the price that they've typed.
+pub view OwnLadder(round: Round, names: Names, draft: Price?) {
+  (least, most) = round.seat().possible_worth()
+  guess = round.advised_guess(round.player)
+
+  <Ladder round={round} names={names} possible={(least, most)} draft={draft}>
+    if round.deal.is_over() {
+      "Your last guess at its worth was " <b>"{guess}"</b> "."
+    } else if least == most {
+      "You've seen every card, and it's worth " <b>"{guess}"</b> "."
+    } else {
+      "Your guess at its worth is " <b>"{guess}"</b> ". It must be from {least} to {most}."
+    }
+  </Ladder>
+}
+
+// The chart in two friends' account. Each had a different range, so it has neither.
+pub view FriendsLadder(round: Round, names: Names) {
+  <Ladder round={round} names={names}>
+    "{names.subject()}'s last guess at its worth was " <b>"{round.advised_guess(round.player)}"</b>
+    ", and {names.opponent}'s was " <b>"{round.advised_guess(round.opponent())}"</b> "."
+  </Ladder>
+}
+
+// Its children are its caption.
+view Ladder(
+  round: Round,
+  names: Names,
+  possible: (Int, Int)? = none,
+  draft: Price? = none,
+  children: view(),
+) {
   scale = Scale.of(round)
   history = round.deal.history()
-  (least, most) = round.seat().possible_worth()
-  guess = round.seat().guess_worth(player_wariness)
 
   <figure>
-    <figcaption>
-      if names.are_shared() {
-        "{names.subject()}'s last guess at its worth was " <b>"{guess}"</b>
-        ", and {names.opponent}'s was "
-        <b>"{Seat.at(round.deal, round.opponent()).guess_worth(player_wariness)}"</b> "."
-      } else if round.deal.is_over() {
-        "Your last guess at its worth was " <b>"{guess}"</b> "."
-      } else if least == most {
-        "You've seen every card, and it's worth " <b>"{guess}"</b> "."
-      } else {
-        "Your guess at its worth is " <b>"{guess}"</b> ". It must be from {least} to {most}."
-      }
-    </figcaption>
+    <figcaption>children()</figcaption>
     <svg
       class="ladder"
       viewBox="0 0 420 {bottom + 18}"
       role="img"
       aria-label={describe(round, names)}
     >
-      // The range is one player's, so two friends' account leaves it out.
-      if not names.are_shared() {
+      if possible is some((least, most)) {
         <rect
           class="possible"
           x={x_of(scale, least)}
@@ -97,6 +112,7 @@ pub view Ladder(round: Round, names: Names, draft: Price?) {
           label="true worth"
         />
       } else {
+        guess = round.advised_guess(round.player)
         <Marker class="guess" price={guess} scale={scale} history={history} label="your guess"/>
       }
       <polyline

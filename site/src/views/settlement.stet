@@ -7,21 +7,14 @@ import ./gain { Gain }
 import ./parts { PartList, PartTable }
 import ./words { Names }
 
-fn headline(round: Round, names: Names) -> Text {
+// `sale` says who sold or bought, if the rug was sold.
+fn headline(round: Round, names: Names, sale: Str) -> Text {
   deal = round.deal
   if deal.stage == :sold and deal.price() is some(price) {
-    sale: Text = if names.are_shared() {
-      "{names.at(round, :seller)} sold to {names.at(round, :buyer)}"
-    } else if round.player == :seller {
-      "Sold"
-    } else {
-      "Bought"
-    }
-
-    return "{sale} for {price}. It was worth {deal.worth()}."
+    "{sale} for {price}. It was worth {deal.worth()}."
+  } else {
+    "{names.at(round, deal.turn())} walked away. It was worth {deal.worth()}."
   }
-
-  "{names.at(round, deal.turn())} walked away. It was worth {deal.worth()}."
 }
 
 fn secrets(round: Round, holder: Side, names: Names) -> Text {
@@ -44,43 +37,69 @@ fn lesson(round: Round, name: Str) -> Text {
   }
 }
 
-pub view Settlement(round: Round, names: Names, is_last: Bool, on.next) {
-  name = names.opponent
+pub view RivalsSettlement(round: Round, names: Names, is_last: Bool, on.next) {
+  sale = if round.player == :seller { "Sold" } else { "Bought" }
 
+  <Settlement is_last={is_last} on.next={on.next()}>
+    <Heading text={headline(round, names, sale)}>
+      <p class="secrets">{secrets(round, round.opponent(), names)}</p>
+    </Heading>
+    if round.deal.stage == :sold {
+      <PartList round={round} names={names}/>
+    } else {
+      <p>"With no sale, the bonus is lost to you both."</p>
+    }
+    <Split round={round} names={names}/>
+    if not is_last { <p class="lesson">{lesson(round, names.opponent)}</p> }
+  </Settlement>
+}
+
+pub view FriendsSettlement(round: Round, names: Names, is_last: Bool, on.next) {
+  sale = "{names.at(round, :seller)} sold to {names.at(round, :buyer)}"
+
+  <Settlement is_last={is_last} on.next={on.next()}>
+    <Heading text={headline(round, names, sale)}>
+      <p class="secrets">{secrets(round, round.player, names)}</p>
+      <p class="secrets">{secrets(round, round.opponent(), names)}</p>
+    </Heading>
+    if round.deal.stage == :sold {
+      <PartTable round={round} names={names}/>
+    } else {
+      <p>"With no sale, the bonus is lost to both."</p>
+    }
+    <Split round={round} names={names}/>
+  </Settlement>
+}
+
+view Settlement(is_last: Bool, children: view(), on.next) {
   task bring_into_view {
     await focus_after_dialogs("outcome")
     Window.scroll_into_view("settlement")
   }
 
   <div id="settlement" class="settlement">
-    <hgroup role="status">
-      // The heading takes the focus, so that a key that was meant for haggling presses nothing.
-      <h3 id="outcome" tabindex="-1" autofocus>{headline(round, names)}</h3>
-      if names.are_shared() {
-        <p class="secrets">{secrets(round, round.player, names)}</p>
-      }
-      <p class="secrets">{secrets(round, round.opponent(), names)}</p>
-    </hgroup>
-    if round.deal.stage != :sold {
-      <p>
-        "With no sale, the bonus is lost to {if names.are_shared() { "both" } else { "you both" }}."
-      </p>
-    } else if names.are_shared() {
-      <PartTable round={round} names={names}/>
-    } else {
-      <PartList round={round} names={names}/>
-    }
-    <p class="split">
-      <span>"{names.subject()} " <Gain amount={round.deal.gain(round.player)}/></span>
-      " and "
-      <span>"{name} " <Gain amount={round.deal.gain(round.opponent())}/></span>
-      " make "
-      <span>"the bonus " <b>"{round.deal.bonus()}"</b></span>
-    </p>
-    if not is_last and round.temper is not none { <p class="lesson">{lesson(round, name)}</p> }
+    children()
     // The second half of a double click on "Walk away" lands here, and mustn't take the focus.
     <button id="next" class="primary" on.mousedown={event.prevent_default()} on.click={on.next()}>
       if is_last { "Open the ledger" } else { "Next rug" }
     </button>
   </div>
+}
+
+view Heading(text: Str, children: view()) {
+  <hgroup role="status">
+    // The heading takes the focus, so that a key that was meant for haggling presses nothing.
+    <h3 id="outcome" tabindex="-1" autofocus>{text}</h3>
+    children()
+  </hgroup>
+}
+
+view Split(round: Round, names: Names) {
+  <p class="split">
+    <span>"{names.subject()} " <Gain amount={round.deal.gain(round.player)}/></span>
+    " and "
+    <span>"{names.opponent} " <Gain amount={round.deal.gain(round.opponent())}/></span>
+    " make "
+    <span>"the bonus " <b>"{round.deal.bonus()}"</b></span>
+  </p>
 }

@@ -8,10 +8,6 @@
   padding: clamp(0.25rem, 50dvh - 23rem, 3rem) 1.5rem 1rem;
 }
 
-/* The second named keeps their color in their own turn. */
-.turned { --player: var(--rust); --opponent: var(--teal); }
-.turned :global(#offer) { background: var(--player); }
-
 .across, .near { display: grid; grid-template-columns: minmax(0, 1fr) 22.2rem; gap: 1rem; }
 .across { grid-area: across; }
 .near { grid-area: near; padding-top: 0.6rem; }

@@ -1,3 +1,7 @@
+/* The second named keeps their color in their own turn. */
+.turned { --player: var(--rust); --opponent: var(--teal); }
+.turned :global(#offer) { background: var(--player); }
+
 .cover {
   display: grid;
   grid-template: "floor sheet" minmax(min(100dvh - 6rem, 44rem), auto) / minmax(0, 46rem) 29rem;

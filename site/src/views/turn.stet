@@ -1,18 +1,20 @@
-// One turn between friends, which stays covered until its player presses their name.
+// The screen for one turn between friends, which stays covered until its player presses their name.
 import ../rules/cards { Side }
-import ../rules/cover { Cover }
+import ../rules/cover { Cover, round_on_view }
 import ../rules/deal { Offer }
 import ../rules/game { Game }
 import ../session
 import ./bonus { Bonus }
 import ./focus { focus_after_dialogs }
 import ./rug { Rug }
-import ./stall { Stall }
+import ./speaker { Nameplate }
+import ./stall { OwnStall }
 import ./weave { Design }
+import ./words { Names }
 
 // Draw this with the game as its key, so that any change to the game covers it again. Whether it's
 // open isn't saved, so no other tab or reload finds it open.
-pub view Turn(game: Game, cover: Cover) {
+pub view FriendsTurn(game: Game, cover: Cover) {
   var is_open = false
 
   task keep_up { await session.catch_up_on_waking() }
@@ -32,7 +34,7 @@ pub view Turn(game: Game, cover: Cover) {
   }
 
   if @is_open {
-    <Stall game={game}/>
+    <OpenTurn game={game} cover={cover}/>
   } else {
     <CoverScreen
       cover={cover}
@@ -41,6 +43,22 @@ pub view Turn(game: Game, cover: Cover) {
       on.open={uncover()}
     />
   }
+}
+
+// The friend whose turn it is takes the player's seat, and is "you" until they've moved.
+view OpenTurn(game: Game, cover: Cover) {
+  round = round_on_view(game)
+  other = cover.name_of(round.opponent())
+
+  <OwnStall
+    class="named"
+    class.turned={round.player != game.current.player}
+    game={game}
+    round={round}
+    names={Names { opponent: other }}
+  >
+    view opponent() { <Nameplate name={other} side={round.opponent()}/> }
+  </OwnStall>
 }
 
 view CoverScreen(cover: Cover, design: Design, first_named: Side, on.open) {

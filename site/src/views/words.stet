@@ -1,6 +1,5 @@
 // Wording that several views share.
 import ../rules/cards { Side }
-import ../rules/cover { Cover }
 import ../rules/game { Game }
 import ../rules/rival { Rival }
 import ../rules/round { Round }
@@ -35,12 +34,6 @@ pub fn Names.owner(self) -> Text {
 
 pub fn Names.at(self, round: Round, side: Side) -> Text {
   if side == round.player { @subject() } else { @opponent }
-}
-
-// In a friend's turn, the stall speaks to them about the other.
-pub fn Names.in_stall(game: Game) -> Names {
-  cover = Cover.of(game) else return Names.of(game)
-  Names { opponent: cover.name_of(cover.turn.other()) }
 }
 
 // Gains are written with their sign, and with a true minus.
