@@ -50,7 +50,7 @@ h1, h2, h3 { font-family: var(--font-heading); letter-spacing: 0; }
   box-shadow: 0 10px 30px rgb(0 0 0 / 45%), inset 0 0 60px rgb(170 130 60 / 16%);
 }
 
-/* Friends' names keep their spaces, and break wherever they must to fit. */
+/* This goes on whatever may hold a friend's name, which keeps its spaces, and breaks wherever it must to fit. */
 .named { white-space: pre-wrap; overflow-wrap: anywhere; }
 
 /* The stall is laid out in rems, so on a large screen all of it grows. */

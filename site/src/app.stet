@@ -4,7 +4,7 @@ import ./rules/cover { Cover }
 import ./rules/saved { Saved }
 import ./session
 import ./views/friends_account { FriendsAccount }
-import ./views/ledger_screen { LedgerScreen }
+import ./views/ledger_screen { FriendsLedger, RivalsLedger }
 import ./views/rivals_deal { RivalsDeal }
 import ./views/top_bar { TopBar }
 import ./views/turn { FriendsTurn }
@@ -20,13 +20,20 @@ view Page() {
   live shown = if invitation.market is none { session.current } else { none }
 
   <TopBar game={@shown} is_ledger_open={session.is_ledger_open} on.leave={session.leave()}/>
+
+  // These are all the screens. The first that fits is drawn.
   match @shown {
     none => <Welcome
       has_game={session.current is not none}
       on.choose={session.start(value)}
       on.friends={session.start_between(value)}
     />
-    some(game) if session.is_ledger_open => <LedgerScreen
+    some(game) if session.is_ledger_open and game.rival() is some(rival) => <RivalsLedger
+      game={game}
+      rival={rival}
+      on.again={session.leave()}
+    />
+    some(game) if session.is_ledger_open => <FriendsLedger
       game={game}
       on.again={session.leave()}
       on.rematch={session.rematch(game)}

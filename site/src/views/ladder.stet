@@ -70,7 +70,7 @@ pub view OwnLadder(round: Round, names: Names, draft: Price?) {
 pub view FriendsLadder(round: Round, names: Names) {
   <Ladder round={round} names={names}>
     "{names.subject()}'s last guess at its worth was " <b>"{round.advised_guess(round.player)}"</b>
-    ", and {names.opponent}'s was " <b>"{round.advised_guess(round.opponent())}"</b> "."
+    ", and {names.opponent()}'s was " <b>"{round.advised_guess(round.opponent())}"</b> "."
   </Ladder>
 }
 

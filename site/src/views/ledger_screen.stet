@@ -3,6 +3,7 @@ import ../invitation
 import ../rules/cards { hand_size }
 import ../rules/game { Game, Market }
 import ../rules/ledger { Tally, leader }
+import ../rules/rival { Rival }
 import ./banter { Mood }
 import ./ledger_table { LedgerTable, Totals }
 import ./gain { Gain }
@@ -13,58 +14,64 @@ import ./words { Names }
 fn outcome(player: Tally, opponent: Tally, names: Names) -> (Text, Mood) {
   lead = (player.gain - opponent.gain).abs()
   match leader(player.gain, opponent.gain) {
-    some(:player) => ("{names.subject()} beat {names.opponent} by {lead}", :sour)
-    some(:opponent) => ("{names.opponent} beat {names.object()} by {lead}", :pleased)
-    none => ("{names.subject()} and {names.opponent} are level", :calm)
+    some(:player) => ("{names.subject()} beat {names.opponent()} by {lead}", :sour)
+    some(:opponent) => ("{names.opponent()} beat {names.object()} by {lead}", :pleased)
+    none => ("{names.subject()} and {names.opponent()} are level", :calm)
   }
 }
 
 fn verdict(player: Tally, opponent: Tally, names: Names) -> Text {
-  (each_of_them, neither, both): (Text, Text, Text) = if names.player is some(name) {
-    (
-      "{name} and {names.opponent}",
-      "neither {name} nor {names.opponent}",
-      "{name} and {names.opponent}",
-    )
-  } else {
-    ("You each", "neither of you", "you both")
-  }
-
+  pair = names.pair()
   quieter = match leader(player.face_down, opponent.face_down) {
     some(:player) => "{names.subject()} kept more cards face down."
-    some(:opponent) => "{names.opponent} kept more cards face down."
-    none => "{each_of_them} kept as many cards face down."
+    some(:opponent) => "{names.opponent()} kept more cards face down."
+    none => "{pair.each} kept as many cards face down."
   }
 
   richer = match leader(player.from_silence, opponent.from_silence) {
-    _ if max(player.from_silence, opponent.from_silence) <= 0 => "Silence paid {neither}."
+    _ if max(player.from_silence, opponent.from_silence) <= 0 => "Silence paid {pair.neither}."
     some(:player) => "{names.owner()} silence paid better."
-    some(:opponent) => "{names.opponent}'s silence paid better."
-    none => "Silence paid {both} the same."
+    some(:opponent) => "{names.opponent()}'s silence paid better."
+    none => "Silence paid {pair.both} the same."
   }
 
   "{quieter} {richer}"
 }
 
-pub view LedgerScreen(game: Game, on.again, on.rematch) {
+pub view RivalsLedger(game: Game, rival: Rival, on.again) {
+  <Ledger game={game}>
+    view portrait(mood) { <Portrait rival={rival} mood={mood}/> }
+    view buttons() {
+      <button class="primary" on.click={on.again()}>"Play again"</button>
+    }
+  </Ledger>
+}
+
+pub view FriendsLedger(game: Game, on.again, on.rematch) {
+  <Ledger class="named" game={game}>
+    view buttons() {
+      <button on.click={on.again()}>"Play again"</button>
+      <button class="primary" on.click={on.rematch()}>"Rematch"</button>
+    }
+  </Ledger>
+}
+
+view Ledger(game: Game, portrait: view(Mood) = view(_) {}, buttons: view(), ...main) {
   rounds = game.settled()
   names = Names.of(game)
   (player, opponent) = (Tally.of(rounds, :player), Tally.of(rounds, :opponent))
   (headline, mood) = outcome(player, opponent, names)
 
-  <main class="ledger paper light" class.named={game.friends is not none}>
+  <main class="ledger paper light" ...>
     <header>
-      if game.rival() is some(rival) { <Portrait rival={rival} mood={mood}/> }
+      portrait(mood)
       <hgroup>
         <h1 tabindex="-1" autofocus>{headline}</h1>
         <p><Totals settled={rounds} names={names}/></p>
       </hgroup>
       <div class="row">
         <Challenge market={game.market}/>
-        <button class.primary={game.friends is none} on.click={on.again()}>"Play again"</button>
-        if game.friends is not none {
-          <button class="primary" on.click={on.rematch()}>"Rematch"</button>
-        }
+        buttons()
       </div>
     </header>
     <section>
@@ -74,7 +81,7 @@ pub view LedgerScreen(game: Game, on.again, on.rematch) {
           <p class="verdict">{verdict(player, opponent, names)}</p>
         </hgroup>
         <Silence class="player" who={names.subject()} tally={player} deals={rounds.size}/>
-        <Silence class="opponent" who={names.opponent} tally={opponent} deals={rounds.size}/>
+        <Silence class="opponent" who={names.opponent()} tally={opponent} deals={rounds.size}/>
       </div>
       <SilenceChart market={game.market} rounds={rounds} names={names}/>
       <p class="note">

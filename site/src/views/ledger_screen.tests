@@ -5,11 +5,11 @@ import ../pages {
   saved_text, says_you, sell_first_rug, table_lines, unread_game,
 }
 import ../rules/saved { Saved }
-import ../rules/samples { offer, round_after }
+import ../rules/samples { ana_and_ben, offer, round_after }
 
 with test_tabs
 
-const ilyas = Names { opponent: "Ilyas" }
+const ilyas = Names.you_and("Ilyas")
 
 fn open_ledger() -> BrowserTab {
   tab = open_saved(unread_game())
@@ -149,7 +149,7 @@ test "a game against a rival has no rematch" {
 }
 
 test "friends who tie, or whose silence only cost, are named too" {
-  names = Names { player: "Ana", opponent: "Ben" }
+  names = Names.named(ana_and_ben())
   even = Tally { gain: 10, face_down: 9, from_silence: 5 }
   costly = Tally { gain: 0, face_down: 10, from_silence: -5 }
   expect outcome(even, even, names).0 == "Ana and Ben are level"

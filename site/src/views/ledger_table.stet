@@ -12,15 +12,8 @@ data Line { number: Int, rug: Text, entry: Entry }
 pub Line is fields.Fields
 
 fn Line.of(market: Int, number: Int, round: Round, names: Names) -> Line {
-  role: Text = if names.are_shared() {
-    "{names.at(round, :seller)} selling"
-  } else if round.player == :seller {
-    "Selling"
-  } else {
-    "Buying"
-  }
-
-  Line { number, rug: "{role} the {Design.of(market, number).title()}", entry: Entry.of(round) }
+  rug = "{names.role_in(round)} the {Design.of(market, number).title()}"
+  Line { number, rug, entry: Entry.of(round) }
 }
 
 pub view LedgerTable(label: Str, market: Int, rounds: List<Round>, names: Names) {
@@ -31,14 +24,14 @@ pub view LedgerTable(label: Str, market: Int, rounds: List<Round>, names: Names)
     column("entry.worth", "Worth", numeric: true),
     column("entry.price", "Price", numeric: true),
     column("entry.player_hidden", "{names.subject()} hid", numeric: true),
-    column("entry.opponent_hidden", "{names.opponent} hid", numeric: true),
+    column("entry.opponent_hidden", "{names.opponent()} hid", numeric: true),
     column("entry.player_gain", "{names.owner()} gain", numeric: true),
-    column("entry.opponent_gain", "{names.opponent}'s gain", numeric: true),
+    column("entry.opponent_gain", "{names.opponent()}'s gain", numeric: true),
     column("entry.bonus", "Bonus", numeric: true),
   ]
   live table = data_table.table(@lines, line => "{line.number}", @columns)
 
-  <div class="lines" class.named={names.are_shared()}>
+  <div class="lines" class.named={names is :named(_)}>
     <data_table.Table table={@table} label={label}>
       view cell(line, field) {
         entry = line.entry
@@ -60,11 +53,9 @@ pub view LedgerTable(label: Str, market: Int, rounds: List<Round>, names: Names)
 }
 
 pub view Totals(settled: List<Round>, names: Names) {
-  savers = if names.are_shared() { "they" } else { "you" }
-
   "{names.owner()} "
   <Gain amount={total_gain(settled, :player)}/>
-  " and {names.opponent}'s "
+  " and {names.opponent()}'s "
   <Gain amount={total_gain(settled, :opponent)}/>
-  " make up the {total_bonus(settled)} of bonus that {savers} saved."
+  " make up the {total_bonus(settled)} of bonus that {names.pair().pronoun} saved."
 }

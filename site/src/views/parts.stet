@@ -26,7 +26,7 @@ fn parts_of(round: Round, names: Names) -> List<Part> {
       opponent: opponent.own_silence,
     },
     Part {
-      in_list: "What {names.opponent} kept face down",
+      in_list: "What {names.opponent()} kept face down",
       in_table: "The other's face-down cards",
       player: player.their_silence,
       opponent: opponent.their_silence,
@@ -53,7 +53,7 @@ pub view PartTable(round: Round, names: Names) {
   live columns = [
     column("in_table", "Gained from", sortable: false),
     column("player", names.subject(), sortable: false, numeric: true),
-    column("opponent", names.opponent, sortable: false, numeric: true),
+    column("opponent", names.opponent(), sortable: false, numeric: true),
   ]
   live table = data_table.table(parts_of(round, names), part => part.in_table, @columns)
 

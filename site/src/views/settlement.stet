@@ -50,7 +50,7 @@ pub view RivalsSettlement(round: Round, names: Names, is_last: Bool, on.next) {
       <p>"With no sale, the bonus is lost to you both."</p>
     }
     <Split round={round} names={names}/>
-    if not is_last { <p class="lesson">{lesson(round, names.opponent)}</p> }
+    if not is_last { <p class="lesson">{lesson(round, names.opponent())}</p> }
   </Settlement>
 }
 
@@ -98,7 +98,7 @@ view Split(round: Round, names: Names) {
   <p class="split">
     <span>"{names.subject()} " <Gain amount={round.deal.gain(round.player)}/></span>
     " and "
-    <span>"{names.opponent} " <Gain amount={round.deal.gain(round.opponent())}/></span>
+    <span>"{names.opponent()} " <Gain amount={round.deal.gain(round.opponent())}/></span>
     " make "
     <span>"the bonus " <b>"{round.deal.bonus()}"</b></span>
   </p>

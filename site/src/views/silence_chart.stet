@@ -21,11 +21,12 @@ pub view SilenceChart(market: Int, rounds: List<Round>, names: Names) {
     for i, round in rounds key i {
       by_player = earned(round, :player)
       by_opponent = earned(round, :opponent)
+      said = "Silence earned {names.object()} {by_player}, and {names.opponent()} {by_opponent}."
       <li>
         <svg
           viewBox="0 0 100 {span + 2 * margin}"
           role="img"
-          aria-label="Silence earned {names.object()} {by_player}, and {names.opponent} {by_opponent}."
+          aria-label={said}
         >
           <path d="M0 {zero}H100"/>
           if round.deal.stage == :sold {

@@ -60,7 +60,7 @@ pub view OwnStall(
       <LaidHand round={round} holder={round.opponent()} names={names} label="Your guess"/>
     }
     view near() {
-      <Impression round={round} name={names.opponent} picked={@picked}/>
+      <Impression round={round} name={names.opponent()} picked={@picked}/>
       <OwnHand round={round} picked={@picked} on.pick={@choice = value}/>
     }
     view title() {
@@ -74,7 +74,7 @@ pub view OwnStall(
       } else {
         <Haggle
           round={round}
-          name={names.opponent}
+          name={names.opponent()}
           picked={@picked}
           price={@price}
           on.price={@typed_price = value}

@@ -52,7 +52,7 @@ view Progress(game: Game) {
   settled = game.settled()
   names = Names.of(game)
 
-  <div class="progress" class.named={game.friends is not none}>
+  <div class="progress" class.named={names is :named(_)}>
     <span class="count">"Deal {game.deal_number()} of {deals_in_game}"</span>
     <span class="pips" aria-hidden="true">
       for index in 0..deals_in_game {
@@ -61,7 +61,7 @@ view Progress(game: Game) {
     </span>
     <span class="score">"{names.subject()} " <Gain amount={total_gain(settled, :player)}/></span>
     <span class="score">
-      "{names.opponent} " <Gain amount={total_gain(settled, :opponent)}/>
+      "{names.opponent()} " <Gain amount={total_gain(settled, :opponent)}/>
     </span>
   </div>
 }

@@ -10,7 +10,6 @@ import ./rug { Rug }
 import ./speaker { Nameplate }
 import ./stall { OwnStall }
 import ./weave { Design }
-import ./words { Names }
 
 // Draw this with the game as its key, so that any change to the game covers it again. Whether it's
 // open isn't saved, so no other tab or reload finds it open.
@@ -55,7 +54,7 @@ view OpenTurn(game: Game, cover: Cover) {
     class.turned={round.player != game.current.player}
     game={game}
     round={round}
-    names={Names { opponent: other }}
+    names={:you_and(other)}
   >
     view opponent() { <Nameplate name={other} side={round.opponent()}/> }
   </OwnStall>

@@ -1,5 +1,6 @@
 // Wording that several views share.
 import ../rules/cards { Side }
+import ../rules/friends { Friends }
 import ../rules/game { Game }
 import ../rules/rival { Rival }
 import ../rules/round { Round }
@@ -10,30 +11,68 @@ pub table name_of(rival: Rival) -> Str {
   :ilyas  => "Ilyas"
 }
 
-// What a screen calls the two parties. The player has no name on one that says "you" to them.
-pub data Names { player: Text? = none, opponent: Text }
+// What a screen calls the two parties. One that speaks to the player says "you" and names only the
+// opponent, who's a rival or, in a friend's turn, the other friend. One that two friends read
+// together names them both.
+pub type Names = you_and(Text) | named(Friends)
 
+// The names for all that's said of a game, outside a friend's turn.
 pub fn Names.of(game: Game) -> Names {
-  if game.friends is some(friends) {
-    return Names { player: friends.first, opponent: friends.second }
-  }
-
-  Names { opponent: name_of(game.rival() else panic("a game without friends has a rival")) }
+  if game.friends is some(friends) { return :named(friends) }
+  :you_and(name_of(game.rival() else panic("a game without friends has a rival")))
 }
 
-// Whether the screen is for two friends to read together.
-pub fn Names.are_shared(self) -> Bool { @player is not none }
+pub table Names.opponent(self) -> Text {
+  :you_and(name)  => name
+  :named(friends) => friends.second
+}
 
 // The player, as a sentence's subject, as its object, and as an owner at its start.
-pub fn Names.subject(self) -> Text { @player else "You" }
-pub fn Names.object(self) -> Text { @player else "you" }
+pub table Names.subject(self) -> Text {
+  :you_and(_)     => "You"
+  :named(friends) => friends.first
+}
 
-pub fn Names.owner(self) -> Text {
-  if @player is some(name) { "{name}'s" } else { "Your" }
+pub table Names.object(self) -> Text {
+  :you_and(_)     => "you"
+  :named(friends) => friends.first
+}
+
+pub table Names.owner(self) -> Text {
+  :you_and(_)     => "Your"
+  :named(friends) => "{friends.first}'s"
 }
 
 pub fn Names.at(self, round: Round, side: Side) -> Text {
-  if side == round.player { @subject() } else { @opponent }
+  if side == round.player { @subject() } else { @opponent() }
+}
+
+// Says who had which side, before the name of the rug.
+pub fn Names.role_in(self, round: Round) -> Text {
+  match self {
+    :you_and(_) => if round.player == :seller { "Selling" } else { "Buying" }
+    :named(_) => "{@at(round, :seller)} selling"
+  }
+}
+
+// The ways to speak of the two parties at once. Only `each` starts a sentence.
+pub data Pair { each: Text, both: Text, neither: Text, pronoun: Text }
+
+pub fn Names.pair(self) -> Pair {
+  match self {
+    :you_and(_) => Pair {
+      each: "You each",
+      both: "you both",
+      neither: "neither of you",
+      pronoun: "you",
+    }
+    :named(Friends { first, second }) => Pair {
+      each: "{first} and {second}",
+      both: "{first} and {second}",
+      neither: "neither {first} nor {second}",
+      pronoun: "they",
+    }
+  }
 }
 
 // Gains are written with their sign, and with a true minus.
