@@ -49,41 +49,37 @@ pub proof fn every_games_ledger_balances(game: Game) {
   the_ledger_balances(game.settled())
 }
 
-// The figures in one deal's line, with the player's first.
-pub data Entry {
-  worth: Int? = none,
-  price: Int? = none,
-  player_hidden: Int,
-  opponent_hidden: Int,
-  player_gain: Int? = none,
-  opponent_gain: Int? = none,
-  bonus: Int? = none,
-}
+// The figures in one deal's line.
+pub data Entry { player_hidden: Int, opponent_hidden: Int, outcome: Outcome? }
+
+// The figures that are known once a deal is over. It has a price only if the rug was sold.
+pub data Outcome { worth: Int, price: Int?, player_gain: Int, opponent_gain: Int, bonus: Int }
 
 pub Entry is fields.Fields
+pub Outcome is fields.Fields
 
 // An open deal's entry holds no worth, so not even sorting by it can tell what's face down.
 pub fn Entry.of(round: Round) -> Entry {
-  claim result.is_open() == (round.deal.stage == :haggling)
-  claim result.price == if round.deal.stage == :sold { round.deal.price() } else { none }
-  claim if round.deal.stage == :haggling {
-    result == Entry { player_hidden: result.player_hidden, opponent_hidden: result.opponent_hidden }
-  } else {
-    result.worth == round.deal.worth()
-      and result.player_gain == round.deal.gain(side_of(:player, round))
-      and result.opponent_gain == round.deal.gain(side_of(:opponent, round))
-      and result.bonus == round.deal.bonus()
+  claim (result.outcome is none) == (round.deal.stage == :haggling)
+  claim if result.outcome is some(outcome) {
+    outcome.worth == round.deal.worth()
+      and outcome.price == (if round.deal.stage == :sold { round.deal.price() } else { none })
+      and outcome.player_gain == round.deal.gain(side_of(:player, round))
+      and outcome.opponent_gain == round.deal.gain(side_of(:opponent, round))
+      and outcome.bonus == round.deal.bonus()
   }
 
-  deal = round.deal
-  so_far = Entry {
-    player_hidden: deal.trader(round.player).face_down().size,
-    opponent_hidden: deal.trader(round.opponent()).face_down().size,
-  }
-
-  if not deal.is_over() { return so_far }
   Entry {
-    ..so_far,
+    player_hidden: round.deal.trader(round.player).face_down().size,
+    opponent_hidden: round.deal.trader(round.opponent()).face_down().size,
+    outcome: Outcome.of(round),
+  }
+}
+
+fn Outcome.of(round: Round) -> Outcome? {
+  deal = round.deal
+  if not deal.is_over() { return none }
+  Outcome {
     worth: deal.worth(),
     price: if deal.stage == :sold { deal.price() } else { none },
     player_gain: deal.gain(round.player),
@@ -92,15 +88,14 @@ pub fn Entry.of(round: Round) -> Entry {
   }
 }
 
-pub fn Entry.is_open(self) -> Bool { @worth is none }
-
 // At any point in a game, the last three columns add up to the score and to the bonus that's saved.
 pub proof fn the_lines_add_up_to_the_score(game: Game) {
-  claim game.rounds().sum(round => Entry.of(round).player_gain else 0)
+  claim game.rounds().sum(round => Entry.of(round).outcome?.player_gain else 0)
     == total_gain(game.settled(), :player)
-  claim game.rounds().sum(round => Entry.of(round).opponent_gain else 0)
+  claim game.rounds().sum(round => Entry.of(round).outcome?.opponent_gain else 0)
     == total_gain(game.settled(), :opponent)
-  claim game.rounds().sum(round => Entry.of(round).bonus else 0) == total_bonus(game.settled())
+  claim game.rounds().sum(round => Entry.of(round).outcome?.bonus else 0)
+    == total_bonus(game.settled())
 }
 
 // Nobody learns anything from an open deal's line that the offers haven't told them.

@@ -9,12 +9,12 @@ test "the tallies follow each party through both roles" {
 
 test "a deal's entry has only its face-down cards until the deal is over" {
   asked = offer(760, shown: fine_dye)
-  open = Entry { player_hidden: 3, opponent_hidden: 2 }
+  open = Entry { player_hidden: 3, opponent_hidden: 2, outcome: none }
+  sale = Outcome { worth: 640, price: 760, player_gain: -40, opponent_gain: 200, bonus: 160 }
+  no_sale = Outcome { worth: 640, price: none, player_gain: 0, opponent_gain: 0, bonus: 0 }
   expect Entry.of(round_after(:buyer, [asked])) == open
-  expect Entry.of(round_after(:buyer, [asked, :accept]))
-    == Entry { ..open, worth: 640, price: 760, player_gain: -40, opponent_gain: 200, bonus: 160 }
-  expect Entry.of(round_after(:buyer, [asked, :walk_away]))
-    == Entry { ..open, worth: 640, player_gain: 0, opponent_gain: 0, bonus: 0 }
+  expect Entry.of(round_after(:buyer, [asked, :accept])) == Entry { ..open, outcome: sale }
+  expect Entry.of(round_after(:buyer, [asked, :walk_away])) == Entry { ..open, outcome: no_sale }
 }
 
 expect Tally.of([], :player) == Tally { gain: 0, face_down: 0, from_silence: 0 }

@@ -11,7 +11,7 @@ import ./portrait { Portrait }
 import ./silence_chart { SilenceChart }
 import ./words { Names }
 
-fn outcome(player: Tally, opponent: Tally, names: Names) -> (Text, Mood) {
+fn who_won(player: Tally, opponent: Tally, names: Names) -> (Text, Mood) {
   lead = (player.gain - opponent.gain).abs()
   match leader(player.gain, opponent.gain) {
     some(:player) => ("{names.subject()} beat {names.opponent()} by {lead}", :sour)
@@ -60,7 +60,7 @@ view Ledger(game: Game, portrait: view(Mood) = view(_) {}, buttons: view(), ...m
   rounds = game.settled()
   names = Names.of(game)
   (player, opponent) = (Tally.of(rounds, :player), Tally.of(rounds, :opponent))
-  (headline, mood) = outcome(player, opponent, names)
+  (headline, mood) = who_won(player, opponent, names)
 
   <main class="ledger paper light" ...>
     <header>

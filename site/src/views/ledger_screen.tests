@@ -56,7 +56,7 @@ test "sharing copies a link to this market" {
 test "the verdict allows for ties, and for silence that only cost" {
   costly = Tally { gain: 10, face_down: 9, from_silence: -30 }
   costlier = Tally { gain: 10, face_down: 12, from_silence: -50 }
-  expect outcome(costly, costlier, ilyas).0 == "You and Ilyas are level"
+  expect who_won(costly, costlier, ilyas).0 == "You and Ilyas are level"
   expect verdict(costly, costlier, ilyas)
     == "Ilyas kept more cards face down. Silence paid neither of you."
 }
@@ -152,8 +152,8 @@ test "friends who tie, or whose silence only cost, are named too" {
   names = Names.named(ana_and_ben())
   even = Tally { gain: 10, face_down: 9, from_silence: 5 }
   costly = Tally { gain: 0, face_down: 10, from_silence: -5 }
-  expect outcome(even, even, names).0 == "Ana and Ben are level"
-  expect outcome(even, costly, names).0 == "Ana beat Ben by 10"
+  expect who_won(even, even, names).0 == "Ana and Ben are level"
+  expect who_won(even, costly, names).0 == "Ana beat Ben by 10"
   expect verdict(even, even, names)
     == "Ana and Ben kept as many cards face down. Silence paid Ana and Ben the same."
   expect verdict(even, costly, names) == "Ben kept more cards face down. Ana's silence paid better."
