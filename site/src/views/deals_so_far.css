@@ -14,18 +14,10 @@ header { display: flex; align-items: center; justify-content: space-between; gap
 h2 { margin: 0; outline: none; font-size: 1.6rem; }
 .totals { margin: 0; overflow-x: clip; color: var(--soft-ink); }
 
-/* The lines scroll under their headings, between the title and the sentence. */
-.deals :global(.lines table thead th) { background: var(--paper); }
-
 @media (width <= 64rem) { .totals { font-size: 0.9rem; } }
 
-/* In a narrow window, the table makes each line a card. Its labels get all the width that's spare. */
+/* At this width the table's lines are cards, which need less room, and a rule to scroll under. */
 @media (width <= 48rem) {
   .deals { max-width: 30rem; }
-  .deals :global(.lines table td:nth-child(n+2)) { display: flex; justify-content: space-between; align-items: baseline; gap: 0.5rem; padding-inline: 0; }
-  .deals :global(.lines table td:nth-child(n+2)::before) { flex: 1; width: auto; margin: 0; }
-  .deals :global(.lines table td:nth-child(2)) { text-align: end; }
-  .deals :global(.lines table td:nth-child(2)::before) { flex: none; }
-  .deals :global(.lines table td:nth-child(n+3)) { border-top: 1px dotted var(--rule); }
   .totals { margin-top: -0.5rem; padding-top: 0.5rem; border-top: 3px double var(--rule); }
 }

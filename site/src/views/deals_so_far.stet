@@ -15,7 +15,13 @@ pub view DealsSoFar(game: Game, on.close) {
       <h2 tabindex="-1" autofocus>"Deals so far"</h2>
       <button class="primary" on.click={on.close()}>"Close"</button>
     </header>
-    <LedgerTable label="The deals" market={game.market} rounds={game.rounds()} names={names}/>
+    <LedgerTable
+      label="The deals"
+      market={game.market}
+      rounds={game.rounds()}
+      names={names}
+      is_in_dialog={true}
+    />
     <p class="totals named"><Totals settled={game.settled()} names={names}/></p>
   </dialog.Dialog>
 }

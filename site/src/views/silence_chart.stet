@@ -23,11 +23,7 @@ pub view SilenceChart(market: Int, rounds: List<Round>, names: Names) {
       by_opponent = earned(round, :opponent)
       said = "Silence earned {names.object()} {by_player}, and {names.opponent()} {by_opponent}."
       <li>
-        <svg
-          viewBox="0 0 100 {span + 2 * margin}"
-          role="img"
-          aria-label={said}
-        >
+        <svg viewBox="0 0 100 {span + 2 * margin}" role="img" aria-label={said}>
           <path d="M0 {zero}H100"/>
           if round.deal.stage == :sold {
             <Bar class="player" x={31} zero={zero} amount={by_player} range={highest - lowest}/>
