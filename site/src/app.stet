@@ -3,6 +3,7 @@ import ./invitation
 import ./rules/cover { Cover }
 import ./rules/saved { Saved }
 import ./session
+import ./views/deals_so_far { DealsSoFar, deals_dialog }
 import ./views/friends_account { FriendsAccount }
 import ./views/ledger_screen { FriendsLedger, RivalsLedger }
 import ./views/rivals_deal { RivalsDeal }
@@ -18,8 +19,23 @@ claim before Saved.replace(_, seen, _) {
 view Page() {
   // An invitation covers the saved game, but only replaces it once a rival or a friend is chosen.
   live shown = if invitation.market is none { session.current } else { none }
+  live deals = deals_dialog(if session.is_ledger_open { none } else { @shown })
+  live is_friends_turn = @shown is some(game) and Cover.of(game) is not none
 
-  <TopBar game={@shown} is_ledger_open={session.is_ledger_open} on.leave={session.leave()}/>
+  // A phone freezes a tab that's out of sight, so it may not have heard the game move on. On most
+  // screens that does no harm, since the first move that's tried only brings the page up to date.
+  // But a turn could show its hand to the wrong friend, and the deals so far have no move to try.
+  task catch_up_on_waking {
+    run while @is_friends_turn or @deals.is_open
+
+    loop {
+      await Window.wait_for(["visibilitychange", "pageshow"])
+      session.catch_up()
+    }
+  }
+
+  <TopBar game={@shown} deals={@deals} on.leave={session.leave()}/>
+  if @deals.is_open and @shown is some(game) { <DealsSoFar game={game} on.close={@deals.close()}/> }
 
   // These are all the screens. The first that fits is drawn.
   match @shown {

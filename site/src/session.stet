@@ -63,23 +63,11 @@ pub fn rematch(finished: Game) {
 // A tab that has slept may have missed another's moves.
 pub fn catch_up() { @saved.read_again() }
 
-// A phone freezes a tab that's out of sight, so it may not have heard the game move on.
-pub fn catch_up_on_waking() {
-  loop {
-    await Window.wait_for(["visibilitychange", "pageshow"])
-    catch_up()
-  }
-}
+// A step counts only in the game that it was chosen in, so a second press can't move for a friend.
+// If another tab has moved that game on, this one only catches up.
+fn advance(seen: Game?, step: pure fn(edit Game)) { @saved.change(it => it.advance(seen, step)) }
 
-fn advance(step: pure fn(edit Game)) {
-  seen = copy @current
-  @saved.change(it => it.advance(seen, step))
-}
-
-// A move counts only in the game that it was chosen in, so a second press can't move for a friend.
-pub fn play(seen: Game, move: Move) {
-  @saved.change(it => it.advance(copy seen, game => game.play(move)))
-}
+pub fn play(seen: Game, move: Move) { advance(copy seen, game => game.play(move)) }
 
 // Goes on from a deal that's over, to the next one or to the ledger.
 pub fn go_on() {
@@ -87,7 +75,7 @@ pub fn go_on() {
   if seen is some(game) and game.is_over() {
     @saved.change(it => it.open_ledger(seen))
   } else {
-    advance(game => game.next_deal())
+    advance(seen, game => game.next_deal())
   }
 
   Window.scroll("html", 0, 0)
@@ -100,5 +88,5 @@ task answer {
   restart on @current
 
   await sleep(thinking_time)
-  advance(game => game.let_rival_move())
+  advance(copy @current, game => game.let_rival_move())
 }

@@ -16,8 +16,6 @@ import ./weave { Design }
 pub view FriendsTurn(game: Game, cover: Cover) {
   var is_open = false
 
-  task keep_up { await session.catch_up_on_waking() }
-
   // The browser may keep a page that's left, and show it just as it was on Back or Forward.
   task cover_on_leaving {
     run while @is_open
