@@ -51,6 +51,9 @@ pub fn Trader.has_shown(self, card: Card) -> Bool { @offers.any(offer => offer.s
 
 pub fn Trader.can_show(self, card: Card) -> Bool { @hand.has(card) and not @has_shown(card) }
 
+// The sides take turns, so each has half of a deal's offers.
+pub fn Trader.has_offer_left(self) -> Bool { @offers.size < max_offers / 2 }
+
 pub fn Trader.face_down(self) -> List<Card> { @hand.filter(card => not @has_shown(card)) }
 
 pub type Deal {

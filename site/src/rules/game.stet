@@ -5,8 +5,8 @@ import random
 import ./cards { Aspect, Card, Grade, Side }
 import ./deal { Deal, Move }
 import ./friends { Friends }
-import ./reading { Wariness, most_wary }
-import ./rival { Rival, Temper, biggest_bluff }
+import ./reading { Wariness }
+import ./rival { Bluff, Rival, Temper, biggest_bluff }
 import ./round { Round }
 import ./seat { Seat }
 
@@ -45,7 +45,7 @@ pub fn Game.new(market: Market, rival: Rival) -> Game {
   claim result.earlier.is_empty() and is_unplayed(result.current.deal)
   claim result.rival() == rival and result.current.temper?.wariness == rival.first_wariness
 
-  Game { market, current: deal_round(market, 0, rival, rival.first_wariness) }
+  Game { market, current: rivals_round(market, 0, rival, rival.first_wariness) }
 }
 
 pub fn Game.between(market: Market, take friends: Friends) -> Game {
@@ -53,7 +53,7 @@ pub fn Game.between(market: Market, take friends: Friends) -> Game {
   claim result.earlier.is_empty() and is_unplayed(result.current.deal)
   claim result.friends == old friends
 
-  Game { market, current: deal_round(market, 0, none, most_wary), friends }
+  Game { market, current: friends_round(market, 0), friends }
 }
 
 // The same two friends in the other order. `drawn` picks one of the other markets, since they've
@@ -73,25 +73,39 @@ pub fn Game.rematch(self, drawn: Int) -> Game? {
   Game.between(if drawn < @market { drawn } else { drawn + 1 }, (try @friends).swapped())
 }
 
-fn deal_round(market: Market, index: Int, rival: Rival?, wariness: Wariness) -> Round {
+// What a market has for one deal, whoever plays it: the cards, and the bluff for a rival to make.
+fn draw(market: Market, index: Int) -> (Deal, Bluff) {
   claim never panics
 
   var rng = random.stream(market, index)
   var cards = Aspect.all.map(aspect => Card { aspect, grade: Grade.all[rng.below(Grade.all.size)] })
   rng.shuffle(edit cards)
   bluff = rng.between(0, biggest_bluff)
-  Round {
-    deal: Deal([cards[0], cards[1], cards[2]], [cards[3], cards[4], cards[5]]),
-    player: if index % 2 == 0 { :seller } else { :buyer },
-    temper: rival.map(chosen => Temper { rival: chosen, wariness, bluff }),
-  }
+  (Deal([cards[0], cards[1], cards[2]], [cards[3], cards[4], cards[5]]), bluff)
+}
+
+fn players_side(index: Int) -> Side {
+  if index % 2 == 0 { :seller } else { :buyer }
+}
+
+fn rivals_round(market: Market, index: Int, rival: Rival, wariness: Wariness) -> Round {
+  claim never panics
+
+  (deal, bluff) = draw(market, index)
+  Round { deal, player: players_side(index), temper: Temper { rival, wariness, bluff } }
+}
+
+fn friends_round(market: Market, index: Int) -> Round {
+  claim never panics
+
+  Round { deal: draw(market, index).0, player: players_side(index), temper: none }
 }
 
 spec fn is_unplayed(deal: Deal) -> Bool { deal.stage == :haggling and deal.offer_count() == 0 }
 
-// Whether these are the cards that a market has for this deal. Any rival would do as the yardstick.
+// Whether these are the cards that a market has for this deal.
 spec fn is_markets_rug(market: Market, index: Int, deal: Deal) -> Bool {
-  dealt = deal_round(market, index, :tobias, 3).deal
+  dealt = draw(market, index).0
   deal.seller.hand == dealt.seller.hand and deal.buyer.hand == dealt.buyer.hand
 }
 
@@ -221,7 +235,12 @@ pub fn Game.next_deal(edit self) {
   }
 
   if @is_over() or not @current.deal.is_over() { return }
-  next = deal_round(@market, @deal_number(), @rival(), wariness_after(@current))
+  next = if @rival() is some(rival) {
+    rivals_round(@market, @deal_number(), rival, wariness_after(@current))
+  } else {
+    friends_round(@market, @deal_number())
+  }
+
   @earlier.push(@current)
   @current = next
 }

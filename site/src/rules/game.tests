@@ -54,7 +54,7 @@ test "a link that was shared from the first release still deals the same rugs" {
 // 5,000 markets have 40,000 rugs. The tests of chance allow five standard deviations either way,
 // and since a market's cards are fixed, they give the same answer on every run.
 fn many_rounds() -> List<Round> {
-  List.filled_by(40_000, i => deal_round(i / 8 * 20, i % 8, :soraya, 6))
+  List.filled_by(40_000, i => rivals_round(i / 8 * 20, i % 8, :soraya, 6))
 }
 
 fn cards_of(round: Round) -> List<Card> { round.deal.seller.hand[..] + round.deal.buyer.hand[..] }

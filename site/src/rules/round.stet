@@ -1,7 +1,7 @@
 // One deal between the player and their opponent, and the account of where its gains came from.
 import json { Json }
 import ./cards { Card, Side, value_of }
-import ./deal { Deal, Offer, lowest_price, max_offers }
+import ./deal { Deal, Offer, lowest_price }
 import ./reading { Reading, Wariness, most_wary, worth_supposing }
 import ./rival { Temper }
 import ./seat { Seat }
@@ -32,7 +32,7 @@ pub fn Round.can_show(self, card: Card) -> Bool {
   }
 
   own = @deal.trader(@player)
-  not @deal.is_over() and own.offers.size < max_offers / 2 and own.can_show(card)
+  not @deal.is_over() and own.has_offer_left() and own.can_show(card)
 }
 
 // The cards that the player has seen. They're all turned over when the deal ends.

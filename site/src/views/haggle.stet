@@ -1,7 +1,7 @@
 // The controls for making an offer, accepting one, or walking away.
 import icons { Icon }
 import ../rules/cards { Card }
-import ../rules/deal { Move, Offer, Price, bonus_after, highest_price, lowest_price, max_offers }
+import ../rules/deal { Move, Offer, Price, bonus_after, highest_price, lowest_price }
 import ../rules/rival { price_step, round_price }
 import ../rules/round { Round, player_wariness }
 import ./gain { Gain }
@@ -46,7 +46,7 @@ pub view Haggle(
   on.move: Move,
 ) {
   live is_waiting = not round.is_turn_of(round.player)
-  live can_offer = round.seat().own.offers.size < max_offers / 2
+  live can_offer = round.seat().own.has_offer_left()
   live problem = objection(round, price)
 
   fn make_offer() {

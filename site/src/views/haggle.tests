@@ -101,7 +101,7 @@ test "a buyer can make the eighth offer, and show a card with it" {
   tab.type("Your price", "700")
   tab.click("Show Coarse knots, worth 60")
   tab.click(ask)
-  expect tab.texts(css(".remark")).last() == "Coarse knots" and tab.count(css(".offer")) == 8
+  expect tab.texts(css(".offer-label")).last() == "Coarse knots" and tab.count(css(".offer")) == 8
   expect tab.is_disabled("Show Gold tassels, worth 180")
 }
 

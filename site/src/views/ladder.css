@@ -25,8 +25,8 @@ polyline { fill: none; stroke: #b5a17c; stroke-width: 1.5; }
 .draft rect { fill: var(--paper); stroke: var(--player); stroke-dasharray: 3 2; }
 .draft .price { fill: var(--player); }
 
-.remark { fill: var(--side); stroke: #f1e3c2; stroke-width: 5; stroke-linejoin: round; paint-order: stroke; font-style: italic; text-anchor: start; }
-.flipped { text-anchor: end; }
+.offer-label { fill: var(--side); stroke: #f1e3c2; stroke-width: 5; stroke-linejoin: round; paint-order: stroke; font-style: italic; text-anchor: start; }
+.on-left { text-anchor: end; }
 
 @media (max-width: 28rem) { text, .price { font-size: 14px; } }
 
@@ -35,7 +35,7 @@ polyline { fill: none; stroke: #b5a17c; stroke-width: 1.5; }
   .ladder { --ink: CanvasText; --soft-ink: CanvasText; }
   .passed text { opacity: 1; }
   .guess { stroke-width: 2; }
-  .remark { fill: CanvasText; stroke: Canvas; }
+  .offer-label { fill: CanvasText; stroke: Canvas; }
 }
 
 @keyframes arrive { from { opacity: 0; } }

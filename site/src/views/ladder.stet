@@ -15,25 +15,32 @@ fn x_of(scale: Scale, price: Int) -> F64 { (left + width * scale.fraction(price)
 
 fn y_of(rung: Int) -> Int { top + rung * rung_height + rung_height / 2 }
 
-const remark_offset = 26.0
+// An offer's label starts this far from the middle of its tag.
+const label_offset = 26.0
 
-// No remark's letters are wider than this on average, even in a phone's larger type.
+// No label's letters are wider than this on average, even in a phone's larger type.
 const letter_width = 8.0
 
-fn remark(offer: Offer) -> Str { offer.shown?.title() else "silence" }
+fn label_of(offer: Offer) -> Str { offer.shown?.title() else "silence" }
 
-// Remarks face outward, away from the line between offers, unless they'd run off the chart.
-fn is_flipped(x: F64, rung: Int) -> Bool {
-  if rung % 2 == 0 { x > left + width - 85.0 } else { x > left + 75.0 }
+// A tag has to be this far from an end of the scale for a card's title to fit on that side. The
+// title may also use the chart's margin, which is a little wider on the left.
+const room_on_left = 75.0
+const room_on_right = 85.0
+
+// Labels face outward, away from the line between offers, unless they'd run off the chart. So a
+// seller's is usually on the right of its tag, and a buyer's on the left.
+fn is_label_on_left(x: F64, rung: Int) -> Bool {
+  if rung % 2 == 0 { x > left + width - room_on_right } else { x > left + room_on_left }
 }
 
-// A line down the chart at this price, with a gap wherever it would strike through a remark.
+// A line down the chart at this price, with a gap wherever it would strike through a label.
 fn line_at(price: Int, scale: Scale, history: [(Side, Offer)]) -> Text {
   var path = "M0 {top - 4}"
   for rung, (_, offer) in history {
     x = x_of(scale, offer.price)
-    distance = (x_of(scale, price) - x) * (if is_flipped(x, rung) { -1.0 } else { 1.0 })
-    if 0.0 < distance < remark_offset + letter_width * F64(remark(offer).size) {
+    distance = (x_of(scale, price) - x) * (if is_label_on_left(x, rung) { -1.0 } else { 1.0 })
+    if 0.0 < distance < label_offset + letter_width * F64(label_of(offer).size) {
       path.add("V{y_of(rung) - 10}M0 {y_of(rung) + 10}")
     }
   }
@@ -163,17 +170,17 @@ view Tag(price: Price) {
 }
 
 view OfferTag(offer: Offer, x: F64, rung: Int, is_by_player: Bool) {
-  is_on_left = is_flipped(x, rung)
+  is_on_left = is_label_on_left(x, rung)
 
   <g class="offer" class.player={is_by_player} transform="translate({x} {y_of(rung)})">
     <Tag price={offer.price}/>
     <text
-      class="remark"
-      class.flipped={is_on_left}
-      x={if is_on_left { -remark_offset } else { remark_offset }}
+      class="offer-label"
+      class.on-left={is_on_left}
+      x={if is_on_left { -label_offset } else { label_offset }}
       y="4"
     >
-      {remark(offer)}
+      {label_of(offer)}
     </text>
   </g>
 }

@@ -20,7 +20,7 @@ test "each offer is drawn at its price, a rung below the last" {
   expect tab.attribute(css("polyline"), "points") == "349,37 255,64 302,91 209,118"
   expect tab.attribute(css(".offer", showing: "600"), "transform") == "translate(255 64)"
   expect tab.texts(css(".offer.player .price")) == ["800", "700"]
-  expect tab.texts(css(".remark")) == ["Fine dye", "silence", "silence", "Coarse knots"]
+  expect tab.texts(css(".offer-label")) == ["Fine dye", "silence", "silence", "Coarse knots"]
   tab.type("Your price", "550")
   expect tab.attribute(css(".draft"), "transform") == "translate(232 145)"
 }
@@ -76,8 +76,8 @@ test "the worth is only called certain once the rival's last card is shown" {
   expect open_deal(:seller, bids).is_visible("You've seen every card, and it's worth 640.")
 }
 
-// The guess is 560, and a bid's remark reads back from its price toward the lower ones.
-test "the line of the guess breaks for a remark, and only for one that it would cross" {
+// The guess is 560, and a bid's label reads back from its price toward the lower ones.
+test "the line of the guess breaks for a label, and only for one that it would cross" {
   crossed = open_deal(:seller, [offer(900), offer(700, shown: coarse_knots)])
   expect crossed.attribute(css(".guess path"), "d") == "M0 20V54M0 74V240"
   clear = open_deal(:seller, [offer(900), offer(500, shown: coarse_knots)])
@@ -101,7 +101,7 @@ fn strokes(tab: BrowserTab, marker: Str) -> List<BoundingBox> {
   })
 }
 
-test "neither the guess's line nor the worth's touches a remark, on a phone or a laptop" {
+test "neither the guess's line nor the worth's touches a label, on a phone or a laptop" {
   set_time_limit(120s)
   cards: List<Card?> = [moth_damage, coarse_knots, none, gold_tassels, fine_dye, signed_piece]
   (ask, bid) = each((400, 650), (460, 720), (520, 800), (580, 860), (880, 300))
@@ -112,7 +112,7 @@ test "neither the guess's line nor the worth's touches a remark, on a phone or a
       tab.resize(window, 800)
       wait(1s)
       for stroke in strokes(tab, marker) {
-        expect not tab.bounding_boxes(css(".remark")).any(label => label.overlaps(stroke))
+        expect not tab.bounding_boxes(css(".offer-label")).any(label => label.overlaps(stroke))
       }
     }
 
