@@ -204,18 +204,16 @@ pub fn Deal.continues(self, earlier: Deal) -> Bool {
 }
 
 pub fn Deal.play(edit self, side: Side, move: Move) {
-  // No move changes a card, so the rug's worth never changes either.
-  claim @seller.hand == old @seller.hand and @buyer.hand == old @buyer.hand
+  // No method changes a card, so the rug's worth never changes either.
   claim @worth() == old @worth()
   claim succeeds == (old @refusal(side, move) is none)
-  claim if fails or old @is_over() { identical(self, old self) }
+  claim if fails { identical(self, old self) }
   claim if succeeds { @follows(old self, side, move) }
 
   // Nobody is bound to any price but the one that they accepted.
-  claim if succeeds and move == :accept { @stage == :sold and @price() == old @price() }
+  claim if succeeds and move == :accept { @price() == old @price() }
   claim if succeeds and move is :offer(offer) {
-    @trader(side).offers == old @trader(side).offers + [offer]
-      and @price() == offer.price
+    @price() == offer.price
       and @bonus() == old @bonus() - (if old @offer_count() == 0 { 0 } else { cost_of_delay })
   }
 

@@ -125,7 +125,9 @@ pub proof fn never_peeks(temper: Temper, side: Side, one: Deal, another: Deal) {
   claim temper.choose(Seat.at(one, side)) == temper.choose(Seat.at(another, side))
 }
 
-// Other things being equal, one more silence from the player never gets them a better offer.
+// Other things being equal, one more silence from the player never gets them a better offer. This
+// is about the price that a rival has in mind at any count of offers, even if they go on to accept.
+// `the_counter_to_a_silence_is_no_better` is only about a counter that's made.
 pub proof fn silence_never_wins_a_better_offer(temper: Temper, seat: Seat, offers_made: Int) {
   require 0 <= offers_made < max_offers
 
