@@ -1,6 +1,6 @@
 // The page as a whole, played from one screen to the next.
 import test_tabs { BrowserTab, css, open_tab, wait }
-import ./pages { open_deal, open_friends, open_saved, saved_game }
+import ./pages { make_offer, open_deal, open_friends, open_market_two, open_saved, saved_game }
 import ./rules/rival { Temper }
 import ./rules/samples { offer, round_after, soraya }
 
@@ -36,6 +36,30 @@ test "through a whole game, each gain follows from the cards, the price and the 
   tab.reload()
   tab.click("Play again")
   expect tab.is_visible("Choose a rival for eight deals")
+}
+
+test "the deal in README.md runs as it's shown" {
+  tab = open_market_two(1)
+  expect tab.is_visible("You're selling the Copper Kazak")
+  expect tab.texts(css(".hand.player .title")) == ["Bleeding dye", "Braided ends", "Factory copy"]
+  expect tab.texts(css(".hand.player .value")) == ["20", "140", "60"]
+
+  for (price, card, guess, bonus, answer, bonus_left) in [
+    (700, some("Braided ends"), 316, 160, "Look: matted wool. I'll give 545.", 140),
+    (600, none, 280, 120, "I'll give 530.", 100),
+  ] {
+    make_offer(tab, price, showing: card)
+    expect tab.has_text(css(".impression"), "Soraya takes them for {guess}.")
+    expect number_in(tab, ".bonus b") == bonus
+    wait(2s)
+    expect tab.is_visible(answer) and number_in(tab, ".bonus b") == bonus_left
+  }
+
+  tab.click(css("#accept"))
+  expect tab.is_visible("Sold for 530. It was worth 520.")
+  expect tab.is_visible("Soraya hid: tight knots (140), thick pile (140).")
+  expect tab.texts(css(".split span")) == ["You +60", "Soraya +40", "the bonus 100"]
+  expect tab.texts(css(".part-list dd")) == ["+50", "+60", "0", "−50"]
 }
 
 test "the page shows what the rival has learned, and their answer follows it" {
