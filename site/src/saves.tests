@@ -36,8 +36,10 @@ const friends_save: Text = `{"game":{"market":2,"earlier":[],"current":{"deal":{
   + `"seller":{"hand":[{"aspect":"dye","grade":"ruined"},{"aspect":"fringe","grade":"fine"},`
   + `{"aspect":"origin","grade":"poor"}],"offers":[{"price":600}]},`
   + `"buyer":{"hand":[{"aspect":"wool","grade":"ruined"},{"aspect":"knots","grade":"fine"},`
-  + `{"aspect":"pile","grade":"fine"}],"offers":[{"price":430,"shown":{"aspect":"wool","grade":"ruined"}}]},`
-  + `"stage":"haggling"},"player":"seller"},"friends":{"first":"Ana","second":"Ben"}},"is_ledger_open":false}`
+  + `{"aspect":"pile","grade":"fine"}],`
+  + `"offers":[{"price":430,"shown":{"aspect":"wool","grade":"ruined"}}]},`
+  + `"stage":"haggling"},"player":"seller"},`
+  + `"friends":{"first":"Ana","second":"Ben"}},"is_ledger_open":false}`
 
 test "two friends' game is saved as this exact text, which opens at the next cover" {
   tab = open_friends()
