@@ -150,7 +150,7 @@ A saved game is checked each time that it's loaded. The page starts afresh if it
 - **The page passes your moves to the rules,** with the game that your tab last knew. It won't send a bad price, or a counter that's no better for you.
 - **It draws the right figures.** The cards, the rug, both charts, the score and the ledger are compared with figures worked out by hand. That covers the deal above, the counts of hidden cards, each line's number and rug, and who's said to have won or profited.
 - **It draws no secrets.** Pages that differ only in cards that should be hidden have the same words and markup.
-- **The cover holds** against double clicks, held keys, reloads, dialogs, other tabs, tabs that have slept, and Back and Forward.
+- **A turn opens only when its name is pressed.** The cover holds against double clicks, held keys, reloads, dialogs, other tabs, tabs that have slept, and Back and Forward.
 - **Your game is kept.** The right question is asked, no one press clears the save, and no control in a tab that's out of date changes a newer game.
 - **Old links and saves work.** A link carries its market. The first release's save loads, deals the same rugs, and is saved again as the same text.
 - **The chances are even,** over 40,000 rugs, for grades, pairs of grades, places in the hands and bluffs.
